@@ -1,0 +1,48 @@
+// What the teacher sets up: the scenery, the ball and the spots that it must hit.
+import vectors { vec2 }
+import ./geometry { Segment, Vector }
+
+// These ranges keep rounding errors far smaller than the smallest ball.
+pub type Coordinate = F64 where -100_000.0 <= it <= 100_000.0
+pub type Radius = F64 where 0.5 <= it <= 10_000.0
+
+// The share of its height that a ball gets back from a bounce. Near 1, it would never settle.
+pub type Liveliness = F64 where 0.0 <= it <= 0.99
+
+pub type FrameRate = Int where 1 <= it <= 240
+
+pub data Ball { radius: Radius = 12.0, liveliness: Liveliness = 0.65 }
+
+pub type Kind = floor | wall
+
+// One straight piece of scenery. `line` is where the scene file draws it.
+pub data Surface { kind: Kind, segment: Segment, line: Int }
+
+// A marked spot. `point` lies on `surface`.
+pub data Landing { point: Vector, surface: Surface, line: Int }
+
+pub data Scene {
+  title: Text = "Bouncing ball",
+  ball: Ball = Ball {},
+  fps: FrameRate = 24,
+  start: Vector? = none,
+  surfaces: List<Surface> = [],
+  landings: List<Landing> = [],
+}
+
+// Whether this has a top to land on, unlike a wall or the riser of a step.
+pub fn Surface.is_ground(self) -> Bool { @kind == :floor and @segment.from.x != @segment.to.x }
+
+// The side that the ball hits: the top of a floor, or the side of a wall that it comes from.
+pub fn Landing.normal(self, coming_from: Vector) -> Vector {
+  side = if @surface.is_ground() { vec2(0.0, 1.0) } else { coming_from - @point }
+  @surface.segment.normal_toward(side)
+}
+
+// How near the ball's center may come to a surface. The slack lets a ball touch what it lands on.
+pub fn Ball.clearance(self) -> F64 { @radius * 0.999 }
+
+// A surface that's in the way of a round ball at `center`.
+pub fn Scene.obstacle_at(self, center: Vector) -> Surface? {
+  @surfaces.first_where(surface => surface.segment.distance(center) < @ball.clearance())
+}

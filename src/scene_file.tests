@@ -1,0 +1,66 @@
+const every_word = """
+  # A comment, and then a blank line.
+
+  title Lesson #1
+  ball tennis   # a comment
+  radius 8.5
+  fps 12
+  start -20 150
+  land 50
+  land 299 60
+  floor 0,40 100,40 100,0 300,0
+  wall 300 0 300 200
+  """
+
+test "reads every kind of line" {
+  scene = parse(every_word)
+  expect scene.title == "Lesson #1"
+  expect (scene.ball.liveliness, scene.ball.radius, scene.fps) == (0.55, 8.5, 12)
+  expect scene.start == vec2(-20.0, 150.0)
+  expect scene.surfaces.map(surface => surface.line) == [10, 10, 10, 11]
+  expect scene.landings.map(landing => landing.point) == [vec2(50.0, 40.0), vec2(300.0, 60.0)]
+}
+
+test "a mark with no height goes on the highest floor" {
+  scene = parse("floor 0 0 100 0\nfloor 40 50 60 50\nwall 0 90 100 90\nland 50\nland 50 0")
+  expect scene.landings.map(landing => landing.point.y) == [50.0, 0.0]
+}
+
+test "a mark on the edge of a step is on its tread" {
+  landing = parse("floor 0 0 0 40 100 40\nland 0 40").landings[0]
+  expect landing.normal(vec2(-50.0, 100.0)) == vec2(0.0, 1.0)
+}
+
+test "reads a file from a Windows editor" {
+  expect parse("\u{FEFF}floor 0 0 9 0\r\nland 4\r\n").landings.size == 1
+}
+
+test "names each mistake and its line" {
+  (line, problem) = each(
+    ("flor 0 0 9 0", Problem.unknown_word),
+    ("fps 30", Problem.repeated),
+    ("land x", Problem.bad_coordinate),
+    ("land 1e9", Problem.bad_coordinate),
+    ("land nan", Problem.bad_coordinate),
+    ("wall 0 0", Problem.bad_outline),
+    ("wall 0 0 5 5 9", Problem.bad_outline),
+    ("wall 1 1 1 1", Problem.no_length),
+    ("land", Problem.bad_mark),
+    ("start 5", Problem.bad_start),
+    ("ball 1", Problem.bad_ball),
+    ("radius 0", Problem.bad_radius),
+    ("land 101", Problem.mark_in_air),
+    ("land 50 13", Problem.mark_in_air),
+    ("start 50 5", Problem.start_in_scenery),
+  )
+
+  expect mistake_in("fps 24\nfloor 0 0 100 0\n{line}\nland 50") == Mistake { problem, line: 3 }
+}
+
+expect mistake_in("fps 23.976") == Mistake { problem: :bad_fps, line: 1 }
+expect mistake_in("") == Mistake { problem: :no_landings, line: none }
+
+fn mistake_in(text: Str) -> Mistake? {
+  _ = parse(text) catch mistake { return mistake }
+  none
+}
