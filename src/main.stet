@@ -2,6 +2,8 @@
 import cli
 import io
 import system
+import ./report
+import ./route
 import ./scene { Scene }
 import ./scene_file
 
@@ -12,8 +14,9 @@ data Options {
 
 Options is cli.Cli { scene as "SCENE" }
 
-table Trouble | exit_code: u8 {
-  bad_input   | 2
+table Trouble  | exit_code: u8 {
+  out_of_reach | 1
+  bad_input    | 2
 }
 
 data Failure { trouble: Trouble, message: Text }
@@ -28,7 +31,13 @@ fn read_scene(file: cli.File) -> Scene {
 
 fn run(options: Options) {
   scene = read_scene(options.scene)
-  Console.print("{scene.title}: {scene.landings.size.with_noun("landing", "landings")}")
+  start = scene.start else fail Failure { trouble: :bad_input, message: "the scene has no `start`" }
+  hops = route.solve(scene, start) catch miss {
+    place = "{options.scene.text()}:{scene.landings[miss.landing].line}"
+    fail Failure { trouble: :out_of_reach, message: "{place}: {report.out_of_reach(miss)}" }
+  }
+
+  Console.print(report.summary(scene, hops))
 }
 
 fn main() -> u8 {

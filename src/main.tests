@@ -11,9 +11,17 @@ fn refusal(exit_code: u8, message: Str) -> CommandResult {
   CommandResult { exit_code, stderr: "bounce: {message}\n" }
 }
 
-test "reads a scene" with scenarios {
+test "prints the frame of each landing" with scenarios {
   with_scene(plain, () => {
-    expect run_command("a.scene") == CommandResult { stdout: "Bouncing ball: 2 landings\n" }
+    expect run_command("a.scene")
+      == CommandResult { stdout: "Bouncing ball\nlanding 1: frame 14\nlanding 2: frame 35\n" }
+  })
+}
+
+test "a landing that's out of reach exits with 1" with scenarios {
+  with_scene(plain + "land 590", () => {
+    why = "the ball hasn't enough bounce left to get there"
+    expect run_command("a.scene") == refusal(1, "a.scene:5: landing 3 is out of reach: {why}")
   })
 }
 

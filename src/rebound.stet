@@ -1,0 +1,33 @@
+// What a bounce does to the ball's speed.
+import ./geometry { Vector }
+import ./scene { Liveliness }
+
+// The ball arrives with `velocity` at a surface that faces `normal`.
+pub data Impact { velocity: Vector, normal: Vector }
+
+// How fast the ball moves into the surface.
+pub fn Impact.speed(self) -> F64 { -@velocity.dot(@normal) }
+
+// The part of the velocity that runs along the surface.
+pub fn Impact.glide(self) -> Vector { @velocity + @normal * @speed() }
+
+// How the ball leaves if nobody steers it. Height goes by the square of speed.
+pub fn Impact.rebound(self, liveliness: Liveliness) -> Vector {
+  @glide() + @normal * (@speed() * liveliness.sqrt())
+}
+
+// The most that an animator may cheat: this bounce and another like it lose what one bounce should.
+pub fn Impact.top_speed(self, liveliness: Liveliness) -> F64 {
+  claim not (result > @velocity.length())
+
+  cheated = (@glide().length_squared() + @speed() * @speed() * liveliness.sqrt()).sqrt()
+
+  // Only rounding, in a glancing blow, can make `cheated` the larger.
+  if cheated < @velocity.length() { cheated } else { @velocity.length() }
+}
+
+test "a bounce keeps the glide, and gives back a share of the height" {
+  impact = Impact { velocity: Vector { x: 30.0, y: -80.0 }, normal: Vector { x: 0.0, y: 1.0 } }
+  expect impact.rebound(0.25) == Vector { x: 30.0, y: 40.0 }
+  expect impact.top_speed(0.0625) == 50.0
+}

@@ -1,0 +1,99 @@
+// Solves the arcs from the start through each marked landing.
+import vectors { vec2 }
+import ./arc { Arc, gravity, longest_flight }
+import ./geometry { Vector }
+import ./rebound { Impact }
+import ./scene { Landing, Scene }
+
+// The flight to one landing, where the ball meets a surface that faces `normal`.
+pub data Hop { arc: Arc, frames: HopFrames, normal: Vector }
+
+// There's always a drawing in the air between two marked contacts.
+pub type HopFrames = Int where it >= 2
+
+// `landing` is a position in the scene's landings.
+pub data OutOfReach { landing: Int, reason: Reason }
+
+pub type Reason = too_high | too_far
+
+// How the ball would set off if it were left alone, and the fastest that it may.
+data Push { natural: Vector, top_speed: F64 }
+
+pub fn Hop.impact(self) -> Impact { Impact { velocity: @arc.arrival(), normal: @normal } }
+
+pub fn solve(scene: Scene, start: Vector) -> List<Hop> {
+  claim if succeeds { result.size == scene.landings.size }
+
+  // The ball never leaves for the next mark faster than it arrived.
+  claim if succeeds { never_speeds_up(result) }
+
+  var hops = List<Hop>()
+  for index, landing in scene.landings {
+    invariant hops.size == index and never_speeds_up(hops)
+
+    (from, push) = match hops.last() {
+      some(last) => (last.arc.to, bounce_push(scene, last.impact()))
+      none => (start, first_push(scene, start, landing))
+    }
+
+    hops.push(solve_hop(scene, from, push, landing) catch reason {
+      fail OutOfReach { landing: index, reason }
+    })
+  }
+
+  hops
+}
+
+pub spec fn never_speeds_up(hops: [Hop]) -> Bool {
+  every i in 1..hops.size {
+    hops[i].arc.launch().length() <= hops[i - 1].arc.arrival().length()
+  }
+}
+
+fn bounce_push(scene: Scene, impact: Impact) -> Push {
+  liveliness = scene.ball.liveliness
+  Push { natural: impact.rebound(liveliness), top_speed: impact.top_speed(liveliness) }
+}
+
+// The ball starts at the top of its arc, or is lobbed if it would then land flatter than 45
+// degrees. The thrower has enough strength to spare to lift it by the height of the scene.
+fn first_push(scene: Scene, start: Vector, landing: Landing) -> Push {
+  to = landing.point + landing.normal(start) * scene.ball.radius
+  drop = start.y - to.y
+  seconds = (2.0 * max(drop, (to.x - start.x).abs() - drop) / gravity).sqrt()
+  natural = Arc { from: start, to, seconds: max(seconds, 2.0 / F64(scene.fps)) }.launch()
+
+  var low = start.y, high = start.y
+  for surface in scene.surfaces {
+    low = min(low, min(surface.segment.from.y, surface.segment.to.y))
+    high = max(high, max(surface.segment.from.y, surface.segment.to.y))
+  }
+
+  height = high - low + 2.0 * scene.ball.radius
+  Push { natural, top_speed: (natural.length_squared() + 2.0 * gravity * height).sqrt() }
+}
+
+// Of the arcs that take a whole number of frames, picks the one nearest to the natural bounce.
+fn solve_hop(scene: Scene, from: Vector, push: Push, landing: Landing) -> Hop {
+  claim if succeeds { result.arc.launch().length() <= push.top_speed }
+
+  normal = landing.normal(from)
+  to = landing.point + normal * scene.ball.radius
+  longest = longest_flight(push.top_speed, to.y - from.y) else fail Reason.too_high
+  most_frames = (longest * F64(scene.fps)).floor().to_int() else panic("a flight's time is finite")
+
+  var choices = List<Hop>()
+  for frames in 2..most_frames + 1 {
+    invariant every hop in choices { hop.arc.launch().length() <= push.top_speed }
+
+    arc = Arc { from, to, seconds: F64(frames) / F64(scene.fps) }
+    if arc.launch().length() <= push.top_speed { choices.push(Hop { arc, frames, normal }) }
+  }
+
+  choices.min_by(hop => strangeness(hop.arc.launch(), push.natural)) else fail Reason.too_far
+}
+
+// Height counts for more than sideways speed, since it's what shows how lively the ball is.
+fn strangeness(launch: Vector, natural: Vector) -> F64 {
+  (launch - natural).times(vec2(0.5, 1.0)).length()
+}

@@ -1,0 +1,38 @@
+import ./scene_file
+
+// The ball's underside starts 122.6 cm up, which is a fall of 12 frames.
+fn solved(lines: Str) -> List<Hop> {
+  solve(scene_file.parse("floor -500 0 2000 0\n{lines}"), vec2(0.0, 134.625))
+}
+
+fn frame_counts(lines: Str) -> List<Int> { solved(lines).map(hop => Int(hop.frames)) }
+
+test "each bounce gets back the ball's share of its height, to the nearest frame" {
+  // A share of 0.25 halves the time in the air, and 0.64 leaves 19.2 and then 15.2 frames.
+  expect frame_counts("ball 0.25\nland 60\nland 120\nland 150") == [12, 12, 6]
+  expect frame_counts("ball 0.64\nland 60\nland 155\nland 230") == [12, 19, 15]
+}
+
+test "a ball can bounce on the spot, or turn back" {
+  expect frame_counts("ball 0.25\nland 0\nland 0\nland 0") == [12, 12, 6]
+  expect solved("land 60\nland 20").map(hop => hop.arc.to.x) == [60.0, 20.0]
+}
+
+test "a wall is hit on the side that the ball comes from" {
+  side = each(1.0, -1.0)
+  hop = solved("wall {side * 100.0} 0 {side * 100.0} 200\nland {side * 100.0} 60")[0]
+  expect hop.arc.to == vec2(side * 88.0, 60.0)
+}
+
+test "the ball is lobbed to a first landing that's far away" {
+  arrival = solved("land 900")[0].arc.arrival()
+  expect (arrival.y / arrival.x + 1.0).abs() < 0.05
+}
+
+test "a landing that takes more than the ball has left is out of reach" {
+  expect solved("land 60\nland 900") fails OutOfReach { landing: 1, reason: :too_far }
+  expect solved("floor 100 200 200 200\nland 60\nland 150") fails OutOfReach {
+    landing: 1,
+    reason: :too_high,
+  }
+}
