@@ -1,6 +1,6 @@
 // The ball in free flight. Speeds are in centimeters a second.
 import vectors { vec2 }
-import ./geometry { Vector }
+import ./geometry { Segment, Vector }
 
 pub const gravity = 981.0
 
@@ -17,6 +17,24 @@ pub fn Arc.velocity(self, time: F64) -> Vector {
 
 pub fn Arc.launch(self) -> Vector { @velocity(0.0) }
 pub fn Arc.arrival(self) -> Vector { @velocity(@seconds) }
+
+// Whether the whole curve, and not just its frames, keeps `clearance` away from the segment.
+pub fn Arc.clears(self, segment: Segment, clearance: F64) -> Bool {
+  @clears_between(0.0, @seconds, segment, clearance)
+}
+
+// A piece of a parabola strays at most `sag` from its chord. Pieces are halved until that settles
+// the matter, and one that's still in doubt when it's all but straight counts as a hit.
+fn Arc.clears_between(self, start: F64, end: F64, segment: Segment, clearance: F64) -> Bool {
+  sag = gravity * (end - start) * (end - start) / 8.0
+  gap = segment.gap(Segment { from: @position(start), to: @position(end) })
+  if gap - sag >= clearance { return true }
+  if gap + sag < clearance or sag < clearance * 1e-4 { return false }
+
+  middle = (start + end) / 2.0
+  @clears_between(start, middle, segment, clearance)
+    and @clears_between(middle, end, segment, clearance)
+}
 
 // How long a ball thrown straight up at `speed` takes to come back down to `rise` above the hand.
 // It's none if the ball never gets that high.

@@ -3,10 +3,13 @@ import vectors { vec2 }
 import ./arc { Arc, gravity, longest_flight }
 import ./geometry { Vector }
 import ./rebound { Impact }
-import ./scene { Landing, Scene }
+import ./scene { Landing, Scene, Surface }
 
 // The flight to one landing, where the ball meets a surface that faces `normal`.
-pub data Hop { arc: Arc, frames: HopFrames, normal: Vector }
+pub data Hop { arc: Arc, frames: HopFrames, normal: Vector, raised: Raise? = none }
+
+// An arc was made `frames` longer, and so higher, than one that hit the scenery drawn on `line`.
+pub data Raise { frames: Int, line: Int }
 
 // There's always a drawing in the air between two marked contacts.
 pub type HopFrames = Int where it >= 2
@@ -14,7 +17,8 @@ pub type HopFrames = Int where it >= 2
 // `landing` is a position in the scene's landings.
 pub data OutOfReach { landing: Int, reason: Reason }
 
-pub type Reason = too_high | too_far
+// A line is where the scene file draws the scenery that's in the way.
+pub type Reason = too_high | too_far | no_room(line: Int) | blocked(line: Int)
 
 // How the ball would set off if it were left alone, and the fastest that it may.
 data Push { natural: Vector, top_speed: F64 }
@@ -27,9 +31,15 @@ pub fn solve(scene: Scene, start: Vector) -> List<Hop> {
   // The ball never leaves for the next mark faster than it arrived.
   claim if succeeds { never_speeds_up(result) }
 
+  // No arc is kept unless it clears all of the scenery.
+  claim if succeeds {
+    every hop in result { is_clear(scene, hop.arc) }
+  }
+
   var hops = List<Hop>()
   for index, landing in scene.landings {
     invariant hops.size == index and never_speeds_up(hops)
+    invariant every hop in hops { is_clear(scene, hop.arc) }
 
     (from, push) = match hops.last() {
       some(last) => (last.arc.to, bounce_push(scene, last.impact()))
@@ -48,6 +58,10 @@ pub spec fn never_speeds_up(hops: [Hop]) -> Bool {
   every i in 1..hops.size {
     hops[i].arc.launch().length() <= hops[i - 1].arc.arrival().length()
   }
+}
+
+pub spec fn is_clear(scene: Scene, arc: Arc) -> Bool {
+  every surface in scene.surfaces { arc.clears(surface.segment, scene.ball.clearance()) }
 }
 
 fn bounce_push(scene: Scene, impact: Impact) -> Push {
@@ -73,24 +87,57 @@ fn first_push(scene: Scene, start: Vector, landing: Landing) -> Push {
   Push { natural, top_speed: (natural.length_squared() + 2.0 * gravity * height).sqrt() }
 }
 
-// Of the arcs that take a whole number of frames, picks the one nearest to the natural bounce.
+// Picks the arc nearest to the natural bounce, and raises it a frame at a time until it's clear.
 fn solve_hop(scene: Scene, from: Vector, push: Push, landing: Landing) -> Hop {
   claim if succeeds { result.arc.launch().length() <= push.top_speed }
+  claim if succeeds { is_clear(scene, result.arc) }
+
+  choices = hops_within_reach(scene, from, push.top_speed, landing)
+  first =
+    choices.find_min_by(hop => strangeness(hop.arc.launch(), push.natural)) else fail Reason.too_far
+  natural = choices[first]
+  in_the_way = obstacle(scene, natural.arc) else return natural
+
+  for hop in choices[first + 1..] {
+    if obstacle(scene, hop.arc) is none {
+      return Hop {
+        ..hop,
+        raised: Raise { frames: hop.frames - natural.frames, line: in_the_way.line },
+      }
+    }
+  }
+
+  fail Reason.blocked(in_the_way.line)
+}
+
+// Every flight to the landing that takes a whole number of frames, from the lowest to the highest.
+fn hops_within_reach(scene: Scene, from: Vector, top_speed: F64, landing: Landing) -> List<Hop> {
+  claim if succeeds {
+    every hop in result { hop.arc.launch().length() <= top_speed }
+  }
 
   normal = landing.normal(from)
   to = landing.point + normal * scene.ball.radius
-  longest = longest_flight(push.top_speed, to.y - from.y) else fail Reason.too_high
+  if scene.obstacle_at(to) is some(surface) { fail Reason.no_room(surface.line) }
+
+  longest = longest_flight(top_speed, to.y - from.y) else fail Reason.too_high
   most_frames = (longest * F64(scene.fps)).floor().to_int() else panic("a flight's time is finite")
 
-  var choices = List<Hop>()
+  var hops = List<Hop>()
   for frames in 2..most_frames + 1 {
-    invariant every hop in choices { hop.arc.launch().length() <= push.top_speed }
+    invariant every hop in hops { hop.arc.launch().length() <= top_speed }
 
     arc = Arc { from, to, seconds: F64(frames) / F64(scene.fps) }
-    if arc.launch().length() <= push.top_speed { choices.push(Hop { arc, frames, normal }) }
+    if arc.launch().length() <= top_speed { hops.push(Hop { arc, frames, normal }) }
   }
 
-  choices.min_by(hop => strangeness(hop.arc.launch(), push.natural)) else fail Reason.too_far
+  hops
+}
+
+fn obstacle(scene: Scene, arc: Arc) -> Surface? {
+  claim (result is none) == is_clear(scene, arc)
+
+  scene.surfaces.first_where(surface => not arc.clears(surface.segment, scene.ball.clearance()))
 }
 
 // Height counts for more than sideways speed, since it's what shows how lively the ball is.

@@ -36,3 +36,29 @@ test "a landing that takes more than the ball has left is out of reach" {
     reason: :too_high,
   }
 }
+
+test "an arc is raised just enough to clear a wall" {
+  // Arcs of 12, 13, 14 and 15 frames rise 30.7, 36.0, 41.7 and 47.9 cm.
+  (height, frames) = each((30, 12), (35, 13), (40, 14), (45, 15))
+  hop = solved("ball 0.25\nwall 150 0 150 {height}\nland 100\nland 200")[1]
+  expect hop.frames == frames
+  expect hop.raised == if frames == 12 { none } else { Raise { frames: frames - 12, line: 3 } }
+}
+
+test "a landing that raising can't get to is out of reach" {
+  scenery = each("wall 110 0 110 130", "floor 120 40 200 40 200 0", "wall 110 0 110 99 300 99")
+  expect solved("{scenery}\nland 60 0\nland 160 0") fails OutOfReach {
+    landing: 1,
+    reason: :blocked(2),
+  }
+}
+
+test "a fast ball doesn't slip through a wall between two frames" {
+  expect solved(
+    "wall 450 0 450 300 1000 300 1000 0\nradius 0.5\nfps 4\nland 900"
+  ) fails OutOfReach { landing: 0, reason: :blocked(2) }
+}
+
+test "a landing too near a wall has no room for the ball" {
+  expect solved("wall 70 0 70 50\nland 60") fails OutOfReach { landing: 0, reason: :no_room(2) }
+}
