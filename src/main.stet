@@ -2,8 +2,8 @@
 import cli
 import io
 import system
+import ./lesson
 import ./report
-import ./route
 import ./scene { Scene }
 import ./scene_file
 
@@ -32,12 +32,12 @@ fn read_scene(file: cli.File) -> Scene {
 fn run(options: Options) {
   scene = read_scene(options.scene)
   start = scene.start else fail Failure { trouble: :bad_input, message: "the scene has no `start`" }
-  hops = route.solve(scene, start) catch miss {
+  worked = lesson.work_out(scene, start) catch miss {
     place = "{options.scene.text()}:{scene.landings[miss.landing].line}"
     fail Failure { trouble: :out_of_reach, message: "{place}: {report.out_of_reach(miss)}" }
   }
 
-  Console.print(report.summary(scene, hops))
+  Console.print(report.summary(scene, worked))
 }
 
 fn main() -> u8 {

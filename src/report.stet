@@ -1,13 +1,14 @@
 // What the command tells the teacher.
-import ./route { Hop, OutOfReach }
+import ./lesson { Lesson }
+import ./route { OutOfReach }
 import ./scene { Scene }
 
-pub fn summary(scene: Scene, hops: [Hop]) -> Text {
-  var text = copy scene.title, frame = 1
-  for index, hop in hops {
-    frame += hop.frames
-    text.add("\nlanding {index + 1}: frame {frame}")
-    if hop.raised is some(raise) {
+pub fn summary(scene: Scene, lesson: Lesson) -> Text {
+  var text = copy scene.title
+  for at, frame in lesson.frames {
+    index = frame.landing else continue
+    text.add("\nlanding {index + 1}: frame {at + 1}")
+    if lesson.hops[index].raised is some(raise) {
       extra = raise.frames.with_noun("frame", "frames")
       text.add(", arc raised by {extra} to clear the scenery on line {raise.line}")
     }

@@ -27,6 +27,9 @@ pub fn Hop.impact(self) -> Impact { Impact { velocity: @arc.arrival(), normal: @
 
 pub fn solve(scene: Scene, start: Vector) -> List<Hop> {
   claim if succeeds { result.size == scene.landings.size }
+  claim if succeeds {
+    every at, hop in result { touches(scene, hop.arc.to, hop.normal, scene.landings[at]) }
+  }
 
   // The ball never leaves for the next mark faster than it arrived.
   claim if succeeds { never_speeds_up(result) }
@@ -39,6 +42,7 @@ pub fn solve(scene: Scene, start: Vector) -> List<Hop> {
   var hops = List<Hop>()
   for index, landing in scene.landings {
     invariant hops.size == index and never_speeds_up(hops)
+    invariant every at, hop in hops { touches(scene, hop.arc.to, hop.normal, scene.landings[at]) }
     invariant every hop in hops { is_clear(scene, hop.arc) }
 
     (from, push) = match hops.last() {
@@ -52,6 +56,10 @@ pub fn solve(scene: Scene, start: Vector) -> List<Hop> {
   }
 
   hops
+}
+
+pub spec fn touches(scene: Scene, center: Vector, normal: Vector, landing: Landing) -> Bool {
+  identical(center, landing.point + normal * scene.ball.radius)
 }
 
 pub spec fn never_speeds_up(hops: [Hop]) -> Bool {
@@ -91,6 +99,7 @@ fn first_push(scene: Scene, start: Vector, landing: Landing) -> Push {
 fn solve_hop(scene: Scene, from: Vector, push: Push, landing: Landing) -> Hop {
   claim if succeeds { result.arc.launch().length() <= push.top_speed }
   claim if succeeds { is_clear(scene, result.arc) }
+  claim if succeeds { touches(scene, result.arc.to, result.normal, landing) }
 
   choices = hops_within_reach(scene, from, push.top_speed, landing)
   first =
@@ -116,6 +125,10 @@ fn hops_within_reach(scene: Scene, from: Vector, top_speed: F64, landing: Landin
     every hop in result { hop.arc.launch().length() <= top_speed }
   }
 
+  claim if succeeds {
+    every hop in result { touches(scene, hop.arc.to, hop.normal, landing) }
+  }
+
   normal = landing.normal(from)
   to = landing.point + normal * scene.ball.radius
   if scene.obstacle_at(to) is some(surface) { fail Reason.no_room(surface.line) }
@@ -126,6 +139,7 @@ fn hops_within_reach(scene: Scene, from: Vector, top_speed: F64, landing: Landin
   var hops = List<Hop>()
   for frames in 2..most_frames + 1 {
     invariant every hop in hops { hop.arc.launch().length() <= top_speed }
+    invariant every hop in hops { touches(scene, hop.arc.to, hop.normal, landing) }
 
     arc = Arc { from, to, seconds: F64(frames) / F64(scene.fps) }
     if arc.launch().length() <= top_speed { hops.push(Hop { arc, frames, normal }) }
