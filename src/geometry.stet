@@ -39,3 +39,13 @@ pub fn Segment.point_at_x(self, x: F64) -> Vector? {
   if @from.x == @to.x or x < min(@from.x, @to.x) or x > max(@from.x, @to.x) { return none }
   vec2(x, @from.y + (@to.y - @from.y) * ((x - @from.x) / (@to.x - @from.x)))
 }
+
+pub data Bounds { low: Vector, high: Vector }
+
+// Grows to hold a circle.
+pub fn Bounds.include(edit self, center: Vector, radius: F64 = 0.0) {
+  @low = @low.min(center - vec2(radius, radius))
+  @high = @high.max(center + vec2(radius, radius))
+}
+
+pub fn Bounds.size(self) -> Vector { @high - @low }

@@ -11,6 +11,11 @@ pub fn Impact.speed(self) -> F64 { -@velocity.dot(@normal) }
 // The part of the velocity that runs along the surface.
 pub fn Impact.glide(self) -> Vector { @velocity + @normal * @speed() }
 
+// Friction can stop the glide, but can't reverse it.
+pub fn Impact.glide_slowed_by(self, loss: F64) -> Vector {
+  @glide().normalize_or_zero() * max(@glide().length() - loss, 0.0)
+}
+
 // How the ball leaves if nobody steers it. Height goes by the square of speed.
 pub fn Impact.rebound(self, liveliness: Liveliness) -> Vector {
   @glide() + @normal * (@speed() * liveliness.sqrt())

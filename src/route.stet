@@ -85,13 +85,9 @@ fn first_push(scene: Scene, start: Vector, landing: Landing) -> Push {
   seconds = (2.0 * max(drop, (to.x - start.x).abs() - drop) / gravity).sqrt()
   natural = Arc { from: start, to, seconds: max(seconds, 2.0 / F64(scene.fps)) }.launch()
 
-  var low = start.y, high = start.y
-  for surface in scene.surfaces {
-    low = min(low, min(surface.segment.from.y, surface.segment.to.y))
-    high = max(high, max(surface.segment.from.y, surface.segment.to.y))
-  }
-
-  height = high - low + 2.0 * scene.ball.radius
+  var bounds = scene.bounds()
+  bounds.include(start)
+  height = bounds.size().y + 2.0 * scene.ball.radius
   Push { natural, top_speed: (natural.length_squared() + 2.0 * gravity * height).sqrt() }
 }
 

@@ -1,6 +1,6 @@
 // What the teacher sets up: the scenery, the ball and the spots that it must hit.
 import vectors { vec2 }
-import ./geometry { Segment, Vector }
+import ./geometry { Bounds, Segment, Vector }
 
 // These ranges keep rounding errors far smaller than the smallest ball.
 pub type Coordinate = F64 where -100_000.0 <= it <= 100_000.0
@@ -45,4 +45,22 @@ pub fn Ball.clearance(self) -> F64 { @radius * 0.999 }
 // A surface that's in the way of a round ball at `center`.
 pub fn Scene.obstacle_at(self, center: Vector) -> Surface? {
   @surfaces.first_where(surface => surface.segment.distance(center) < @ball.clearance())
+}
+
+// The point of the scenery that's nearest to `point`.
+pub fn Scene.nearest(self, point: Vector) -> Vector {
+  surface = @surfaces.min_by(each => each.segment.distance(point)) else panic("there's no scenery")
+  surface.segment.nearest(point)
+}
+
+// The box around the scenery.
+pub fn Scene.bounds(self) -> Bounds {
+  corner = @surfaces[0].segment.from
+  var bounds = Bounds { low: corner, high: corner }
+  for surface in @surfaces {
+    bounds.include(surface.segment.from)
+    bounds.include(surface.segment.to)
+  }
+
+  bounds
 }

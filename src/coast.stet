@@ -1,0 +1,101 @@
+// Follows a ball that nobody steers, flying or rolling, as far as its next impact.
+import vectors { vec2 }
+import ./arc { gravity }
+import ./geometry { Vector }
+import ./pose { Motion }
+import ./rebound { Impact }
+import ./scene { Scene }
+
+pub type Ending = hits(Impact) | rests | falls_out
+
+// The samples run from time 0 to the moment of the ending.
+pub type Coast { samples: List<Sample>, pub readonly ending: Ending }
+
+data Sample { time: F64, motion: Motion }
+
+const longest_step = 0.001  // seconds
+
+// A ball that meets a surface more gently than this just rolls on. It's a drop of 3 mm.
+const bump_speed = 25.0
+
+// The ball is at rest once it has stayed within this many centimeters for this many seconds.
+const rest_distance = 0.5
+const rest_seconds = 0.5
+
+// `friction` is the share of the ball's weight that drags on it as it rolls.
+pub fn Coast.follow(scene: Scene, center: Vector, velocity: Vector, friction: F64) -> Coast {
+  bottom = scene.bounds().low.y - 3.0 * scene.ball.radius
+  var now = Sample { time: 0.0, motion: Motion { center, velocity, touch: :air } }
+  var samples: List<Sample> = [now], still_since = now
+  loop {
+    seconds = safe_step(scene, now.motion)
+    now = Sample { time: now.time + seconds, motion: step(scene, now.motion, seconds, friction) }
+    samples.push(now)
+
+    motion = now.motion
+    if motion.touch is :impact(normal) {
+      return Coast { samples, ending: :hits(Impact { velocity: motion.velocity, normal }) }
+    }
+
+    if motion.center.y < bottom { return Coast { samples, ending: :falls_out } }
+    if (motion.center - still_since.motion.center).length() > rest_distance { still_since = now }
+    if now.time - still_since.time > rest_seconds { return Coast { samples, ending: :rests } }
+  }
+}
+
+pub fn Coast.seconds(self) -> F64 { @samples[@samples.size - 1].time }
+pub fn Coast.end(self) -> Motion { @samples[@samples.size - 1].motion }
+pub fn Coast.has_roll(self) -> Bool { @samples.any(sample => sample.motion.touch is :roll(_)) }
+
+// Spreads `count` frames evenly over the time, so that the last one falls exactly on the ending.
+pub fn Coast.frames(self, count: Int) -> List<Motion> {
+  require count >= 1
+
+  List.filled_by(count - 1, at => @motion_at(@seconds() * F64(at + 1) / F64(count))) + [@end()]
+}
+
+fn Coast.motion_at(self, time: F64) -> Motion {
+  next = @samples.partition_point(sample => sample.time <= time)
+  (earlier, later) = (@samples[next - 1], @samples[next])
+  share = (time - earlier.time) / (later.time - earlier.time)
+  Motion { ..earlier.motion, center: earlier.motion.center.mix(later.motion.center, share) }
+}
+
+// A step is too short for the ball to sink far into anything, let alone pass through it.
+fn safe_step(scene: Scene, motion: Motion) -> F64 {
+  room = (motion.center - scene.nearest(motion.center)).length() - scene.ball.radius
+  speed = motion.velocity.length() + gravity * longest_step
+  min(longest_step, max(room, scene.ball.radius / 16.0) / speed)
+}
+
+fn step(scene: Scene, from: Motion, seconds: F64, friction: F64) -> Motion {
+  velocity = from.velocity - vec2(0.0, gravity * seconds)
+  center = from.center + (from.velocity + velocity) * (seconds / 2.0)
+  var next = Motion { center, velocity, touch: :air }
+
+  // In a corner, being pushed out of one surface can push the ball into another.
+  for _ in 0..8 {
+    point = scene.nearest(next.center)
+    distance = (next.center - point).length()
+    if distance >= scene.ball.radius - 1e-9 { return next }
+
+    normal = (next.center - point) / distance
+    next.center = point + normal * scene.ball.radius
+    impact = Impact { velocity: next.velocity, normal }
+    if next.touch is :impact(_) or impact.speed() <= 0.0 { continue }
+    if impact.speed() > bump_speed {
+      // It hit partway through the step. Taking the slower end means that it can't gain energy.
+      if from.velocity.length() < next.velocity.length() { next.velocity = from.velocity }
+      next.touch = :impact(normal)
+    } else {
+      next.velocity = impact.glide_slowed_by(friction * impact.speed())
+      next.touch = :roll(normal)
+    }
+  }
+
+  if scene.obstacle_at(next.center) is none { return next }
+
+  // The ball is wedged in a gap that narrows, and gets no further.
+  if next.touch is not :impact(_) { next.velocity = vec2(0.0, 0.0) }
+  Motion { ..next, center: from.center }
+}
