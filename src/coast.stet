@@ -18,6 +18,9 @@ const longest_step = 0.001  // seconds
 // A ball that meets a surface more gently than this just rolls on. It's a drop of 3 mm.
 const bump_speed = 25.0
 
+// A hop has to begin at least this fast to be sure of ending in an impact.
+pub const least_hop_speed = bump_speed + 2.0 * gravity * longest_step
+
 // The ball is at rest once it has stayed within this many centimeters for this many seconds.
 const rest_distance = 0.5
 const rest_seconds = 0.5

@@ -3,12 +3,13 @@ import ./geometry { Vector }
 import ./pose { Motion, Pose }
 import ./route { Hop }
 import ./scene { Scene }
+import ./settle
 
 // `landing` is the position of the marked landing that this is the contact frame of. `turn` is how
 // far the ball has spun counterclockwise, in radians, and `spin` is how much that grows a second.
 pub data Frame { motion: Motion, pose: Pose, landing: Int?, turn: F64, spin: F64 }
 
-pub data Lesson { hops: List<Hop>, frames: List<Frame> }
+pub data Lesson { hops: List<Hop>, frames: List<Frame>, comes_to_rest: Bool }
 
 pub fn work_out(scene: Scene, start: Vector) -> Lesson {
   // Every marked landing gets one contact frame of its own, in the order given.
@@ -37,7 +38,10 @@ pub fn work_out(scene: Scene, start: Vector) -> Lesson {
     add_frame(edit frames, scene, contact, index)
   }
 
-  Lesson { hops, frames }
+  last = hops[hops.size - 1]
+  tail = settle.settle(scene, last.arc.to, last.impact())
+  add_unmarked(edit frames, scene, tail.motions)
+  Lesson { hops, frames, comes_to_rest: tail.comes_to_rest }
 }
 
 pub spec fn landings_in(frames: [Frame]) -> [Int] { frames.filter_map(frame => frame.landing) }

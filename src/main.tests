@@ -13,8 +13,15 @@ fn refusal(exit_code: u8, message: Str) -> CommandResult {
 
 test "prints the frame of each landing" with scenarios {
   with_scene(plain, () => {
-    expect run_command("a.scene")
-      == CommandResult { stdout: "Bouncing ball\nlanding 1: frame 14\nlanding 2: frame 35\n" }
+    expect run_command("a.scene") == CommandResult {
+      stdout: """
+        Bouncing ball: 134 frames at 24 fps (5.6 s)
+        landing 1: frame 14
+        landing 2: frame 35
+        the ball comes to rest at x = 515
+
+        """,
+    }
   })
 }
 

@@ -21,11 +21,17 @@ pub fn Impact.rebound(self, liveliness: Liveliness) -> Vector {
   @glide() + @normal * (@speed() * liveliness.sqrt())
 }
 
-// The most that an animator may cheat: this bounce and another like it lose what one bounce should.
+// The most that an animator may cheat the speed off the surface. Two such bounces lose as much as
+// one natural bounce.
+pub fn Impact.top_rebound(self, liveliness: Liveliness) -> F64 {
+  @speed() * liveliness.sqrt().sqrt()
+}
+
+// The fastest that the ball may leave, in any direction.
 pub fn Impact.top_speed(self, liveliness: Liveliness) -> F64 {
   claim not (result > @velocity.length())
 
-  cheated = (@glide().length_squared() + @speed() * @speed() * liveliness.sqrt()).sqrt()
+  cheated = (@glide() + @normal * @top_rebound(liveliness)).length()
 
   // Only rounding, in a glancing blow, can make `cheated` the larger.
   if cheated < @velocity.length() { cheated } else { @velocity.length() }

@@ -4,7 +4,7 @@ import ./route { OutOfReach }
 import ./scene { Scene }
 
 pub fn summary(scene: Scene, lesson: Lesson) -> Text {
-  var text = copy scene.title
+  var text = "{scene.title}: {timing(scene, lesson)}"
   for at, frame in lesson.frames {
     index = frame.landing else continue
     text.add("\nlanding {index + 1}: frame {at + 1}")
@@ -14,7 +14,14 @@ pub fn summary(scene: Scene, lesson: Lesson) -> Text {
     }
   }
 
-  text
+  ending = if lesson.comes_to_rest { "comes to rest" } else { "falls out of the scene" }
+  x = lesson.frames[lesson.frames.size - 1].motion.center.x
+  "{text}\nthe ball {ending} at x = {x.to_fixed(0)}"
+}
+
+pub fn timing(scene: Scene, lesson: Lesson) -> Text {
+  seconds = F64(lesson.frames.size) / F64(scene.fps)
+  "{lesson.frames.size} frames at {scene.fps} fps ({seconds.to_fixed(1)} s)"
 }
 
 pub fn out_of_reach(miss: OutOfReach) -> Text {

@@ -1,0 +1,86 @@
+// After the last marked landing, lets the bounces die into a roll.
+import ./arc { Arc }
+import ./coast { Coast, least_hop_speed }
+import ./geometry { Vector }
+import ./pose { Motion }
+import ./rebound { Impact }
+import ./scene { Scene }
+
+// The frames that follow the last marked contact.
+pub data Tail { motions: List<Motion>, comes_to_rest: Bool }
+
+// `skid` says how much sideways speed a bounce takes, and `friction` how much a roll drags.
+table Grip | skid: F64 | friction: F64 {
+  boards   | 0.35      | 0.05
+  asphalt  | 0.7       | 0.08
+  carpet   | 1.2       | 0.12
+  grass    | 2.0       | 0.2
+  sand     | 4.0       | 0.3
+}
+
+// Uses the least grip that keeps the ball in the scene. If none does, it falls out naturally.
+pub fn settle(scene: Scene, center: Vector, impact: Impact) -> Tail {
+  for grip in Grip.all {
+    tail = settle_with(scene, center, impact, grip)
+    if tail.comes_to_rest { return tail }
+  }
+
+  settle_with(scene, center, impact, :boards)
+}
+
+fn settle_with(scene: Scene, center: Vector, impact: Impact, grip: Grip) -> Tail {
+  var motions = List<Motion>(), coast = bounce(scene, center, impact, grip)
+  loop {
+    motions.append(coast.frames(frame_count(scene, coast)))
+    :hits(next) = coast.ending else return Tail { motions, comes_to_rest: coast.ending is :rests }
+    coast = bounce(scene, coast.end().center, next, grip)
+  }
+}
+
+// This mostly rounds up, since a move that's played too fast looks as if it had been pushed.
+fn frame_count(scene: Scene, coast: Coast) -> Int {
+  frames = (coast.seconds() * F64(scene.fps) - 0.25).ceil()
+  max(frames.to_int() else panic("a coast's time is finite"), 1)
+}
+
+// A hop onto the same slope is nudged higher or lower, so that it really takes a whole number of
+// frames. Any other move keeps its path, and `frame_count` nudges its timing instead.
+fn bounce(scene: Scene, center: Vector, impact: Impact, grip: Grip) -> Coast {
+  restitution = scene.ball.liveliness.sqrt()
+  rebound = impact.speed() * restitution
+  glide = skid(impact, grip.skid * (1.0 - restitution))
+  natural = Coast.follow(scene, center, glide + lift(impact, rebound), grip.friction)
+  :hits(next) = natural.ending else return natural
+  if natural.has_roll() or next.normal.dot(impact.normal) < 0.999 { return natural }
+
+  offset = natural.end().center - center
+  nudged = whole_frame_rebound(scene, impact, offset, natural.seconds())
+  Coast.follow(scene, center, glide + lift(impact, nudged), grip.friction)
+}
+
+// A hop that would be too faint to get a contact frame is left out, and the ball rolls instead.
+fn lift(impact: Impact, rebound: F64) -> Vector {
+  is_faint_hop = impact.normal.y > 0.5 and rebound < least_hop_speed
+  if is_faint_hop { Vector.zero() } else { impact.normal * rebound }
+}
+
+// A glancing blow takes less off the glide than a square one.
+fn skid(impact: Impact, drag: F64) -> Vector {
+  impact.glide_slowed_by(min(impact.glide().length() * drag / (1.0 + drag), impact.speed() / 2.0))
+}
+
+// The speed off the surface that covers `offset` in the whole number of frames nearest to
+// `seconds`, or in fewer if the bounce wouldn't then lose enough. It's 0 once that leaves no frame
+// in the air.
+fn whole_frame_rebound(scene: Scene, impact: Impact, offset: Vector, seconds: F64) -> F64 {
+  var frames = (seconds * F64(scene.fps)).round()
+  while frames >= 2.0 {
+    arc = Arc { from: Vector.zero(), to: offset, seconds: frames / F64(scene.fps) }
+    rebound = arc.launch().dot(impact.normal)
+    if rebound <= 0.0 { break }
+    if rebound <= impact.top_rebound(scene.ball.liveliness) { return rebound }
+    frames -= 1.0
+  }
+
+  0.0
+}

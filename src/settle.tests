@@ -1,0 +1,57 @@
+import vectors { vec2 }
+import ./scene_file
+
+// The ball comes down at x = 0 from a bounce that lasted one second.
+fn settled(lines: Str, sideways: F64 = 100.0) -> Tail {
+  impact = Impact { velocity: vec2(sideways, -490.5), normal: vec2(0.0, 1.0) }
+  settle(scene_file.parse("{lines}\nland 0 0"), vec2(0.0, 12.0), impact)
+}
+
+fn hop_lengths(tail: Tail) -> List<Int> {
+  var lengths = List<Int>(), previous = -1
+  for at, motion in tail.motions {
+    if motion.touch is not :impact(_) { continue }
+    lengths.push(at - previous)
+    previous = at
+  }
+
+  lengths
+}
+
+expect hop_lengths(settled("floor -99 0 900 0\nball 0.25")).first_items(3) == [12, 6, 3]
+
+test "on a level floor each hop is shorter than the last, and then the ball rolls to a stop" {
+  tail = settled("floor -99 0 9000 0\nball {each(0.0, 0.15, 0.65, 0.99)}\nfps {each(8, 24, 60)}")
+  lengths = hop_lengths(tail)
+  for at in 1..lengths.size { expect 2 <= lengths[at] < lengths[at - 1] }
+
+  roll = tail.motions[lengths.sum()..]
+  expect roll.all(motion => motion.touch is :roll(_) and (motion.center.y - 12.0).abs() < 1e-6)
+  expect roll[roll.size - 1].center.x > roll[0].center.x + 12.0
+  expect tail.comes_to_rest and roll[roll.size - 1].velocity.length() == 0.0
+}
+
+test "a hop's sideways spacing is even, and no wider than the last hop's" {
+  motions = settled("floor -99 0 900 0").motions
+  for at in 2..motions.size {
+    step = motions[at].center.x - motions[at - 1].center.x
+    expect 0.0 <= step <= (motions[at - 1].center.x - motions[at - 2].center.x) * 1.001
+  }
+}
+
+test "the ball comes back off a wall" {
+  tail = settled("floor -900 0 60 0\nwall 60 0 60 200")
+  expect tail.motions.count(motion => motion.touch is :impact(normal) and normal.x < -0.999999) == 1
+  expect tail.comes_to_rest and tail.motions.all(motion => motion.center.x <= 48.001)
+}
+
+test "a short floor grips harder, but can't hold a ball that's already past its end" {
+  expect settled("floor -99 0 900 0").motions.any(motion => motion.center.x > 200.0)
+  expect settled("floor -99 0 200 0").comes_to_rest
+  expect not settled("floor -99 0 10 0").comes_to_rest
+}
+
+test "a ball settles in a V, and balances on a post" {
+  expect settled("floor -99 0 20 0 80 -200 140 300").comes_to_rest
+  expect settled("wall 0 -50 0 0", sideways: 0.0).comes_to_rest
+}
