@@ -2,6 +2,7 @@
 import cli
 import io
 import system
+import ./animation
 import ./lesson
 import ./report
 import ./scene { Scene }
@@ -9,14 +10,16 @@ import ./scene_file
 
 // Works out a bouncing ball from the spots that it must hit.
 data Options {
-  scene: cli.File,  // the floors, walls and landings
+  scene: cli.File,   // the floors, walls and landings
+  folder: cli.File,  // where to save the pictures
 }
 
-Options is cli.Cli { scene as "SCENE" }
+Options is cli.Cli { scene as "SCENE", folder as "FOLDER" }
 
 table Trouble  | exit_code: u8 {
   out_of_reach | 1
   bad_input    | 2
+  not_saved    | 3
 }
 
 data Failure { trouble: Trouble, message: Text }
@@ -29,6 +32,22 @@ fn read_scene(file: cli.File) -> Scene {
   }
 }
 
+fn save(options: Options, pictures: [(Str, Text)]) {
+  folder = options.folder.path()
+  {
+    io.make_folders(folder)
+    for (name, _) in pictures {
+      if io.is_same_file(options.scene.path(), "{folder}/{name}") {
+        fail Failure { trouble: :not_saved, message: "{name} would replace the scene" }
+      }
+    }
+
+    for (name, picture) in pictures { io.save("{folder}/{name}", picture) }
+  } catch io.Error(e) {
+    fail Failure { trouble: :not_saved, message: "{e}" }
+  }
+}
+
 fn run(options: Options) {
   scene = read_scene(options.scene)
   start = scene.start else fail Failure { trouble: :bad_input, message: "the scene has no `start`" }
@@ -37,6 +56,7 @@ fn run(options: Options) {
     fail Failure { trouble: :out_of_reach, message: "{place}: {report.out_of_reach(miss)}" }
   }
 
+  save(options, [("animation.svg", animation.draw(scene, worked))])
   Console.print(report.summary(scene, worked))
 }
 

@@ -1,5 +1,5 @@
 // These tests run the real main on a simulated machine.
-import server/scenarios { CommandResult, run_command }
+import server/scenarios { CommandResult, read_file, write_file, run_command }
 
 const plain = "floor 0 0 600 0\nstart 20 162\nland 100\nland 220\n"
 
@@ -13,7 +13,7 @@ fn refusal(exit_code: u8, message: Str) -> CommandResult {
 
 test "prints the frame of each landing" with scenarios {
   with_scene(plain, () => {
-    expect run_command("a.scene") == CommandResult {
+    expect run_command("a.scene out") == CommandResult {
       stdout: """
         Bouncing ball: 134 frames at 24 fps (5.6 s)
         landing 1: frame 14
@@ -28,13 +28,62 @@ test "prints the frame of each landing" with scenarios {
 test "a landing that's out of reach exits with 1" with scenarios {
   with_scene(plain + "land 590", () => {
     why = "the ball hasn't enough bounce left to get there"
-    expect run_command("a.scene") == refusal(1, "a.scene:5: landing 3 is out of reach: {why}")
+    expect run_command("a.scene out") == refusal(1, "a.scene:5: landing 3 is out of reach: {why}")
+    expect read_file("out/animation.svg") is none
   })
 }
 
 test "a missing file or a mistake in the scene exits with 2" with scenarios {
   with_scene(plain + "land 900", () => {
-    expect run_command("b.scene") == refusal(2, "\"b.scene\": no such file or folder")
-    expect run_command("a.scene") == refusal(2, "a.scene:5: this mark isn't on a floor or a wall")
+    expect run_command("b.scene out") == refusal(2, "\"b.scene\": no such file or folder")
+    expect run_command("a.scene out")
+      == refusal(2, "a.scene:5: this mark isn't on a floor or a wall")
+  })
+}
+
+fn picture(name: Str) -> Text { read_file("out/{name}") else panic("{name} wasn't saved") }
+
+// Each value of an attribute, in order.
+fn attributes(svg: Str, name: Str) -> List<Text> {
+  svg.split_text(" {name}=\"").list()[1..].map(rest => copy rest.cut('"').0)
+}
+
+fn number(text: Str) -> F64 { text.to_float() else panic("{text} isn't a number") }
+
+test "the animation shows one frame at a time, with no gaps" with scenarios {
+  with_scene(plain, () => {
+    expect run_command("a.scene out").exit_code == 0
+    times = attributes(picture("animation.svg"), "keyTimes").map(all => all.split(';').map(number))
+    expect times.size == 134 and times[0][1] == 0.0 and times[133][2] == 1.0
+    for at in 1..times.size { expect times[at - 1][2] == times[at][1] < times[at][2] }
+  })
+}
+
+test "every ball in the animation has the same area" with scenarios {
+  with_scene(plain, () => {
+    expect run_command("a.scene out").exit_code == 0
+    svg = picture("animation.svg")
+    (widths, heights) = (attributes(svg, "rx").map(number), attributes(svg, "ry").map(number))
+    expect widths.size == 134 and widths[13] < 0.4 * heights[13]
+    for at, width in widths {
+      expect (width * heights[at] / (widths[0] * heights[0]) - 1.0).abs() < 1e-4
+    }
+  })
+}
+
+test "a title can't break the picture" with scenarios {
+  with_scene(plain + "title <b> & co", () => {
+    expect run_command("a.scene out").exit_code == 0
+    expect picture("animation.svg").count("&lt;b&gt; &amp; co") == 2
+  })
+}
+
+test "a picture that can't be saved exits with 3, and never replaces the scene" with scenarios {
+  with_scene(plain, () => {
+    expect run_command("a.scene a.scene").exit_code == 3
+
+    write_file("animation.svg", plain)
+    expect run_command("animation.svg .") == refusal(3, "animation.svg would replace the scene")
+    expect read_file("animation.svg") == plain
   })
 }

@@ -19,10 +19,11 @@ expect_text() {
 }
 
 printf 'floor 0 0 600 0\nstart 20 162\nland 100\n' > plain.scene
-expect_exit 0 "$PROGRAM" plain.scene
+expect_exit 0 "$PROGRAM" plain.scene pictures
+expect_text pictures/animation.svg '<animate'
 expect_text out 'Bouncing ball'
 
-expect_exit 2 "$PROGRAM" missing
+expect_exit 2 "$PROGRAM" missing pictures
 expect_text err 'no such file or folder'
 
 expect_exit 0 "$PROGRAM" --help

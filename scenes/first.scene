@@ -1,0 +1,7 @@
+title The first lesson
+ball rubber
+floor 0 0 600 0
+start 20 162
+land 100
+land 220
+land 312
