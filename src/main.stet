@@ -7,6 +7,7 @@ import ./lesson
 import ./report
 import ./scene { Scene }
 import ./scene_file
+import ./sheet
 
 // Works out a bouncing ball from the spots that it must hit.
 data Options {
@@ -56,7 +57,10 @@ fn run(options: Options) {
     fail Failure { trouble: :out_of_reach, message: "{place}: {report.out_of_reach(miss)}" }
   }
 
-  save(options, [("animation.svg", animation.draw(scene, worked))])
+  save(options, [
+    ("animation.svg", animation.draw(scene, worked)),
+    ("sheet.svg", sheet.draw(scene, worked)),
+  ])
   Console.print(report.summary(scene, worked))
 }
 

@@ -71,6 +71,25 @@ test "every ball in the animation has the same area" with scenarios {
   })
 }
 
+// Each drawing of the ball: the line that places it, and the line that gives its size.
+fn balls(svg: Str) -> List<Text> {
+  lines = svg.lines()
+  var found = List<Text>()
+  for at, line in lines {
+    if line.starts_with("<ellipse") { found.push(attributes(lines[at - 1], "transform")[0] + line) }
+  }
+
+  found
+}
+
+test "the sheet has each pose of the animation once" with scenarios {
+  with_scene(plain, () => {
+    expect run_command("a.scene out").exit_code == 0
+    overlaid = balls(picture("sheet.svg"))
+    expect overlaid.size == 134 and overlaid.sorted() == balls(picture("animation.svg")).sorted()
+  })
+}
+
 test "a title can't break the picture" with scenarios {
   with_scene(plain + "title <b> & co", () => {
     expect run_command("a.scene out").exit_code == 0

@@ -65,12 +65,22 @@ pub fn ringed(number: Int, center: Vector, class: Str) -> Html {
 
 // The floors and walls, with each landing's number behind its mark.
 pub fn Stage.scenery(self, scene: Scene, lesson: Lesson) -> Html {
-  var parts = scene.surfaces.map(surface => @surface(surface))
+  var parts = scene.surfaces.map(surface => @surface(surface)), tags = List<Vector>()
   for index, landing in scene.landings {
     spot = @place(landing.point)
-    tag = spot - flipped(lesson.hops[index].normal) * 24.0
-    parts.push("<path class='pin' d='M{xy(spot)} L{xy(tag)}'/>{ringed(index + 1, tag, "mark")}")
+    behind = -flipped(lesson.hops[index].normal)
+
+    // The numbers of marks on one spot line up side by side.
+    var tag = spot + behind * 24.0
+    for other in tags {
+      if (other - tag).length() < 22.0 { tag = other - behind.perpendicular() * 23.0 }
+    }
+
+    tags.push(tag)
+    parts.push("<path class='pin' d='M{xy(spot)} L{xy(tag)}'/>")
   }
+
+  for index, tag in tags { parts.push(ringed(index + 1, tag, "mark")) }
 
   Html.join(parts)
 }
@@ -87,6 +97,16 @@ fn Stage.surface(self, surface: Surface) -> Html {
   }
 
   "<path class='hatch' d='{hatching}'/><path class='scenery' d='M{xy(from)} L{xy(to)}'/>\n"
+}
+
+// A thin line through the ball's centers, with a dot for each frame.
+pub fn Stage.path_of_action(self, frames: [Frame]) -> Html {
+  points = frames.map(frame => xy(@place(frame.pose.center)))
+  "<path class='action' d='M{points.join("L")}'/><path class='dots' d='M{points.join("h0M")}h0'/>\n"
+}
+
+pub fn key_class(frame: Frame) -> Text {
+  if frame.motion.touch is :impact(_) { "contact" } else { "key" }
 }
 
 // The ball has a band around it, which shows how it spins.

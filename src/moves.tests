@@ -1,0 +1,18 @@
+import vectors { vec2 }
+import ./lesson
+import ./scene_file
+
+fn moves_of(text: Str) -> List<Move> {
+  moves_in(lesson.work_out(scene_file.parse(text), vec2(0.0, 134.625)).frames)
+}
+
+test "the keys are the contacts and the tops of the arcs" {
+  moves = moves_of("floor 0 0 900 0\nball 0.25\nland 60\nland 120\nland 150")
+  expect keys_of(moves).first_items(6) == [0, 12, 18, 24, 27, 30]
+  expect moves.find_where(move => move.is_roll) == moves.size - 1
+}
+
+test "rolling off a table begins a new move" {
+  moves = moves_of("floor 0 0 80 0\nfloor 0 -70 900 -70\nball 0\nland 60")
+  expect moves.map(move => move.is_roll) == [false, true, false, true]
+}

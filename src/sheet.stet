@@ -1,0 +1,50 @@
+// The sheet of all poses overlaid, with the key drawings picked out and numbered.
+import markup
+import vectors { vec2 }
+import ./geometry { Vector }
+import ./lesson { Frame, Lesson }
+import ./moves { keys_of, moves_in }
+import ./scene { Scene }
+import ./stage { Stage, flipped, key_class, page, ringed }
+
+const legend: Html = """
+  <g transform="translate(720 76)">
+  <g class="mark"><circle cy="-4" r="7"/></g><text x="12">landing</text>
+  <g class="contact"><circle cx="85" cy="-4" r="7"/></g><text x="97">contact frame</text>
+  <g class="key"><circle cx="210" cy="-4" r="7"/></g><text x="222">other key frame</text>
+  <g class="inbetween"><circle cx="345" cy="-4" r="7"/></g><text x="357">in-between</text>
+  </g>
+
+  """
+
+pub fn draw(scene: Scene, lesson: Lesson) -> Text {
+  frames = lesson.frames
+  stage = Stage(scene, frames)
+  moves = moves_in(frames)
+  keys = Set.of(keys_of(moves))
+
+  var body: Html = "{legend}{stage.path_of_action(frames)}"
+  for at, frame in frames {
+    if not keys.has(at) { body.add(stage.ball(frame, "inbetween")) }
+  }
+
+  for at in keys { body.add(stage.ball(frames[at], key_class(frames[at]))) }
+  body.add(stage.scenery(scene, lesson))
+  body.add(frame_numbers(stage, frames, keys.keys()))
+  page(scene, lesson, stage.bottom, body)
+}
+
+// Where the last small hops crowd together, a number that would cover another is left out.
+fn frame_numbers(stage: Stage, frames: [Frame], keys: [Int]) -> Html {
+  var numbers = List<Html>(), taken = List<Vector>()
+  for at in keys {
+    frame = frames[at]
+    away = if frame.motion.touch is :impact(normal) { normal } else { vec2(0.0, 1.0) }
+    spot = stage.place(frame.pose.center + away * frame.pose.shape.radius) + flipped(away) * 15.0
+    if taken.any(other => (other - spot).length() < 23.0) { continue }
+    taken.push(spot)
+    numbers.push(ringed(at + 1, spot, key_class(frame)))
+  }
+
+  Html.join(numbers)
+}
