@@ -1,6 +1,7 @@
-// The sheet of all poses overlaid, with the key drawings picked out and numbered.
+// The sheet of all poses overlaid, with the key drawings numbered and the spacing charts below.
 import markup
 import vectors { vec2 }
+import ./chart
 import ./geometry { Vector }
 import ./lesson { Frame, Lesson }
 import ./moves { keys_of, moves_in }
@@ -31,7 +32,8 @@ pub fn draw(scene: Scene, lesson: Lesson) -> Text {
   for at in keys { body.add(stage.ball(frames[at], key_class(frames[at]))) }
   body.add(stage.scenery(scene, lesson))
   body.add(frame_numbers(stage, frames, keys.keys()))
-  page(scene, lesson, stage.bottom, body)
+  body.add(chart.draw_all(frames, moves, stage.bottom))
+  page(scene, lesson, stage.bottom + chart.height(moves), body)
 }
 
 // Where the last small hops crowd together, a number that would cover another is left out.

@@ -22,5 +22,10 @@ path { fill: none; stroke-linecap: round; stroke-linejoin: round }
 .ring.key circle { fill: #fff; stroke: #c98f14; stroke-width: 1.6 }
 .ring.contact circle { fill: #fff; stroke: #e4572e; stroke-width: 1.6 }
 .key text, .contact text { fill: #2f2b27; font-size: 10px }
+.heading { font: bold 19px Georgia, serif; fill: #2f2b27 }
+.caption { fill: #2f2b27 }
+.ruler { stroke: #2f2b27; stroke-width: 1.2 }
+.steps { stroke: #4f8fc9 }
+.tick { font-size: 10px; text-anchor: middle }
 .counter { font-size: 18px; text-anchor: end }
 </style>
