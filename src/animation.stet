@@ -7,7 +7,8 @@ import ./stage { Stage, margin, page, page_width, px }
 
 pub fn draw(scene: Scene, lesson: Lesson) -> Text {
   stage = Stage(scene, lesson.frames)
-  var body = stage.scenery(scene, lesson)
+  var body: Html = "<g class='guide'>{stage.path_of_action(lesson.frames)}</g>"
+  body.add(stage.scenery(scene, lesson))
   for at, frame in lesson.frames {
     body.add("""
       <g display="none">{turn_to_show(at, lesson.frames.size, scene.fps)}

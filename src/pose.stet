@@ -33,7 +33,7 @@ pub fn Pose.of(scene: Scene, motion: Motion) -> Pose {
 
 // Stretch goes by vertical speed, so that the ball is round at the top of each arc.
 fn wanted_stretch(ball: Ball, motion: Motion) -> F64 {
-  give = 0.1 + 1.8 * ball.liveliness
+  give = 0.1 + 1.5 * ball.liveliness
   match motion.touch {
     :air => 1.0 + 0.6 * give * level_off((motion.velocity.y / brisk_speed).powi(2))
     :impact(normal) => {

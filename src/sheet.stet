@@ -29,11 +29,18 @@ pub fn draw(scene: Scene, lesson: Lesson) -> Text {
     if not keys.has(at) { body.add(stage.ball(frame, "inbetween")) }
   }
 
-  for at in keys { body.add(stage.ball(frames[at], key_class(frames[at]))) }
+  // The dying hops pile up, so they're drawn faintly, and under the keys that come before them.
+  last_landing =
+    frames.find_last_where(frame => frame.landing is not none) else panic("a lesson has a landing")
+  for at in reverse keys.keys() {
+    weight = if last_landing < at < frames.size - 1 { " faint" } else { "" }
+    body.add(stage.ball(frames[at], key_class(frames[at]) + weight))
+  }
+
   body.add(stage.scenery(scene, lesson))
   body.add(frame_numbers(stage, frames, keys.keys()))
   body.add(chart.draw_all(frames, moves, stage.bottom))
-  page(scene, lesson, stage.bottom + chart.height(moves), body)
+  page(scene, lesson, stage.bottom + chart.height(moves), body, scrolls: true)
 }
 
 // Where the last small hops crowd together, a number that would cover another is left out.

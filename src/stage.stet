@@ -41,10 +41,13 @@ pub fn flipped(direction: Vector) -> Vector { vec2(direction.x, -direction.y) }
 pub fn px(length: F64) -> Text { length.to_fixed(1) }
 pub fn xy(point: Vector) -> Text { "{px(point.x)} {px(point.y)}" }
 
-pub fn page(scene: Scene, lesson: Lesson, height: F64, body: Html) -> Text {
+// A page shrinks to fit its window, unless it scrolls.
+pub fn page(scene: Scene, lesson: Lesson, height: F64, body: Html, scrolls: Bool = false) -> Text {
+  size: (Text, Text) = if scrolls { (px(page_width), px(height)) } else { ("100%", "100%") }
   share = (scene.ball.liveliness * 100.0).to_fixed(0)
   document: Html = """
-    <svg xmlns="http://www.w3.org/2000/svg" viewBox="0 0 {px(page_width)} {px(height)}">
+    <svg xmlns="http://www.w3.org/2000/svg" width="{size.0}" height="{size.1}"
+     viewBox="0 0 {px(page_width)} {px(height)}">
     <title>{scene.title}</title>
     {style}<rect class="paper" width="100%" height="100%"/>
     <text class="title" x="{px(margin)}" y="52">{scene.title}</text>

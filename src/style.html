@@ -13,12 +13,14 @@ path { fill: none; stroke-linecap: round; stroke-linejoin: round }
 .ball path { fill: #ffe9b8 }
 .action { stroke: #8d8678; stroke-width: .7 }
 .dots { stroke: #55647a; stroke-width: 3 }
-.inbetween > * { fill: #4f8fc9; fill-opacity: .06; stroke: #4f8fc9; stroke-opacity: .65; stroke-width: .8 }
-.inbetween path { fill-opacity: .14; stroke: none }
+.inbetween > * { fill: #4f8fc9; fill-opacity: .04; stroke: #3f7fba; stroke-opacity: .8; stroke-width: .8 }
+.inbetween path { display: none }
 .key circle, .key ellipse { fill: #f6c35b; stroke: #2f2b27; stroke-width: 1.2 }
 .contact circle, .contact ellipse { fill: #e4572e; stroke: #2f2b27; stroke-width: 1.2 }
 .key ellipse, .contact ellipse { fill-opacity: .8 }
 .key path, .contact path { fill: #fff6e0 }
+.faint ellipse { fill-opacity: .3; stroke-opacity: .55; stroke-width: .8 }
+.faint path { fill: none }
 .ring.key circle { fill: #fff; stroke: #c98f14; stroke-width: 1.6 }
 .ring.contact circle { fill: #fff; stroke: #e4572e; stroke-width: 1.6 }
 .key text, .contact text { fill: #2f2b27; font-size: 10px }
@@ -27,5 +29,6 @@ path { fill: none; stroke-linecap: round; stroke-linejoin: round }
 .ruler { stroke: #2f2b27; stroke-width: 1.2 }
 .steps { stroke: #4f8fc9 }
 .tick { font-size: 10px; text-anchor: middle }
+.guide { opacity: .35 }
 .counter { font-size: 18px; text-anchor: end }
 </style>
