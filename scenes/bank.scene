@@ -3,7 +3,7 @@ ball superball
 radius 7
 start 20 200
 
-floor -120,0 300,0
+floor -260,0 300,0
 floor 40,75 150,75   # the table
 wall 300,0 300,220
 

@@ -1,6 +1,6 @@
 title The first lesson
 ball rubber
-floor 0 0 600 0
+floor 0 0 760 0
 start 20 162
 land 100
 land 220

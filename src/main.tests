@@ -2,6 +2,7 @@
 import server/scenarios { CommandResult, read_file, write_file, run_command }
 
 const plain = "floor 0 0 600 0\nstart 20 162\nland 100\nland 220\n"
+const plain_frames = 161
 
 fn with_scene(text: Str, steps: fn()) {
   scenarios.run(main, autostart: false, files: [("a.scene", text)], steps)
@@ -15,10 +16,10 @@ test "prints the frame of each landing" with scenarios {
   with_scene(plain, () => {
     expect run_command("a.scene out") == CommandResult {
       stdout: """
-        Bouncing ball: 134 frames at 24 fps (5.6 s)
+        Bouncing ball: 161 frames at 24 fps (6.7 s)
         landing 1: frame 14
         landing 2: frame 35
-        the ball comes to rest at x = 515
+        the ball comes to rest at x = 586
 
         """,
     }
@@ -54,7 +55,7 @@ test "the animation shows one frame at a time, with no gaps" with scenarios {
   with_scene(plain, () => {
     expect run_command("a.scene out").exit_code == 0
     times = attributes(picture("animation.svg"), "keyTimes").map(all => all.split(';').map(number))
-    expect times.size == 134 and times[0][1] == 0.0 and times[133][2] == 1.0
+    expect times.size == plain_frames and times[0][1] == 0.0 and times[plain_frames - 1][2] == 1.0
     for at in 1..times.size { expect times[at - 1][2] == times[at][1] < times[at][2] }
   })
 }
@@ -64,7 +65,7 @@ test "every ball in the animation has the same area" with scenarios {
     expect run_command("a.scene out").exit_code == 0
     svg = picture("animation.svg")
     (widths, heights) = (attributes(svg, "rx").map(number), attributes(svg, "ry").map(number))
-    expect widths.size == 134 and widths[13] < 0.4 * heights[13]
+    expect widths.size == plain_frames and widths[13] < 0.4 * heights[13]
     for at, width in widths {
       expect (width * heights[at] / (widths[0] * heights[0]) - 1.0).abs() < 1e-4
     }
@@ -86,7 +87,8 @@ test "the sheet has each pose of the animation once" with scenarios {
   with_scene(plain, () => {
     expect run_command("a.scene out").exit_code == 0
     overlaid = balls(picture("sheet.svg"))
-    expect overlaid.size == 134 and overlaid.sorted() == balls(picture("animation.svg")).sorted()
+    expect overlaid.size == plain_frames
+      and overlaid.sorted() == balls(picture("animation.svg")).sorted()
   })
 }
 

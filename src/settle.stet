@@ -9,13 +9,15 @@ import ./scene { Scene }
 // The frames that follow the last marked contact.
 pub data Tail { motions: List<Motion>, comes_to_rest: Bool }
 
-// `skid` says how much sideways speed a bounce takes, and `friction` how much a roll drags.
-table Grip | skid: F64 | friction: F64 {
-  boards   | 0.35      | 0.05
-  asphalt  | 0.7       | 0.08
-  carpet   | 1.2       | 0.12
-  grass    | 2.0       | 0.2
-  sand     | 4.0       | 0.3
+// `skid` says how much sideways speed a bounce takes, of what the ball has over `roll_speed`, which
+// is saved for the roll. `friction` says how much the roll drags.
+table Grip | skid: F64 | roll_speed: F64 | friction: F64 {
+  boards   | 0.6       | 70.0            | 0.04
+  asphalt  | 1.2       | 55.0            | 0.04
+  carpet   | 2.5       | 42.0            | 0.04
+  grass    | 5.0       | 28.0            | 0.04
+  sand     | 10.0      | 14.0            | 0.04
+  mud      | 20.0      | 0.0             | 0.3
 }
 
 // Uses the least grip that keeps the ball in the scene. If none does, it falls out naturally.
@@ -48,7 +50,7 @@ fn frame_count(scene: Scene, coast: Coast) -> Int {
 fn bounce(scene: Scene, center: Vector, impact: Impact, grip: Grip) -> Coast {
   restitution = scene.ball.liveliness.sqrt()
   rebound = impact.speed() * restitution
-  glide = skid(impact, grip.skid * (1.0 - restitution))
+  glide = skid(impact, grip, restitution)
   natural = Coast.follow(scene, center, glide + lift(impact, rebound), grip.friction)
   :hits(next) = natural.ending else return natural
   if natural.has_roll() or next.normal.dot(impact.normal) < 0.999 { return natural }
@@ -65,8 +67,10 @@ fn lift(impact: Impact, rebound: F64) -> Vector {
 }
 
 // A glancing blow takes less off the glide than a square one.
-fn skid(impact: Impact, drag: F64) -> Vector {
-  impact.glide_slowed_by(min(impact.glide().length() * drag / (1.0 + drag), impact.speed() / 2.0))
+fn skid(impact: Impact, grip: Grip, restitution: F64) -> Vector {
+  drag = grip.skid * (1.0 - restitution)
+  spare = max(impact.glide().length() - grip.roll_speed, 0.0)
+  impact.glide_slowed_by(min(spare * drag / (1.0 + drag), impact.speed() / 2.0))
 }
 
 // The speed off the surface that covers `offset` in the whole number of frames nearest to
