@@ -1,7 +1,6 @@
 title The first lesson
 ball rubber
 floor 0 0 760 0
-start 20 162
 land 100
 land 220
 land 312

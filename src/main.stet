@@ -4,6 +4,7 @@ import io
 import system
 import ./animation
 import ./lesson
+import ./opening
 import ./report
 import ./scene { Scene }
 import ./scene_file
@@ -51,7 +52,11 @@ fn save(options: Options, pictures: [(Str, Text)]) {
 
 fn run(options: Options) {
   scene = read_scene(options.scene)
-  start = scene.start else fail Failure { trouble: :bad_input, message: "the scene has no `start`" }
+  start = opening.choose_start(scene) else {
+    message = "{options.scene.text()}: found no room for the ball to start: add a `start` line"
+    fail Failure { trouble: :bad_input, message }
+  }
+
   worked = lesson.work_out(scene, start) catch miss {
     place = "{options.scene.text()}:{scene.landings[miss.landing].line}"
     fail Failure { trouble: :out_of_reach, message: "{place}: {report.out_of_reach(miss)}" }

@@ -1,0 +1,53 @@
+// Chooses where the ball starts, if the teacher didn't say.
+import vectors { vec2 }
+import ./geometry { Vector }
+import ./route
+import ./scene { Scene }
+
+// Of a few likely places, the first from which the ball gets furthest through the landings. It's
+// none if they're all inside scenery.
+pub fn choose_start(scene: Scene) -> Vector? {
+  if scene.start is not none { return scene.start }
+  free = likely_starts(scene).filter(start => scene.obstacle_at(start) is none)
+  free.min_by(start => shortfall(scene, start))
+}
+
+// How many landings the ball misses, and whether it has to be tossed over something to begin.
+fn shortfall(scene: Scene, start: Vector) -> (Int, Bool) {
+  hops = route.solve(scene, start) catch miss { return (scene.landings.size - miss.landing, false) }
+  (0, hops[0].raised is not none)
+}
+
+fn likely_starts(scene: Scene) -> List<Vector> {
+  var height = 12.0 * scene.ball.radius
+  for at in 1..scene.landings.size {
+    height = max(height, (scene.landings[at].point - scene.landings[at - 1].point).length())
+  }
+
+  var starts = List<Vector>()
+  for run_share in [1.0, 0.3, 0.0, -1.0] {
+    for height_share in [1.0, 1.5, 2.5, 4.0, 0.6, 0.3, 0.1] {
+      offset = vec2(run_up(scene) * run_share, scene.ball.radius + height * height_share)
+      starts.push(scene.landings[0].point + offset)
+    }
+  }
+
+  starts
+}
+
+// How far to the right of the first landing to start, so that the ball's sideways speed carries on
+// into its second arc. With no second landing, it heads for the middle of the scene.
+fn run_up(scene: Scene) -> F64 {
+  first = scene.landings[0]
+  bounds = scene.bounds()
+  inward = if first.point.x <= (bounds.low.x + bounds.high.x) / 2.0 { 1.0 } else { -1.0 }
+  var onward = inward * 6.0 * scene.ball.radius
+  if scene.landings.get(1) is some(second) {
+    // A bounce lasts this many times as long as the fall before it. A dead ball's counts as short.
+    time_ratio = max(2.0 * scene.ball.liveliness.sqrt(), 0.5)
+    onward = (second.point.x - first.point.x) / time_ratio
+  }
+
+  // A wall sends the ball back the way that it came.
+  if first.surface.is_ground() { -onward } else { onward }
+}

@@ -1,0 +1,23 @@
+import ./scene_file
+
+fn hops_of(lines: Str) -> List<route.Hop> {
+  scene = scene_file.parse("floor 0 0 900 0\n{lines}")
+  route.solve(scene, choose_start(scene) else panic("these scenes have room to start"))
+}
+
+expect hops_of("start 7 80\nland 100")[0].arc.from == vec2(7.0, 80.0)
+
+test "the ball keeps its sideways speed through the first bounce" {
+  hops = hops_of("land 400\nland {each(280, 400, 520)}")
+  expect (hops[0].arc.arrival().x - hops[1].arc.launch().x).abs() < 5.0
+}
+
+test "the ball starts higher if a later landing needs it" {
+  expect hops_of("land 100\nland 220")[0].arc.from.y == 156.0
+  expect hops_of("land 100\nland 220\nwall 160 0 160 150")[0].arc.from.y == 228.0
+}
+
+test "the ball starts inside a room" {
+  expect hops_of("wall 0 0 0 100 900 100 900 0\nland 30\nland 100")[0].arc.from.y < 100.0
+  expect hops_of("wall 900 0 900 300\nland 900 50")[0].arc.from.x < 900.0
+}
