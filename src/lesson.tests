@@ -1,4 +1,8 @@
+import math { tau }
+import random
 import vectors { vec2 }
+import ./geometry { Segment }
+import ./opening
 import ./scene_file
 
 fn frames_of(lines: Str) -> List<Frame> {
@@ -21,4 +25,99 @@ test "a fall is spaced by the odd numbers" {
 test "a ball that bounces to the right spins clockwise" {
   frames = frames_of("land 60\nland 150")
   expect frames[12].turn == 0.0 and (frames[18].turn + 2.5).abs() < 1e-9
+}
+
+// Uneven ground with a few stray walls, in the open or in a room, and marks that wander across it.
+fn random_scene(seed: Int) -> Text {
+  var rng = random.new(seed)
+  var text = "ball 0.{rng.below(96).zero_pad(2)}\nradius {2 + rng.below(20)}\n"
+  text.add("fps {[8, 12, 24, 30][rng.below(4)]}\nfloor")
+  roughness = [1, 20, 150][rng.below(3)]
+  for x in 0..=600 by 100 { text.add(" {x} {rng.below(roughness)}") }
+  for _ in 0..rng.below(4) {
+    (x, y) = (rng.below(600), rng.below(120))
+    text.add("\nwall {x} {y} {x + 40 * (rng.below(5) - 2)} {y + 1 + rng.below(70)}")
+  }
+
+  var x = 100 + rng.below(100)
+  for _ in 0..1 + rng.below(4) {
+    text.add("\nland {x}")
+    x += rng.below(150) - 30
+  }
+
+  if rng.below(2) == 0 {
+    text.add("\nwall 0 0 0 500 600 500 600 0")
+    if x > 400 { text.add("\nland 600 {rng.below(200)}") }
+  }
+
+  text
+}
+
+// A polygon that follows the drawn outline.
+fn outline(pose: Pose) -> List<Segment> {
+  points = List.filled_by(25, at => {
+    angle = tau * F64(at) / 24.0
+    pose.center
+      + vec2(angle.cos() * pose.shape.along, angle.sin() * pose.shape.across).rotate(pose.axis)
+  })
+
+  List.filled_by(24, at => Segment { from: points[at], to: points[at + 1] })
+}
+
+fn check_poses(scene: Scene, frames: [Frame]) {
+  radius = scene.ball.radius
+  round_area = 12.0 * (tau / 24.0).sin() * radius * radius
+  for frame in frames {
+    (edges, center) = (outline(frame.pose), frame.pose.center)
+    var area = 0.0
+    for edge in edges {
+      area += (edge.from - center).cross(edge.to - center) / 2.0
+
+      // The ball may touch scenery, so this looks half a percent inside its outline.
+      inner = Segment { from: center.mix(edge.from, 0.995), to: center.mix(edge.to, 0.995) }
+      expect scene.surfaces.all(surface => surface.segment.gap(inner) > 0.0)
+    }
+
+    expect (area / round_area - 1.0).abs() < 1e-9
+    if frame.landing is some(index) {
+      expect edges.any(edge => (edge.from - scene.landings[index].point).length() < 1e-6)
+    }
+  }
+}
+
+// Energy is measured as the height that the ball could reach.
+fn check_energy(frames: [Frame]) {
+  var last_energy = F64.infinity()
+  for frame in frames {
+    motion = frame.motion
+    if motion.touch is not :impact(_) { continue }
+    energy = motion.center.y + motion.velocity.length_squared() / (2.0 * 981.0)
+    expect energy <= last_energy
+    last_energy = energy
+  }
+}
+
+// Returns false if a landing is out of reach.
+fn check_rules(text: Str) -> Bool {
+  scene = scene_file.parse(text)
+  start = opening.choose_start(scene) else panic("these scenes have room to start")
+  lesson = work_out(scene, start) catch _ { return false }
+  expect lesson.frames.filter_map(frame => frame.landing)
+    == List.filled_by(scene.landings.size, at => at)
+  check_poses(scene, lesson.frames)
+  check_energy(lesson.frames)
+
+  // A ball that had gone through the floor or a wall of a closed room would fall out.
+  if text.contains("0 500 600 500") and 0.0 < start.x < 600.0 and start.y < 500.0 {
+    expect lesson.comes_to_rest
+  }
+
+  true
+}
+
+test "the rules hold in random scenes, and most can be solved" {
+  set_time_limit(120s)
+  batch = each(0..10)
+  expect List.filled_by(30, at => batch * 30 + at).count(seed => check_rules(random_scene(seed)))
+    > 15
 }
