@@ -121,3 +121,9 @@ test "the rules hold in random scenes, and most can be solved" {
   expect List.filled_by(30, at => batch * 30 + at).count(seed => check_rules(random_scene(seed)))
     > 15
 }
+
+const sample_scenes: [(Str, [u8])] = embed "../scenes/"
+
+test "the rules hold in the sample scenes" {
+  for (_, bytes) in sample_scenes { expect check_rules(bytes.utf8_lossy()) }
+}
