@@ -10,5 +10,19 @@
 2. The ball keeps its area, however it squashes or stretches.
 3. The ball never goes through a floor or a wall. The arc is raised, or I'm told which landing is out of reach.
 4. The ball never leaves a bounce faster than it arrived.
-5. The bounces die away into a roll, and the animation ends.
+5. The bounces die away into a roll, if there's floor to roll on, and the animation ends.
 6. The animation, the sheet and the spacing charts show the same frames.
+
+## Other rules
+- Gravity is Earth's, so a scene's size sets its timing. Coordinates run from -100000 to 100000.
+- A mark moves to the nearest surface by up to the ball's radius, and is a mistake if it's further off.
+- The marks decide the ball's direction, even if it has to turn back or hurry sideways.
+- There's at least one frame in the air before each marked landing.
+- A marked bounce leaves no faster than a ball whose liveliness was the square root of this one's.
+- The first arc begins at its top, unless it's lobbed to a far mark or raised. The thrower has enough to spare to lift the ball by the scene's height.
+- Arcs are settled in order. None is lowered to duck under scenery, or raised to help a later one.
+- Squash and stretch are eased off where they would push the ball into scenery.
+- After the last mark, the floor grips as little as keeps the ball in the scene. If no grip does, the ball falls out of the picture instead of rolling, the command says so, and it still exits with 0.
+- After the last mark, a hop onto the same slope is nudged in height to fit whole frames. Other moves, such as one into a wall, keep their path and are retimed.
+- A ball with no sideways speed stops where it is. A ball that has stopped is held for up to half a second.
+- On the sheet, a frame number that would cover another is left out. The charts number every key.
