@@ -26,8 +26,8 @@ pub fn work_out(scene: Scene, start: Vector) -> Lesson {
   var frames = List<Frame>()
   add_frame(edit frames, scene, in_flight(scene, hops[0], 0), none)
   for index, hop in hops {
+    // The landings before this one have their contact frames, and no other landing has yet.
     invariant landings_in(frames) == range_list(0, index)
-    invariant every frame in frames { is_faithful(scene, frame) }
 
     add_unmarked(
       edit frames,

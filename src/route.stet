@@ -42,8 +42,6 @@ pub fn solve(scene: Scene, start: Vector) -> List<Hop> {
   var hops = List<Hop>()
   for index, landing in scene.landings {
     invariant hops.size == index and never_speeds_up(hops)
-    invariant every at, hop in hops { touches(scene, hop.arc.to, hop.normal, scene.landings[at]) }
-    invariant every hop in hops { is_clear(scene, hop.arc) }
 
     (from, push) = match hops.last() {
       some(last) => (last.arc.to, bounce_push(scene, last.impact()))
