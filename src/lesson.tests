@@ -1,8 +1,8 @@
 import math { tau }
-import random
 import vectors { vec2 }
 import ./geometry { Segment }
 import ./opening
+import ./samples { awkward_scene, random_scene, sample_scenes }
 import ./scene_file
 
 fn frames_of(lines: Str) -> List<Frame> {
@@ -25,32 +25,6 @@ test "a fall is spaced by the odd numbers" {
 test "a ball that bounces to the right spins clockwise" {
   frames = frames_of("land 60\nland 150")
   expect frames[12].turn == 0.0 and (frames[18].turn + 2.5).abs() < 1e-9
-}
-
-// Uneven ground with a few stray walls, in the open or in a room, and marks that wander across it.
-fn random_scene(seed: Int) -> Text {
-  var rng = random.new(seed)
-  var text = "ball 0.{rng.below(96).zero_pad(2)}\nradius {2 + rng.below(20)}\n"
-  text.add("fps {[8, 12, 24, 30][rng.below(4)]}\nfloor")
-  roughness = [1, 20, 150][rng.below(3)]
-  for x in 0..=600 by 100 { text.add(" {x} {rng.below(roughness)}") }
-  for _ in 0..rng.below(4) {
-    (x, y) = (rng.below(600), rng.below(120))
-    text.add("\nwall {x} {y} {x + 40 * (rng.below(5) - 2)} {y + 1 + rng.below(70)}")
-  }
-
-  var x = 100 + rng.below(100)
-  for _ in 0..1 + rng.below(4) {
-    text.add("\nland {x}")
-    x += rng.below(150) - 30
-  }
-
-  if rng.below(2) == 0 {
-    text.add("\nwall 0 0 0 500 600 500 600 0")
-    if x > 400 { text.add("\nland 600 {rng.below(200)}") }
-  }
-
-  text
 }
 
 // A polygon that follows the drawn outline.
@@ -97,6 +71,24 @@ fn check_energy(frames: [Frame]) {
   }
 }
 
+// Whatever speed the ball has on a frame, it had at the last contact or has gained by falling.
+fn check_speeds(frames: [Frame]) {
+  var contact: Motion? = none
+  for frame in frames {
+    motion = frame.motion
+    if contact is some(last) {
+      fall = last.center.y - motion.center.y
+
+      // After the last mark, a frame's velocity can be a millisecond older than its center.
+      slack = 2.0 * 981.0 * 0.001 * (motion.velocity.length() + 1.0)
+      expect motion.velocity.length_squared()
+        <= last.velocity.length_squared() + 2.0 * 981.0 * fall + slack
+    }
+
+    if motion.touch is :impact(_) { contact = motion }
+  }
+}
+
 // Returns false if a landing is out of reach.
 fn check_rules(text: Str) -> Bool {
   scene = scene_file.parse(text)
@@ -106,6 +98,7 @@ fn check_rules(text: Str) -> Bool {
     == List.filled_by(scene.landings.size, at => at)
   check_poses(scene, lesson.frames)
   check_energy(lesson.frames)
+  check_speeds(lesson.frames)
 
   // A ball that had gone through the floor or a wall of a closed room would fall out.
   if text.contains("0 500 600 500") and 0.0 < start.x < 600.0 and start.y < 500.0 {
@@ -122,8 +115,18 @@ test "the rules hold in random scenes, and most can be solved" {
     > 15
 }
 
-const sample_scenes: [(Str, [u8])] = embed "../scenes/"
+test "the rules hold in awkward scenes" {
+  set_time_limit(120s)
+  batch = each(0..30)
+  expect List.filled_by(30, at => batch * 30 + at).count(seed => check_rules(awkward_scene(seed)))
+    > 5
+}
 
 test "the rules hold in the sample scenes" {
-  for (_, bytes) in sample_scenes { expect check_rules(bytes.utf8_lossy()) }
+  for text in sample_scenes() { expect check_rules(text) }
+}
+
+test "a ball that only brushes the tip of a wall gains no speed from it" {
+  scenery = "floor 700 10 360 10 360 0 -200 0\nwall 340 40 343 -76"
+  expect check_rules("ball 0.48\nradius 2\nfps 1\n{scenery}\nland 340 40")
 }

@@ -13,6 +13,8 @@ pub fn Impact.glide(self) -> Vector { @velocity + @normal * @speed() }
 
 // Friction can stop the glide, but can't reverse it.
 pub fn Impact.glide_slowed_by(self, loss: F64) -> Vector {
+  require loss >= 0.0
+
   @glide().normalize_or_zero() * max(@glide().length() - loss, 0.0)
 }
 

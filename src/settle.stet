@@ -66,11 +66,12 @@ fn lift(impact: Impact, rebound: F64) -> Vector {
   if is_faint_hop { Vector.zero() } else { impact.normal * rebound }
 }
 
-// A glancing blow takes less off the glide than a square one.
+// A glancing blow takes less off the glide than a square one. A ball that only brushes a mark on
+// the very end of a surface can already be moving away from it, and then loses nothing.
 fn skid(impact: Impact, grip: Grip, restitution: F64) -> Vector {
   drag = grip.skid * (1.0 - restitution)
   spare = max(impact.glide().length() - grip.roll_speed, 0.0)
-  impact.glide_slowed_by(min(spare * drag / (1.0 + drag), impact.speed() / 2.0))
+  impact.glide_slowed_by(min(spare * drag / (1.0 + drag), max(impact.speed(), 0.0) / 2.0))
 }
 
 // The speed off the surface that covers `offset` in the whole number of frames nearest to

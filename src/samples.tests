@@ -1,0 +1,66 @@
+// Scene files for the other tests to try.
+import random
+
+const scenes_folder: [(Str, [u8])] = embed "../scenes/"
+
+pub fn sample_scenes() -> List<Text> { scenes_folder.map(((_, bytes)) => bytes.utf8_lossy()) }
+
+// Uneven ground with a few stray walls, in the open or in a room, and marks that wander across it.
+pub fn random_scene(seed: Int) -> Text {
+  var rng = random.new(seed)
+  var text = "ball 0.{rng.below(96).zero_pad(2)}\nradius {2 + rng.below(20)}\n"
+  text.add("fps {[8, 12, 24, 30][rng.below(4)]}\nfloor")
+  roughness = [1, 20, 150][rng.below(3)]
+  for x in 0..=600 by 100 { text.add(" {x} {rng.below(roughness)}") }
+  for _ in 0..rng.below(4) {
+    (x, y) = (rng.below(600), rng.below(120))
+    text.add("\nwall {x} {y} {x + 40 * (rng.below(5) - 2)} {y + 1 + rng.below(70)}")
+  }
+
+  var x = 100 + rng.below(100)
+  for _ in 0..1 + rng.below(4) {
+    text.add("\nland {x}")
+    x += rng.below(150) - 30
+  }
+
+  if rng.below(2) == 0 {
+    text.add("\nwall 0 0 0 500 600 500 600 0")
+    if x > 400 { text.add("\nland 600 {rng.below(200)}") }
+  }
+
+  text
+}
+
+// Steps, tables, ceilings and funnels, with marks on their very edges, a start anywhere, and frame
+// rates at which the ball moves many times its own size between two frames.
+pub fn awkward_scene(seed: Int) -> Text {
+  var rng = random.new(seed)
+  radius = [0.5, 2.0, 7.0, 12.0, 30.0][rng.below(5)]
+  var text = "ball 0.{rng.below(90).zero_pad(2)}\nradius {radius}\n"
+  text.add("fps {[1, 3, 12, 24, 24, 60][rng.below(6)]}\n")
+
+  // The floor is drawn from right to left, with a step.
+  (step_x, step_y) = (10 * rng.below(50), 20 * rng.below(4) - 30)
+  text.add("floor 700 {step_y} {step_x} {step_y} {step_x} 0 -200 0\n")
+  var spots: List<Text> = ["{step_x}", "{rng.below(400)}", "{rng.below(400)}"]
+  for _ in 0..1 + rng.below(3) {
+    (x, y, size) = (rng.below(400), 40 + rng.below(120), 20 + rng.below(100))
+    tilt = [0, 0, 3, -40][rng.below(4)]
+    text.add(match rng.below(4) {
+      0 => "floor {x} {y} {x + size} {y + tilt}\n"
+      1 => "wall {x} {y} {x + size} {y + tilt}\n"
+      2 => "wall {x} {y} {x + tilt} {y - size}\n"
+      else =>
+        "wall {x} {y} {x + size / 3} {y - size}\nwall {x + size} {y} {x + size / 2} {y - size}\n"
+    })
+
+    spots.push("{x} {y}")
+  }
+
+  if rng.below(2) == 0 {
+    text.add("start {rng.below(600) - 100} {200 + rng.below(200)}\n")
+  }
+
+  for _ in 0..1 + rng.below(3) { text.add("land {spots[rng.below(spots.size)]}\n") }
+  text
+}
