@@ -32,6 +32,7 @@ pub fn Coast.follow(scene: Scene, center: Vector, velocity: Vector, friction: F6
   var samples: List<Sample> = [now], still_since = now
   loop {
     seconds = safe_step(scene, now.motion)
+    before = now.motion.center
     now = Sample { time: now.time + seconds, motion: step(scene, now.motion, seconds, friction) }
     samples.push(now)
 
@@ -42,8 +43,17 @@ pub fn Coast.follow(scene: Scene, center: Vector, velocity: Vector, friction: F6
 
     if motion.center.y < bottom { return Coast { samples, ending: :falls_out } }
     if (motion.center - still_since.motion.center).length() > rest_distance { still_since = now }
-    if now.time - still_since.time > rest_seconds { return Coast { samples, ending: :rests } }
+
+    speed = (motion.center - before).length() / seconds
+    if is_at_rest(now.time - still_since.time, speed) { return Coast { samples, ending: :rests } }
   }
+}
+
+// A ball that turns back on a gentle slope lingers as long as one that has stopped, so if it's
+// still moving it gets time to roll away. One that doesn't is only rattling in a gap.
+fn is_at_rest(seconds_still: F64, speed: F64) -> Bool {
+  is_moving = speed > rest_distance / rest_seconds
+  seconds_still > if is_moving { 3.0 * rest_seconds } else { rest_seconds }
 }
 
 pub fn Coast.seconds(self) -> F64 { @samples[@samples.size - 1].time }

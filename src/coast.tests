@@ -35,6 +35,12 @@ test "a ball rolls back down a slope" {
   expect coast.ending is :rests and coast.end().center.x < 20.0
 }
 
+test "a ball that turns back on a slope just too steep to hold it isn't at rest" {
+  scene = scene_file.parse("floor -300 0 0 0 300 15\nland 0")
+  coast = Coast.follow(scene, vec2(0.0, 12.1), vec2(F64(each(40..60)), 0.0), 0.04)
+  expect coast.ending is :rests and coast.end().center.x < 0.0
+}
+
 test "a ball that wedges itself in a narrowing gap stays there" {
   coast = rolled("wall 0 26 200 22", 250.0)
   expect coast.ending is :rests and (coast.end().center.x - 100.0).abs() < 1.0

@@ -2,6 +2,7 @@ import math { tau }
 import vectors { vec2 }
 import ./geometry { Segment }
 import ./opening
+import ./ruler { crosses, earth_gravity, offset_from }
 import ./samples { awkward_scene, random_scene, sample_scenes }
 import ./scene_file
 
@@ -65,7 +66,7 @@ fn check_energy(frames: [Frame]) {
   for frame in frames {
     motion = frame.motion
     if motion.touch is not :impact(_) { continue }
-    energy = motion.center.y + motion.velocity.length_squared() / (2.0 * 981.0)
+    energy = motion.center.y + motion.velocity.length_squared() / (2.0 * earth_gravity)
     expect energy <= last_energy
     last_energy = energy
   }
@@ -80,12 +81,45 @@ fn check_speeds(frames: [Frame]) {
       fall = last.center.y - motion.center.y
 
       // After the last mark, a frame's velocity can be a millisecond older than its center.
-      slack = 2.0 * 981.0 * 0.001 * (motion.velocity.length() + 1.0)
+      slack = 2.0 * earth_gravity * 0.001 * (motion.velocity.length() + 1.0)
       expect motion.velocity.length_squared()
-        <= last.velocity.length_squared() + 2.0 * 981.0 * fall + slack
+        <= last.velocity.length_squared() + 2.0 * earth_gravity * fall + slack
     }
 
     if motion.touch is :impact(_) { contact = motion }
+  }
+}
+
+// The ball's path bows away from the straight line between two frames, most of all in a move that's
+// retimed to play a quarter faster. If that's less than its radius, the line can't meet scenery.
+// settle.tests follows the path itself, which covers the lower frame rates.
+fn check_way_between(scene: Scene, frames: [Frame]) {
+  bow = earth_gravity * (1.25 / F64(scene.fps)).powi(2) / 8.0
+  if bow >= scene.ball.radius { return }
+  for at in 1..frames.size {
+    (from, to) = (frames[at - 1].motion.center, frames[at].motion.center)
+    expect not scene.surfaces.any(surface => crosses(surface.segment, from, to))
+  }
+}
+
+// The ball has all but stopped on a gentle slope, or is caught between two surfaces that together
+// push it straight up.
+fn is_resting(scene: Scene, motion: Motion) -> Bool {
+  pushes = scene.surfaces
+    .map(surface => offset_from(surface.segment, motion.center))
+    .filter(offset => offset.length() <= scene.ball.radius * 1.001)
+  (motion.velocity.length() < 1.1 and pushes.any(push => push.x.abs() <= push.y / 3.0))
+    or pushes.any(left => pushes.any(right => left.x > 0.0 > right.x and left.cross(right) > 0.0))
+}
+
+fn check_ending(scene: Scene, lesson: Lesson) {
+  last = lesson.frames[lesson.frames.size - 1].motion
+  if lesson.comes_to_rest {
+    expect is_resting(scene, last)
+  } else {
+    top = last.center.y + scene.ball.radius
+    expect scene.surfaces.all(surface => top < min(surface.segment.from.y, surface.segment.to.y))
+    expect last.touch is :air and last.velocity.y < 0.0
   }
 }
 
@@ -99,6 +133,8 @@ fn check_rules(text: Str) -> Bool {
   check_poses(scene, lesson.frames)
   check_energy(lesson.frames)
   check_speeds(lesson.frames)
+  check_way_between(scene, lesson.frames)
+  check_ending(scene, lesson)
 
   // A ball that had gone through the floor or a wall of a closed room would fall out.
   if text.contains("0 500 600 500") and 0.0 < start.x < 600.0 and start.y < 500.0 {

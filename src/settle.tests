@@ -1,4 +1,8 @@
 import vectors { vec2 }
+import ./opening
+import ./route
+import ./ruler { crosses, distance }
+import ./samples { awkward_scene, random_scene }
 import ./scene_file
 
 // The ball comes down at x = 0 from a bounce that lasted one second.
@@ -54,4 +58,41 @@ test "a short floor grips harder, but can't hold a ball that's already past its 
 test "a ball settles in a V, and balances on a post" {
   expect settled("floor -99 0 20 0 80 -200 140 300").comes_to_rest
   expect settled("wall 0 -50 0 0", sideways: 0.0).comes_to_rest
+}
+
+// Follows the ball from the last mark in slow motion, and finds each frame on that path, in order.
+fn check_path(scene: Scene, hop: route.Hop, grip: Grip) {
+  frames = settle_with(scene, hop.arc.to, hop.impact(), grip).motions
+  var center = hop.arc.to, impact = hop.impact(), found = 0
+  loop {
+    coast = bounce(scene, center, impact, grip)
+    count = frame_count(scene, coast)
+    for motion in coast.frames(count * 500.ceil_div(scene.fps)) {
+      for surface in scene.surfaces {
+        expect not crosses(surface.segment, center, motion.center)
+        expect distance(surface.segment, motion.center) > 0.998 * scene.ball.radius
+      }
+
+      center = motion.center
+      if frames.get(found) is some(frame) and (frame.center - center).length() < 1e-6 { found += 1 }
+    }
+
+    :hits(next) = coast.ending else break
+    impact = next
+  }
+
+  expect found == frames.size
+}
+
+test "the ball passes through nothing between two frames, whatever the grip" {
+  set_time_limit(120s)
+  batch = each(0..10)
+  for seed in batch * 30..batch * 30 + 30 {
+    for text in [random_scene(seed), awkward_scene(seed)] {
+      scene = scene_file.parse(text)
+      start = opening.choose_start(scene) else panic("these scenes have room to start")
+      hops = route.solve(scene, start) catch _ { continue }
+      check_path(scene, hops[hops.size - 1], Grip.all[seed % Grip.all.size])
+    }
+  }
 }
