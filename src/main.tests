@@ -34,6 +34,33 @@ test "a landing that's out of reach exits with 1" with scenarios {
   })
 }
 
+test "each other reason for a refusal has its own words, and names its line" with scenarios {
+  (lines, why) = each(
+    ("floor 300 200 400 200", "the ball hasn't enough bounce left to get that high"),
+    ("wall 310 0 310 50", "the scenery on line 5 leaves no room for the ball"),
+    ("wall 260 0 260 150", "the scenery on line 5 is in the way, and no higher bounce gets there"),
+  )
+
+  with_scene(plain + "{lines}\nland 300", () => {
+    expect run_command("a.scene out") == refusal(1, "a.scene:6: landing 3 is out of reach: {why}")
+    expect read_file("out/animation.svg") is none and read_file("out/sheet.svg") is none
+  })
+}
+
+test "says which arc was raised, and that the ball falls off a short floor" with scenarios {
+  with_scene(
+    "ball 0.25\nfloor 0 0 205 0\nwall 150 0 150 40\nstart 0 134.625\nland 100\nland 200",
+    () => {
+      printed = run_command("a.scene out")
+      expect printed.exit_code == 0
+      [_, first, second, ending] = printed.stdout.lines() else panic("there are four lines")
+      expect first == "landing 1: frame 13"
+      expect second == "landing 2: frame 27, arc raised by 2 frames to clear the scenery on line 3"
+      expect ending.starts_with("the ball falls out of the scene")
+    },
+  )
+}
+
 test "a missing file or a mistake in the scene exits with 2" with scenarios {
   with_scene(plain + "land 900", () => {
     expect run_command("b.scene out") == refusal(2, "\"b.scene\": no such file or folder")

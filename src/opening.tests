@@ -1,3 +1,4 @@
+import ./samples { random_scene }
 import ./scene_file
 
 fn hops_of(lines: Str) -> List<route.Hop> {
@@ -20,4 +21,18 @@ test "the ball starts higher if a later landing needs it" {
 test "the ball starts inside a room" {
   expect hops_of("wall 0 0 0 100 900 100 900 0\nland 30\nland 100")[0].arc.from.y < 100.0
   expect hops_of("wall 900 0 900 300\nland 900 50")[0].arc.from.x < 900.0
+}
+
+fn landings_reached(scene: Scene, start: Vector) -> Int {
+  hops = route.solve(scene, start) catch miss { return miss.landing }
+  hops.size
+}
+
+test "no likely start gets further than the one that's chosen" {
+  for seed in 0..100 {
+    scene = scene_file.parse(random_scene(seed))
+    chosen = choose_start(scene) else panic("these scenes have room to start")
+    reached = landings_reached(scene, chosen)
+    expect likely_starts(scene).all(start => landings_reached(scene, start) <= reached)
+  }
 }

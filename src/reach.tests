@@ -1,0 +1,172 @@
+// Judges each arc and each refusal by a slow, plain reading of the rules in NOTES.md. Keep it apart
+// from route.stet, even where they look alike.
+import vectors { vec2 }
+import ./geometry { Vector }
+import ./opening
+import ./route { Hop, Reason }
+import ./ruler { distance, earth_gravity }
+import ./samples { awkward_scene, random_scene, sample_scenes }
+import ./scene { Landing, Scene }
+import ./scene_file
+
+// The ball has to get from one center to another. It would set off at `natural` if left alone.
+data Leg { from: Vector, to: Vector, natural: Vector, top_speed: F64 }
+
+// The ball may sink a thousandth of its radius into scenery, and a near thing may count as a hit.
+// Between these shares of its radius, an arc can be either kept or rejected.
+const surely_hits = 0.9989
+const surely_clears = 0.9995
+
+// The ball's center when it touches the mark.
+fn target(scene: Scene, landing: Landing, from: Vector) -> Vector {
+  span = landing.surface.segment.to - landing.surface.segment.from
+  side = vec2(-span.y, span.x) * (scene.ball.radius / span.length())
+  is_on_top = landing.surface.kind == :floor and span.x != 0.0
+  facing = if is_on_top { side.y } else { side.dot(from - landing.point) }
+  if facing < 0.0 { landing.point - side } else { landing.point + side }
+}
+
+fn launch_for(from: Vector, to: Vector, seconds: F64) -> Vector {
+  vec2(to.x - from.x, to.y - from.y + earth_gravity * seconds * seconds / 2.0) / seconds
+}
+
+// The throw is level, or else a lob that lands at 45 degrees. It lasts at least two frames.
+fn first_leg(scene: Scene, from: Vector) -> Leg {
+  to = target(scene, scene.landings[0], from)
+  drop = from.y - to.y
+  fall = if (to.x - from.x).abs() <= 2.0 * drop { drop } else { (to.x - from.x).abs() - drop }
+  natural = launch_for(from, to, max((2.0 * fall / earth_gravity).sqrt(), 2.0 / F64(scene.fps)))
+
+  var low = from.y, high = from.y
+  for surface in scene.surfaces {
+    low = min(low, min(surface.segment.from.y, surface.segment.to.y))
+    high = max(high, max(surface.segment.from.y, surface.segment.to.y))
+  }
+
+  lift = high - low + 2.0 * scene.ball.radius
+  Leg { from, to, natural, top_speed: (natural.dot(natural) + 2.0 * earth_gravity * lift).sqrt() }
+}
+
+fn leg_after(scene: Scene, leg: Leg, frames: Int, index: Int) -> Leg {
+  seconds = F64(frames) / F64(scene.fps)
+  arrival = launch_for(leg.from, leg.to, seconds) - vec2(0.0, earth_gravity * seconds)
+  normal = (leg.to - scene.landings[index - 1].point) / scene.ball.radius
+  inward = normal * arrival.dot(normal)
+  along = arrival - inward
+  Leg {
+    from: leg.to,
+    to: target(scene, scene.landings[index], leg.to),
+    natural: along - inward * scene.ball.liveliness.pow(0.5),
+    top_speed: (along - inward * scene.ball.liveliness.pow(0.25)).length(),
+  }
+}
+
+fn Leg.launch(self, scene: Scene, frames: Int) -> Vector {
+  launch_for(@from, @to, F64(frames) / F64(scene.fps))
+}
+
+// How many frames the flight could take, from the natural arc upward.
+fn Leg.choices(self, scene: Scene) -> List<Int> {
+  // None of these scenes has a flight of a minute.
+  counts = List
+    .filled_by(60 * scene.fps, at => at + 2)
+    .filter(frames => @launch(scene, frames).length() <= @top_speed)
+  natural = counts.min_by(frames => {
+    change = @launch(scene, frames) - @natural
+    change.x * change.x / 4.0 + change.y * change.y
+  }) else return []
+
+  counts.filter(frames => frames >= natural)
+}
+
+// Walks the flight, and returns how near it gets to the scenery on a line of the file, or on any
+// line, as a share of the ball's radius.
+fn Leg.room(self, scene: Scene, frames: Int, line: Int? = none) -> F64 {
+  (launch, seconds) = (@launch(scene, frames), F64(frames) / F64(scene.fps))
+  fastest = launch.length() + earth_gravity * seconds
+  var time = 0.0, least = F64.infinity()
+  while time <= seconds and least >= surely_hits {
+    center = @from + launch * time - vec2(0.0, earth_gravity * time * time / 2.0)
+    room = room_at(scene, center, line)
+    least = min(least, room)
+    time += max(room - 1.0, 0.01) * scene.ball.radius / fastest
+  }
+
+  least
+}
+
+fn room_at(scene: Scene, center: Vector, line: Int? = none) -> F64 {
+  var least = F64.infinity()
+  for surface in scene.surfaces {
+    if line is none or line == surface.line {
+      least = min(least, distance(surface.segment, center))
+    }
+  }
+
+  least / scene.ball.radius
+}
+
+// The hop is the lowest clear arc from the natural one upward, and says truly why it was raised.
+fn check_hop(scene: Scene, leg: Leg, hop: Hop) {
+  expect (hop.arc.from - leg.from).length() < 1e-9 and (hop.arc.to - leg.to).length() < 1e-9
+  choices = leg.choices(scene)
+  expect choices.has(hop.frames) and leg.room(scene, hop.frames) >= surely_hits
+  expect choices.all(frames => frames >= hop.frames or leg.room(scene, frames) < surely_clears)
+  expect (hop.raised?.frames else 0) == hop.frames - choices[0]
+  if hop.raised is some(raise) {
+    expect leg.room(scene, choices[0], raise.line) < surely_clears
+  }
+}
+
+fn check_refusal(scene: Scene, leg: Leg, reason: Reason) {
+  choices = leg.choices(scene)
+  highest = leg.from.y + leg.top_speed * leg.top_speed / (2.0 * earth_gravity)
+  if reason is not :no_room(_) { expect room_at(scene, leg.to) >= surely_hits }
+  match reason {
+    :no_room(line) => expect room_at(scene, leg.to, line) < surely_clears
+    :too_high => expect highest < leg.to.y
+    :too_far => expect highest >= leg.to.y - 1e-9 and choices.is_empty()
+    :blocked(line) => {
+      expect leg.room(scene, choices[0], line) < surely_clears
+      expect choices.all(frames => leg.room(scene, frames) < surely_clears)
+    }
+  }
+}
+
+// Returns the reason for the refusal, if there is one.
+fn check_route(text: Str) -> Reason? {
+  scene = scene_file.parse(text)
+  start = opening.choose_start(scene) else panic("these scenes have room to start")
+  var refusal: Reason? = none
+  hops = route.solve(scene, start) catch miss {
+    refusal = miss.reason
+    route.solve(Scene { ..scene, landings: copy scene.landings[..miss.landing] }, start)
+  }
+
+  var leg = first_leg(scene, start)
+  for index, hop in hops {
+    check_hop(scene, leg, hop)
+    if index + 1 < scene.landings.size { leg = leg_after(scene, leg, hop.frames, index + 1) }
+  }
+
+  if refusal is some(reason) { check_refusal(scene, leg, reason) }
+  refusal
+}
+
+test "the sample scenes get the arcs that the rules call for" {
+  for text in sample_scenes() { expect check_route(text) is none }
+}
+
+test "a landing is refused only if it's out of reach, and for the reason given" {
+  set_time_limit(120s)
+  batch = each(0..5)
+  var reasons = List<Reason>()
+  for seed in batch * 200..batch * 200 + 200 {
+    reasons.append([random_scene(seed), awkward_scene(seed)].filter_map(text => check_route(text)))
+  }
+
+  // The scenes have to try every reason.
+  expect reasons.has(:too_high) and reasons.has(:too_far)
+  expect reasons.any(reason => reason is :no_room(_))
+    and reasons.any(reason => reason is :blocked(_))
+}
