@@ -1,0 +1,38 @@
+import ./stage { Picture, solved_scenes }
+import ./svg { Element, numbers_in }
+
+// The seconds into each loop at which a viewer shows the group and hides it, and the loop's length.
+fn schedule(group: Element) -> (F64, F64, F64) {
+  timer = group.only("animate")
+  expect ["attributeName", "values", "calcMode", "repeatCount"].map(name => timer.get(name))
+    == ["display", "none;inline;none", "discrete", "indefinite"]
+
+  [seconds] = numbers_in(timer.get("dur").trim_suffix("s")) else panic("a loop has a length")
+  [start, shown, hidden] = numbers_in(timer.get("keyTimes")) else panic("each value has a time")
+  expect start == 0.0
+  (shown * seconds, hidden * seconds, seconds)
+}
+
+fn check_animation(picture: Picture) {
+  (frames, fps) = (picture.lesson.frames, F64(picture.scene.fps))
+  groups = picture.root.children.filter(child => child.get("display") == "none")
+  expect groups.size == frames.size
+  for at, group in groups {
+    (shown, hidden, length) = schedule(group)
+    expect (shown * fps - F64(at)).abs() < 1e-3 and (hidden * fps - F64(at + 1)).abs() < 1e-3
+    expect (length * fps - F64(frames.size)).abs() < 1e-3
+    expect group.only("counter").text == "frame {at + 1}"
+    expect picture.shows_frame(group.only("ball"), frames[at])
+  }
+
+  picture.check_rules(groups.map(group => group.only("ball")))
+  picture.check_path_of_action(picture.root.only("guide"))
+  picture.check_heading()
+}
+
+test "the animation shows each frame at its time, and keeps the rules as it's drawn" {
+  set_time_limit(120s)
+  for (scene, lesson) in solved_scenes(each(0..8)) {
+    check_animation(Picture(scene, lesson, draw(scene, lesson)))
+  }
+}
