@@ -1,4 +1,5 @@
 // These tests run the real main on a simulated machine.
+import vectors { vec2 }
 import server/scenarios { CommandResult, read_file, write_file, run_command }
 
 const plain = "floor 0 0 600 0\nstart 20 162\nland 100\nland 220\n"
@@ -70,6 +71,17 @@ test "a missing file or a mistake in the scene exits with 2" with scenarios {
 }
 
 fn picture(name: Str) -> Text { read_file("out/{name}") else panic("{name} wasn't saved") }
+
+// animation.tests and sheet.tests read these pictures back.
+test "saves each picture of the lesson under its own name" with scenarios {
+  with_scene(plain, () => {
+    expect run_command("a.scene out").exit_code == 0
+    scene = scene_file.parse(plain)
+    worked = lesson.work_out(scene, vec2(20.0, 162.0))
+    expect picture("animation.svg") == animation.draw(scene, worked)
+    expect picture("sheet.svg") == sheet.draw(scene, worked)
+  })
+}
 
 // Each value of an attribute, in order.
 fn attributes(svg: Str, name: Str) -> List<Text> {
