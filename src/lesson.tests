@@ -28,6 +28,13 @@ test "a ball that bounces to the right spins clockwise" {
   expect frames[12].turn == 0.0 and (frames[18].turn + 2.5).abs() < 1e-9
 }
 
+test "a rolling ball turns once for each circumference that it covers" {
+  frames = frames_of("ball 0\nland {each(60, -60)}")
+  (contact, last) = (frames[12], frames[frames.size - 1])
+  rolled = last.motion.center.x - contact.motion.center.x
+  expect rolled.abs() > 24.0 and (last.turn - contact.turn + rolled / 12.0).abs() < 1e-9
+}
+
 // A polygon that follows the drawn outline.
 fn outline(pose: Pose) -> List<Segment> {
   points = List.filled_by(25, at => {
