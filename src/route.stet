@@ -1,9 +1,9 @@
 // Solves the arcs from the start through each marked landing.
 import vectors { vec2 }
 import ./arc { Arc, gravity, longest_flight }
-import ./geometry { Vector }
+import ./geometry { Vector, is_normal }
 import ./rebound { Impact }
-import ./scene { Landing, Scene, Surface }
+import ./scene { Landing, Scene, Surface, is_right_side }
 
 // The flight to one landing, where the ball meets a surface that faces `normal`.
 pub data Hop { arc: Arc, frames: HopFrames, normal: Vector, raised: Raise? = none }
@@ -28,7 +28,7 @@ pub fn Hop.impact(self) -> Impact { Impact { velocity: @arc.arrival(), normal: @
 pub fn solve(scene: Scene, start: Vector) -> List<Hop> {
   claim if succeeds { result.size == scene.landings.size }
   claim if succeeds {
-    every at, hop in result { touches(scene, hop.arc.to, hop.normal, scene.landings[at]) }
+    every at, hop in result { lands_on(scene, hop, scene.landings[at]) }
   }
 
   // The ball never leaves for the next mark faster than it arrived.
@@ -56,8 +56,15 @@ pub fn solve(scene: Scene, start: Vector) -> List<Hop> {
   hops
 }
 
+// The round ball at `center` is one radius from the mark, straight out from its surface.
 pub spec fn touches(scene: Scene, center: Vector, normal: Vector, landing: Landing) -> Bool {
-  identical(center, landing.point + normal * scene.ball.radius)
+  is_normal(landing.surface.segment.to - landing.surface.segment.from, normal)
+    and identical(center, landing.point + normal * scene.ball.radius)
+}
+
+pub spec fn lands_on(scene: Scene, hop: Hop, landing: Landing) -> Bool {
+  touches(scene, hop.arc.to, hop.normal, landing)
+    and is_right_side(landing, hop.normal, hop.arc.from)
 }
 
 pub spec fn never_speeds_up(hops: [Hop]) -> Bool {
@@ -93,7 +100,7 @@ fn first_push(scene: Scene, start: Vector, landing: Landing) -> Push {
 fn solve_hop(scene: Scene, from: Vector, push: Push, landing: Landing) -> Hop {
   claim if succeeds { result.arc.launch().length() <= push.top_speed }
   claim if succeeds { is_clear(scene, result.arc) }
-  claim if succeeds { touches(scene, result.arc.to, result.normal, landing) }
+  claim if succeeds { lands_on(scene, result, landing) }
 
   choices = hops_within_reach(scene, from, push.top_speed, landing)
   first =
@@ -120,7 +127,7 @@ fn hops_within_reach(scene: Scene, from: Vector, top_speed: F64, landing: Landin
   }
 
   claim if succeeds {
-    every hop in result { touches(scene, hop.arc.to, hop.normal, landing) }
+    every hop in result { lands_on(scene, hop, landing) }
   }
 
   normal = landing.normal(from)
@@ -133,7 +140,7 @@ fn hops_within_reach(scene: Scene, from: Vector, top_speed: F64, landing: Landin
   var hops = List<Hop>()
   for frames in 2..most_frames + 1 {
     invariant every hop in hops { hop.arc.launch().length() <= top_speed }
-    invariant every hop in hops { touches(scene, hop.arc.to, hop.normal, landing) }
+    invariant every hop in hops { lands_on(scene, hop, landing) }
 
     arc = Arc { from, to, seconds: F64(frames) / F64(scene.fps) }
     if arc.launch().length() <= top_speed { hops.push(Hop { arc, frames, normal }) }

@@ -1,6 +1,6 @@
 // What the teacher sets up: the scenery, the ball and the spots that it must hit.
 import vectors { vec2 }
-import ./geometry { Bounds, Segment, Vector }
+import ./geometry { Bounds, Segment, Vector, is_normal }
 
 // These ranges keep rounding errors far smaller than the smallest ball.
 pub type Coordinate = F64 where -100_000.0 <= it <= 100_000.0
@@ -16,7 +16,7 @@ pub data Ball { radius: Radius = 12.0, liveliness: Liveliness = 0.65 }
 pub type Kind = floor | wall
 
 // One straight piece of scenery. `line` is where the scene file draws it.
-pub data Surface { kind: Kind, segment: Segment, line: Int }
+pub data Surface { kind: Kind, segment: Segment, line: Int } where segment.has_direction()
 
 // A marked spot. `point` lies on `surface`.
 pub data Landing { point: Vector, surface: Surface, line: Int }
@@ -35,8 +35,21 @@ pub fn Surface.is_ground(self) -> Bool { @kind == :floor and @segment.from.x != 
 
 // The side that the ball hits: the top of a floor, or the side of a wall that it comes from.
 pub fn Landing.normal(self, coming_from: Vector) -> Vector {
+  claim is_normal(@surface.segment.to - @surface.segment.from, result)
+  claim is_right_side(self, result, coming_from)
+
   side = if @surface.is_ground() { vec2(0.0, 1.0) } else { coming_from - @point }
   @surface.segment.normal_toward(side)
+}
+
+// It points neither under a floor, nor to the far side of a wall.
+pub spec fn is_right_side(landing: Landing, normal: Vector, coming_from: Vector) -> Bool {
+  surface = landing.surface
+  if surface.kind == :floor and surface.segment.from.x != surface.segment.to.x {
+    normal.y >= 0.0
+  } else {
+    not (normal.dot(coming_from - landing.point) < 0.0)
+  }
 }
 
 // How near the ball's center may come to a surface. The slack lets a ball touch what it lands on.

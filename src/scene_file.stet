@@ -98,7 +98,7 @@ fn Draft.draw(edit self, kind: Kind, numbers: [F64], line: Int) {
   points = numbers.chunks(2).map(pair => vec2(pair[0], pair[1]))
   for at in 1..points.size {
     segment = Segment { from: points[at - 1], to: points[at] }
-    if (segment.to - segment.from).length() < 1e-6 { fail Problem.no_length }
+    if not segment.has_direction() { fail Problem.no_length }
     @scene.surfaces.push(Surface { kind, segment, line })
   }
 }
