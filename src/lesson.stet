@@ -1,6 +1,6 @@
 // Lays the ball's journey out frame by frame. Every picture and report is made from these frames.
 import ./geometry { Vector }
-import ./pose { Motion, Pose }
+import ./pose { Motion, Pose, depicts }
 import ./route { Hop }
 import ./scene { Scene }
 import ./settle
@@ -17,9 +17,22 @@ pub fn work_out(scene: Scene, start: Vector) -> Lesson {
     landings_in(result.frames) == range_list(0, scene.landings.size)
   }
 
-  // On that frame the ball is at the mark, and on every frame it has its full area.
+  // On that frame the ball is at the mark, and every frame draws it where it is, at its full area.
   claim if succeeds {
     every frame in result.frames { is_faithful(scene, frame) }
+  }
+
+  // Up to the last mark, the frames are the arcs that were solved and checked, played in real time.
+  claim if succeeds { route.is_route(scene, start, result.hops) }
+  claim if succeeds { result.hops.size == scene.landings.size }
+  claim if succeeds {
+    is_in_flight(scene, result.frames[0].motion, result.hops[0], 0)
+  }
+
+  claim if succeeds {
+    every index, hop in result.hops {
+      plays(scene, result.frames, frames_in(result.hops[..index]), hop, index)
+    }
   }
 
   hops = route.solve(scene, start)
@@ -28,6 +41,11 @@ pub fn work_out(scene: Scene, start: Vector) -> Lesson {
   for index, hop in hops {
     // The landings before this one have their contact frames, and no other landing has yet.
     invariant landings_in(frames) == range_list(0, index)
+    invariant frames.size == frames_in(hops[..index]) + 1
+    invariant is_in_flight(scene, frames[0].motion, hops[0], 0)
+    invariant every done in 0..index {
+      plays(scene, frames, frames_in(hops[..done]), hops[done], done)
+    }
 
     add_unmarked(
       edit frames,
@@ -47,7 +65,7 @@ pub fn work_out(scene: Scene, start: Vector) -> Lesson {
 pub spec fn landings_in(frames: [Frame]) -> [Int] { frames.filter_map(frame => frame.landing) }
 
 pub spec fn is_faithful(scene: Scene, frame: Frame) -> Bool {
-  frame.pose.shape.radius == scene.ball.radius and is_at_mark(scene, frame.motion, frame.landing)
+  depicts(scene, frame.pose, frame.motion) and is_at_mark(scene, frame.motion, frame.landing)
 }
 
 spec fn is_at_mark(scene: Scene, motion: Motion, landing: Int?) -> Bool {
@@ -55,6 +73,33 @@ spec fn is_at_mark(scene: Scene, motion: Motion, landing: Int?) -> Bool {
   0 <= index < scene.landings.size
     and motion.touch is :impact(normal)
     and route.touches(scene, motion.center, normal, scene.landings[index])
+}
+
+pub spec fn frames_in(hops: [Hop]) -> Int { hops.sum(hop => Int(hop.frames)) }
+
+// The frames after `first` step along the hop's arc, and the last is the contact with its landing.
+pub spec fn plays(scene: Scene, frames: [Frame], first: Int, hop: Hop, landing: Int) -> Bool {
+  last = first + hop.frames
+  0 <= first
+    and last < frames.size
+    and (every at in first + 1..last { is_in_flight(scene, frames[at].motion, hop, at - first) })
+    and frames[last].landing == landing
+    and is_contact(frames[last].motion, hop)
+}
+
+pub spec fn is_in_flight(scene: Scene, motion: Motion, hop: Hop, frame: Int) -> Bool {
+  if not 0 <= frame < hop.frames { return false }
+  time = F64(frame) / F64(scene.fps)
+  motion.touch is :air
+    and identical(motion.center, hop.arc.position(time))
+    and identical(motion.velocity, hop.arc.velocity(time))
+}
+
+spec fn is_contact(motion: Motion, hop: Hop) -> Bool {
+  motion.touch is :impact(normal)
+    and identical(normal, hop.normal)
+    and identical(motion.center, hop.arc.to)
+    and identical(motion.velocity, hop.arc.arrival())
 }
 
 fn in_flight(scene: Scene, hop: Hop, frame: Int) -> Motion {
@@ -68,6 +113,10 @@ fn add_unmarked(edit frames: List<Frame>, scene: Scene, motions: [Motion]) {
   claim landings_in(frames) == landings_in(old frames)
   claim every frame in frames { is_faithful(scene, frame) }
 
+  claim frames.size == (old frames).size + motions.size
+  claim every at, frame in old frames { identical(frames[at], frame) }
+  claim every at, motion in motions { identical(frames[(old frames).size + at].motion, motion) }
+
   for motion in motions { add_frame(edit frames, scene, motion, none) }
 }
 
@@ -78,6 +127,11 @@ fn add_frame(edit frames: List<Frame>, scene: Scene, motion: Motion, landing: In
   claim landings_in(frames)
     == landings_in(old frames) + if landing is some(index) { [index] } else { [] }
   claim every frame in frames { is_faithful(scene, frame) }
+
+  claim frames.size == (old frames).size + 1
+  claim every at, frame in old frames { identical(frames[at], frame) }
+  claim identical(frames[frames.size - 1].motion, motion)
+    and frames[frames.size - 1].landing == landing
 
   (turn, spin) = if frames.last() is some(last) { spun(scene, last, motion) } else { (0.0, 0.0) }
   frames.push(Frame { motion, pose: Pose.of(scene, motion), landing, turn, spin })

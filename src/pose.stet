@@ -20,7 +20,7 @@ const easing_steps = 8
 
 // In a tight spot, the squash or stretch is eased off until the ball fits.
 pub fn Pose.of(scene: Scene, motion: Motion) -> Pose {
-  claim result.shape.radius == scene.ball.radius
+  claim depicts(scene, result, motion)
 
   wanted = wanted_stretch(scene.ball, motion)
   for step in reverse 1..easing_steps + 1 {
@@ -29,6 +29,23 @@ pub fn Pose.of(scene: Scene, motion: Motion) -> Pose {
   }
 
   deform(scene.ball, motion, 1.0)
+}
+
+// The drawing has the ball's area, and is where the ball is. At an impact it's squashed straight
+// against the surface, and reaches just as far toward it as the round ball does. It's only squashed
+// or stretched if that passes the check against all of the scenery.
+pub spec fn depicts(scene: Scene, pose: Pose, motion: Motion) -> Bool {
+  radius = scene.ball.radius
+  is_in_place = match motion.touch {
+    :impact(normal) => identical(pose.axis, normal)
+      and identical(pose.center, motion.center - normal * (radius - pose.shape.along))
+    :air | :roll(_) => identical(pose.center, motion.center)
+  }
+
+  is_round = pose.shape.along == radius and pose.shape.across == radius
+  pose.shape.radius == radius
+    and is_in_place
+    and (is_round or every surface in scene.surfaces { pose.clears(surface.segment, scene.ball) })
 }
 
 // Stretch goes by vertical speed, so that the ball is round at the top of each arc.

@@ -26,22 +26,16 @@ data Push { natural: Vector, top_speed: F64 }
 pub fn Hop.impact(self) -> Impact { Impact { velocity: @arc.arrival(), normal: @normal } }
 
 pub fn solve(scene: Scene, start: Vector) -> List<Hop> {
-  claim if succeeds { result.size == scene.landings.size }
   claim if succeeds {
-    every at, hop in result { lands_on(scene, hop, scene.landings[at]) }
-  }
-
-  // The ball never leaves for the next mark faster than it arrived.
-  claim if succeeds { never_speeds_up(result) }
-
-  // No arc is kept unless it clears all of the scenery.
-  claim if succeeds {
-    every hop in result { is_clear(scene, hop.arc) }
+    result.size == scene.landings.size and is_route(scene, start, result)
   }
 
   var hops = List<Hop>()
   for index, landing in scene.landings {
     invariant hops.size == index and never_speeds_up(hops)
+    invariant joins_up(start, hops)
+    invariant every at, hop in hops { lands_on(scene, hop, scene.landings[at]) }
+    invariant every hop in hops { lasts_its_frames(scene, hop) and is_clear(scene, hop.arc) }
 
     (from, push) = match hops.last() {
       some(last) => (last.arc.to, bounce_push(scene, last.impact()))
@@ -56,6 +50,19 @@ pub fn solve(scene: Scene, start: Vector) -> List<Hop> {
   hops
 }
 
+// The hops are one unbroken path from the start through the first `hops.size` landings. Each lasts
+// its number of frames and clears all of the scenery, and none begins faster than the last ended.
+pub spec fn is_route(scene: Scene, start: Vector, hops: [Hop]) -> Bool {
+  hops.size <= scene.landings.size
+    and joins_up(start, hops)
+    and never_speeds_up(hops)
+    and every at, hop in hops {
+      lands_on(scene, hop, scene.landings[at])
+        and lasts_its_frames(scene, hop)
+        and is_clear(scene, hop.arc)
+    }
+}
+
 // The round ball at `center` is one radius from the mark, straight out from its surface.
 pub spec fn touches(scene: Scene, center: Vector, normal: Vector, landing: Landing) -> Bool {
   is_normal(landing.surface.segment.to - landing.surface.segment.from, normal)
@@ -65,6 +72,16 @@ pub spec fn touches(scene: Scene, center: Vector, normal: Vector, landing: Landi
 pub spec fn lands_on(scene: Scene, hop: Hop, landing: Landing) -> Bool {
   touches(scene, hop.arc.to, hop.normal, landing)
     and is_right_side(landing, hop.normal, hop.arc.from)
+}
+
+pub spec fn joins_up(start: Vector, hops: [Hop]) -> Bool {
+  every i, hop in hops {
+    identical(hop.arc.from, if i == 0 { start } else { hops[i - 1].arc.to })
+  }
+}
+
+pub spec fn lasts_its_frames(scene: Scene, hop: Hop) -> Bool {
+  identical(hop.arc.seconds, F64(hop.frames) / F64(scene.fps))
 }
 
 pub spec fn never_speeds_up(hops: [Hop]) -> Bool {
@@ -101,6 +118,9 @@ fn solve_hop(scene: Scene, from: Vector, push: Push, landing: Landing) -> Hop {
   claim if succeeds { result.arc.launch().length() <= push.top_speed }
   claim if succeeds { is_clear(scene, result.arc) }
   claim if succeeds { lands_on(scene, result, landing) }
+  claim if succeeds {
+    identical(result.arc.from, from) and lasts_its_frames(scene, result)
+  }
 
   choices = hops_within_reach(scene, from, push.top_speed, landing)
   first =
@@ -130,6 +150,12 @@ fn hops_within_reach(scene: Scene, from: Vector, top_speed: F64, landing: Landin
     every hop in result { lands_on(scene, hop, landing) }
   }
 
+  claim if succeeds {
+    every hop in result {
+      identical(hop.arc.from, from) and lasts_its_frames(scene, hop)
+    }
+  }
+
   normal = landing.normal(from)
   to = landing.point + normal * scene.ball.radius
   if scene.obstacle_at(to) is some(surface) { fail Reason.no_room(surface.line) }
@@ -141,6 +167,9 @@ fn hops_within_reach(scene: Scene, from: Vector, top_speed: F64, landing: Landin
   for frames in 2..most_frames + 1 {
     invariant every hop in hops { hop.arc.launch().length() <= top_speed }
     invariant every hop in hops { lands_on(scene, hop, landing) }
+    invariant every hop in hops {
+      identical(hop.arc.from, from) and lasts_its_frames(scene, hop)
+    }
 
     arc = Arc { from, to, seconds: F64(frames) / F64(scene.fps) }
     if arc.launch().length() <= top_speed { hops.push(Hop { arc, frames, normal }) }

@@ -10,6 +10,7 @@ pub type Shape { pub readonly radius: Radius, pub readonly along: F64, pub reado
 
 pub fn Shape.new(radius: Radius, stretch: Stretch) -> Shape {
   claim result.radius == radius
+  claim if stretch == 1.0 { result.along == radius and result.across == radius }
 
   Shape { radius, along: radius * stretch, across: radius / stretch }
 }
