@@ -18,6 +18,22 @@ pub fn Arc.velocity(self, time: F64) -> Vector {
 pub fn Arc.launch(self) -> Vector { @velocity(0.0) }
 pub fn Arc.arrival(self) -> Vector { @velocity(@seconds) }
 
+// The other claims name `position` and `velocity`, so this says what they are: the flight of a ball
+// that's thrown from one end of the arc, under Earth's gravity, and comes down on the other.
+pub proof fn is_free_flight(arc: Arc, time: F64) {
+  require arc.from.x.abs() <= 1e7, arc.from.y.abs() <= 1e7
+  require arc.to.x.abs() <= 1e7, arc.to.y.abs() <= 1e7
+  require 0.001 <= arc.seconds <= 1000.0, 0.0 <= time <= arc.seconds
+
+  claim is_near(arc.position(0.0), arc.from) and is_near(arc.position(arc.seconds), arc.to)
+  claim is_near(arc.velocity(time), arc.launch() - vec2(0.0, 981.0 * time))
+  claim is_near(arc.position(time), arc.from + arc.launch() * time - vec2(0.0, 490.5 * time * time))
+}
+
+spec fn is_near(first: Vector, second: Vector) -> Bool {
+  (first.x - second.x).abs() <= 1e-4 and (first.y - second.y).abs() <= 1e-4
+}
+
 // Whether the whole curve, and not just its frames, keeps `clearance` away from the segment.
 pub fn Arc.clears(self, segment: Segment, clearance: F64) -> Bool {
   @clears_between(0.0, @seconds, segment, clearance)
