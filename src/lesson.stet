@@ -35,6 +35,9 @@ pub fn work_out(scene: Scene, start: Vector) -> Lesson {
     }
   }
 
+  // A scene is refused only for a landing that's out of reach, and with a true reason.
+  claim if fails route.OutOfReach(miss) { route.is_out_of_reach(scene, start, miss) }
+
   hops = route.solve(scene, start)
   var frames = List<Frame>()
   add_frame(edit frames, scene, in_flight(scene, hops[0], 0), none)

@@ -1,4 +1,6 @@
 // Solves the arcs from the start through each marked landing.
+part refusal
+
 import vectors { vec2 }
 import ./arc { Arc, gravity, longest_flight }
 import ./geometry { Vector, is_normal }
@@ -30,6 +32,8 @@ pub fn solve(scene: Scene, start: Vector) -> List<Hop> {
     result.size == scene.landings.size and is_route(scene, start, result)
   }
 
+  claim if fails OutOfReach(miss) { is_out_of_reach(scene, start, miss) }
+
   var hops = List<Hop>()
   for index, landing in scene.landings {
     invariant hops.size == index and never_speeds_up(hops)
@@ -43,6 +47,8 @@ pub fn solve(scene: Scene, start: Vector) -> List<Hop> {
     }
 
     hops.push(solve_hop(scene, from, push, landing) catch reason {
+      prove is_route(scene, start, hops) and is_true(reason, scene, from, push, landing)
+      prove is_stuck_after(scene, start, hops, OutOfReach { landing: index, reason })
       fail OutOfReach { landing: index, reason }
     })
   }
@@ -122,10 +128,18 @@ fn solve_hop(scene: Scene, from: Vector, push: Push, landing: Landing) -> Hop {
     identical(result.arc.from, from) and lasts_its_frames(scene, result)
   }
 
-  choices = hops_within_reach(scene, from, push.top_speed, landing)
+  claim if fails Reason(reason) { is_true(reason, scene, from, push, landing) }
+
+  choices = hops_within_reach(scene, from, push, landing)
   first =
     choices.find_min_by(hop => strangeness(hop.arc.launch(), push.natural)) else fail Reason.too_far
   natural = choices[first]
+  prove every hop in choices { hop.arc.launch().length() <= push.top_speed }
+  prove every hop in choices {
+    not (strangeness(hop.arc.launch(), push.natural)
+      < strangeness(natural.arc.launch(), push.natural))
+  }
+
   in_the_way = obstacle(scene, natural.arc) else return natural
 
   for hop in choices[first + 1..] {
@@ -137,42 +151,41 @@ fn solve_hop(scene: Scene, from: Vector, push: Push, landing: Landing) -> Hop {
     }
   }
 
+  spec to = landing.point + landing.normal(from) * scene.ball.radius
+  proof no_choice_is_left(scene, from, to, push, choices, first, in_the_way.line)
   fail Reason.blocked(in_the_way.line)
 }
 
 // Every flight to the landing that takes a whole number of frames, from the lowest to the highest.
-fn hops_within_reach(scene: Scene, from: Vector, top_speed: F64, landing: Landing) -> List<Hop> {
-  claim if succeeds {
-    every hop in result { hop.arc.launch().length() <= top_speed }
-  }
-
+fn hops_within_reach(scene: Scene, from: Vector, push: Push, landing: Landing) -> List<Hop> {
+  spec target = landing.point + landing.normal(from) * scene.ball.radius
+  claim if fails Reason(reason) { is_true(reason, scene, from, push, landing) }
   claim if succeeds {
     every hop in result { lands_on(scene, hop, landing) }
   }
 
-  claim if succeeds {
-    every hop in result {
-      identical(hop.arc.from, from) and lasts_its_frames(scene, hop)
-    }
-  }
+  claim if succeeds { are_possible(scene, from, target, push, result) }
+  claim if succeeds { has_all_possible(scene, from, target, push, result) }
 
   normal = landing.normal(from)
   to = landing.point + normal * scene.ball.radius
   if scene.obstacle_at(to) is some(surface) { fail Reason.no_room(surface.line) }
 
-  longest = longest_flight(top_speed, to.y - from.y) else fail Reason.too_high
+  longest = longest_flight(push.top_speed, to.y - from.y) else fail Reason.too_high
   most_frames = (longest * F64(scene.fps)).floor().to_int() else panic("a flight's time is finite")
 
   var hops = List<Hop>()
   for frames in 2..most_frames + 1 {
-    invariant every hop in hops { hop.arc.launch().length() <= top_speed }
-    invariant every hop in hops { lands_on(scene, hop, landing) }
-    invariant every hop in hops {
-      identical(hop.arc.from, from) and lasts_its_frames(scene, hop)
+    invariant every hop in hops { lands_on(scene, hop, landing) and hop.frames < frames }
+    invariant are_possible(scene, from, to, push, hops)
+    invariant every done in 2..frames {
+      if is_possible(scene, from, to, push, done) {
+        any hop in hops { hop.frames == done }
+      }
     }
 
     arc = Arc { from, to, seconds: F64(frames) / F64(scene.fps) }
-    if arc.launch().length() <= top_speed { hops.push(Hop { arc, frames, normal }) }
+    if arc.launch().length() <= push.top_speed { hops.push(Hop { arc, frames, normal }) }
   }
 
   hops
@@ -180,6 +193,7 @@ fn hops_within_reach(scene: Scene, from: Vector, top_speed: F64, landing: Landin
 
 fn obstacle(scene: Scene, arc: Arc) -> Surface? {
   claim (result is none) == is_clear(scene, arc)
+  claim if result is some(surface) { hits_line(scene, arc, surface.line) }
 
   scene.surfaces.first_where(surface => not arc.clears(surface.segment, scene.ball.clearance()))
 }
