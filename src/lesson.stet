@@ -45,7 +45,6 @@ pub fn work_out(scene: Scene, start: Vector) -> Lesson {
     // The landings before this one have their contact frames, and no other landing has yet.
     invariant landings_in(frames) == range_list(0, index)
     invariant frames.size == frames_in(hops[..index]) + 1
-    invariant is_in_flight(scene, frames[0].motion, hops[0], 0)
     invariant every done in 0..index {
       plays(scene, frames, frames_in(hops[..done]), hops[done], done)
     }

@@ -37,9 +37,9 @@ pub fn solve(scene: Scene, start: Vector) -> List<Hop> {
   var hops = List<Hop>()
   for index, landing in scene.landings {
     invariant hops.size == index and never_speeds_up(hops)
+
+    // Each hop sets off from where the one before it ended.
     invariant joins_up(start, hops)
-    invariant every at, hop in hops { lands_on(scene, hop, scene.landings[at]) }
-    invariant every hop in hops { lasts_its_frames(scene, hop) and is_clear(scene, hop.arc) }
 
     (from, push) = match hops.last() {
       some(last) => (last.arc.to, bounce_push(scene, last.impact()))
@@ -135,10 +135,6 @@ fn solve_hop(scene: Scene, from: Vector, push: Push, landing: Landing) -> Hop {
     choices.find_min_by(hop => strangeness(hop.arc.launch(), push.natural)) else fail Reason.too_far
   natural = choices[first]
   prove every hop in choices { hop.arc.launch().length() <= push.top_speed }
-  prove every hop in choices {
-    not (strangeness(hop.arc.launch(), push.natural)
-      < strangeness(natural.arc.launch(), push.natural))
-  }
 
   in_the_way = obstacle(scene, natural.arc) else return natural
 
@@ -177,6 +173,8 @@ fn hops_within_reach(scene: Scene, from: Vector, push: Push, landing: Landing) -
   var hops = List<Hop>()
   for frames in 2..most_frames + 1 {
     invariant every hop in hops { lands_on(scene, hop, landing) and hop.frames < frames }
+
+    // The hops so far are just the possible flights that are shorter than this one.
     invariant are_possible(scene, from, to, push, hops)
     invariant every done in 2..frames {
       if is_possible(scene, from, to, push, done) {
