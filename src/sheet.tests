@@ -123,9 +123,15 @@ fn drawing_of_each_frame(picture: Picture, keys: [Int]) -> List<Element> {
   for at, frame in picture.lesson.frames {
     is_contact = frame.motion.touch is :impact(_)
     class = if is_contact { "contact" } else if keys.has(at) { "key" } else { "inbetween" }
-    found = unclaimed.find_where(ball => ball.has_class(class) and picture.shows_frame(ball, frame))
-      else panic("frame {at + 1} isn't on the sheet")
-    balls.push(unclaimed.remove(found))
+
+    // Two frames can look alike, so this goes by the order of drawing, which is backward for keys.
+    found = if class == "inbetween" {
+      unclaimed.find_where(ball => ball.has_class(class) and picture.shows_frame(ball, frame))
+    } else {
+      unclaimed.find_last_where(ball => ball.has_class(class) and picture.shows_frame(ball, frame))
+    }
+
+    balls.push(unclaimed.remove(found else panic("frame {at + 1} isn't on the sheet")))
   }
 
   expect unclaimed.is_empty()
@@ -154,7 +160,9 @@ fn check_key_numbers(picture: Picture, keys: [Int], balls: [Element]) {
 
 test "the sheet and its charts show each frame, with the right numbers on the keys" {
   set_time_limit(120s)
-  for (scene, lesson) in solved_scenes(each(0..8)) {
+
+  // Batch 114 has two contact frames that look alike.
+  for (scene, lesson) in solved_scenes(each(0, 1, 2, 3, 4, 5, 6, 7, 114)) {
     picture = Picture(scene, lesson, draw(scene, lesson))
     keys = check_charts(picture)
     balls = drawing_of_each_frame(picture, keys)
