@@ -4,6 +4,7 @@
 - The spec doesn't say how the teacher "draws". Here she writes a short text file of coordinates.
 - It doesn't say how far an arc may be raised. Here a raised bounce still has to lose energy, and a dull ball more than a lively one. Beyond that, the landing is out of reach.
 - It doesn't say what's drawn when a landing is out of reach. Here nothing is, since a picture that skipped a mark would break rule 1.
+- It doesn't say whether brushing a mark counts as landing on it. Here it does: a ball can reach a mark on the very end of a wall or floor while it's already moving slightly away from that surface.
 
 ## Rules that must always hold
 1. Every landing that I marked gets a contact frame of its own, on its mark, in the order that I gave.
@@ -24,5 +25,5 @@
 - Squash and stretch are eased off where they would push the ball into scenery.
 - After the last mark, the floor grips as little as keeps the ball in the scene. If no grip does, the ball falls out of the picture instead of rolling, the command says so, and it still exits with 0.
 - After the last mark, a hop onto the same slope is nudged in height to fit whole frames. Other moves, such as one into a wall, keep their path and are retimed.
-- A ball with no sideways speed stops where it is. A ball that has stopped is held for up to half a second.
+- A ball with no sideways speed stops where it is. A ball that has stopped is held for up to half a second. One that's still rolling at over 1 cm a second hasn't stopped, unless it's only rattling in a gap.
 - On the sheet, a frame number that would cover another is left out. The charts number every key.

@@ -40,16 +40,31 @@ Marks look most natural when the gaps between them shrink. If one is out of reac
 
 ## What's proved and what's tested
 
+The proofs begin with the scene as it was read and the start that was chosen. They end at the frames, before anything is drawn.
+
 Proved, for every scene that gets an animation:
 
 - Each marked landing has exactly one contact frame, which no other landing shares, in the order given.
+- On that frame the ball is against its mark, on top of the floor or on the side of the wall that it came from, and is squashed straight onto it.
 - On every frame, the ball's shape has the round ball's area, to 12 digits.
+- The first arc begins at the start, and each other begins where the last one ended. Each lasts its number of frames, and every frame up to the last mark lies on its arc, at its time.
+- An arc is a free flight under Earth's gravity between its two ends, to a micron. That covers flights of up to 1000 seconds.
 - The ball never leaves one mark for the next faster than it arrived.
-- Every arc to a mark has passed the clearance check against all of the scenery. That check's geometry is only tested.
+- Every arc to a mark, and every pose that isn't round, has passed a clearance check against all of the scenery. The geometry of those checks is only tested.
 
-Only tested, on examples or on 300 random scenes:
+Proved, for every landing that's refused as out of reach:
 
-- Ordinary scenes do get an animation, and an arc is raised no more than it needs.
-- The squashed ball touches its mark, and no pose cuts into scenery.
-- After the last mark, the bounces lose energy and end.
-- The scene file is read as described, and the pictures and charts show the frames that were worked out.
+- The landings before it can be reached by those rules, and the reason is true of some such route. The scenery that's named leaves no room, or the ball is too slow to get that high, or no flight on whole frames is within its speed, or the natural arc hits the scenery that's named and every higher one hits something.
+- That takes as given the ball's natural bounce, its top speed, its longest time in the air and the clearance checks. Those are only tested.
+
+Checked as the program runs: each surface is long enough to have a direction, and friction is never negative.
+
+Only tested, on examples and on random scenes, which include steps, ceilings, funnels, marks on edges and frame rates from 1 to 60:
+
+- Each arc is the lowest that's clear, from the natural one upward, and each refusal is right. A separate, plain version of the rules judges 2,000 scenes.
+- No pose cuts into scenery.
+- After the last mark, the ball gains no speed from a bounce and passes through nothing, even between two frames. It ends either resting on something or falling below all of the scenery. Nothing proves that it always ends.
+- The pictures, which are read back from their SVG. Each ball has its frame's place, shape, tilt and spin, and shows at the right time. As drawn, it touches its mark and stays out of the scenery. The numbers, ticks and captions belong to the frames that they're beside.
+- The scene file is read as described, a mark is put on its surface, and the messages name the right landing, frame and line.
+
+No test opens the pictures in a browser, so their colors and fonts aren't checked.
