@@ -62,3 +62,13 @@ test "a fast ball doesn't slip through a wall between two frames" {
 test "a landing too near a wall has no room for the ball" {
   expect solved("wall 70 0 70 50\nland 60") fails OutOfReach { landing: 0, reason: :no_room(2) }
 }
+
+test "a mark on a ceiling is hit on the way up" {
+  hop = solved("ball superball\nwall 80 70 400 70\nland 60\nland 130 70\nland 200 0")[1]
+  expect hop.arc.to == vec2(130.0, 58.0) and hop.arc.arrival().y > 0.0 and hop.raised is none
+}
+
+test "the ball can be thrown at a ceiling" {
+  hop = solved("wall -500 250 900 250\nland 150 250\nland 300")[0]
+  expect hop.arc.to == vec2(150.0, 238.0) and hop.arc.arrival().y > 0.0
+}
