@@ -1,5 +1,6 @@
 // Judges each arc and each refusal by a slow, plain reading of the rules in NOTES.md. Keep it apart
 // from route.stet, even where they look alike.
+import random
 import vectors { vec2 }
 import ./geometry { Vector }
 import ./opening
@@ -65,12 +66,17 @@ fn Leg.launch(self, scene: Scene, frames: Int) -> Vector {
   launch_for(@from, @to, F64(frames) / F64(scene.fps))
 }
 
-// How many frames the flight could take, from the natural arc upward.
-fn Leg.choices(self, scene: Scene) -> List<Int> {
+// How many frames the flight could take.
+fn Leg.within_speed(self, scene: Scene) -> List<Int> {
   // None of these scenes has a flight of a minute.
-  counts = List
+  List
     .filled_by(60 * scene.fps, at => at + 2)
     .filter(frames => @launch(scene, frames).length() <= @top_speed)
+}
+
+// The same, from the natural arc upward.
+fn Leg.choices(self, scene: Scene) -> List<Int> {
+  counts = @within_speed(scene)
   natural = counts.min_by(frames => {
     change = @launch(scene, frames) - @natural
     change.x * change.x / 4.0 + change.y * change.y
@@ -169,4 +175,44 @@ test "a landing is refused only if it's out of reach, and for the reason given" 
   expect reasons.has(:too_high) and reasons.has(:too_far)
   expect reasons.any(reason => reason is :no_room(_))
     and reasons.any(reason => reason is :blocked(_))
+}
+
+// A throw, or a bounce off a small pad, at the middle of a wall that leans at any angle.
+fn lone_wall_scene(seed: Int) -> Text {
+  var rng = random.new(seed)
+  mark = vec2(F64((100 + rng.below(150)) * [1, -1][rng.below(2)]), F64(60 + rng.below(200)))
+  angle = F64(15 * rng.below(12)).to_radians()
+  half = vec2(angle.cos(), angle.sin()) * 70.0
+  (from, to) = (mark - half, mark + half)
+  """
+    ball 0.{50 + rng.below(50)}
+    fps {[12, 24, 60][rng.below(3)]}
+    floor -1 0 1 0
+    wall {from.x} {from.y} {to.x} {to.y}
+    {if rng.below(2) == 0 { "start 0 40" } else { "start 0 400\nland 0" }}
+    land {mark.x} {mark.y}
+    """
+}
+
+// This doesn't ask which arc is the natural one, so it can't share a mistake in that rule.
+test "a mark with nothing else in its way is reached, if any flight can reach it" {
+  var hit_from_below = 0
+  for seed in 0..400 {
+    scene = scene_file.parse(lone_wall_scene(seed))
+    start = scene.start else panic("these scenes have a start")
+    var leg = first_leg(scene, start)
+    if scene.landings.size == 2 {
+      drop = route.solve(Scene { ..scene, landings: [scene.landings[0]] }, start)[0]
+      leg = leg_after(scene, leg, drop.frames, 1)
+    }
+
+    hops = route.solve(scene, start) catch _ {
+      expect leg.within_speed(scene).all(frames => leg.room(scene, frames) < surely_clears)
+      continue
+    }
+
+    if hops[hops.size - 1].normal.y < -0.5 { hit_from_below += 1 }
+  }
+
+  expect hit_from_below > 100
 }
