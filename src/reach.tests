@@ -10,8 +10,9 @@ import ./samples { awkward_scene, random_scene, sample_scenes }
 import ./scene { Landing, Scene }
 import ./scene_file
 
-// The ball has to get from one center to another. It would set off at `natural` if left alone.
-data Leg { from: Vector, to: Vector, natural: Vector, top_speed: F64 }
+// The ball has to get from one center to another, where it touches `mark`. It would set off at
+// `natural` if left alone.
+data Leg { from: Vector, to: Vector, mark: Vector, natural: Vector, top_speed: F64 }
 
 // The ball may sink a thousandth of its radius into scenery, and a near thing may count as a hit.
 // Between these shares of its radius, an arc can be either kept or rejected.
@@ -45,7 +46,13 @@ fn first_leg(scene: Scene, from: Vector) -> Leg {
   }
 
   lift = high - low + 2.0 * scene.ball.radius
-  Leg { from, to, natural, top_speed: (natural.dot(natural) + 2.0 * earth_gravity * lift).sqrt() }
+  Leg {
+    from,
+    to,
+    mark: scene.landings[0].point,
+    natural,
+    top_speed: (natural.dot(natural) + 2.0 * earth_gravity * lift).sqrt(),
+  }
 }
 
 fn leg_after(scene: Scene, leg: Leg, frames: Int, index: Int) -> Leg {
@@ -57,6 +64,7 @@ fn leg_after(scene: Scene, leg: Leg, frames: Int, index: Int) -> Leg {
   Leg {
     from: leg.to,
     to: target(scene, scene.landings[index], leg.to),
+    mark: scene.landings[index].point,
     natural: along - inward * scene.ball.liveliness.pow(0.5),
     top_speed: (along - inward * scene.ball.liveliness.pow(0.25)).length(),
   }
@@ -74,13 +82,19 @@ fn Leg.within_speed(self, scene: Scene) -> List<Int> {
     .filter(frames => @launch(scene, frames).length() <= @top_speed)
 }
 
-// The same, from the natural arc upward.
+// The mark is overhead, and the ball would reach it from the far side.
+fn Leg.drops_through(self, scene: Scene, frames: Int) -> Bool {
+  arrival = @launch(scene, frames) - vec2(0.0, earth_gravity * F64(frames) / F64(scene.fps))
+  @mark.y > @to.y and arrival.dot(@mark - @to) < 0.0
+}
+
+// The flights that are within its speed, from the natural arc upward.
 fn Leg.choices(self, scene: Scene) -> List<Int> {
   counts = @within_speed(scene)
-  natural = counts.min_by(frames => {
+  natural = counts.filter(frames => not @drops_through(scene, frames)).min_by(frames => {
     change = @launch(scene, frames) - @natural
     change.x * change.x / 4.0 + change.y * change.y
-  }) else return []
+  }) else return counts
 
   counts.filter(frames => frames >= natural)
 }

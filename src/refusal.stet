@@ -18,14 +18,17 @@ spec fn is_stuck_after(scene: Scene, start: Vector, hops: [Hop], miss: OutOfReac
 }
 
 spec fn is_true(reason: Reason, scene: Scene, from: Vector, push: Push, landing: Landing) -> Bool {
-  to = landing.point + landing.normal(from) * scene.ball.radius
+  normal = landing.normal(from)
+  to = landing.point + normal * scene.ball.radius
   match reason {
     :no_room(line) => any surface in scene.surfaces {
       surface.line == line and surface.segment.distance(to) < scene.ball.clearance()
     }
     :too_high => push.top_speed * push.top_speed - 2.0 * gravity * (to.y - from.y) < 0.0
     :too_far => every frames: HopFrames { not is_possible(scene, from, to, push, frames) }
-    :blocked(line) => any natural: HopFrames { is_blocked(scene, from, to, push, natural, line) }
+    :blocked(line) => any natural: HopFrames {
+      is_blocked(scene, from, to, normal, push, natural, line)
+    }
   }
 }
 
@@ -35,6 +38,7 @@ spec fn is_blocked(
   scene: Scene,
   from: Vector,
   to: Vector,
+  normal: Vector,
   push: Push,
   natural: HopFrames,
   line: Int,
@@ -45,7 +49,7 @@ spec fn is_blocked(
     and every frames: HopFrames {
       arc = flight(scene, from, to, frames)
       if is_possible(scene, from, to, push, frames) {
-        not (strangeness(arc.launch(), push.natural) < strangeness(lowest.launch(), push.natural))
+        not (strangeness(arc, normal, push) < strangeness(lowest, normal, push))
           and (frames < natural or not is_clear(scene, arc))
       }
     }
@@ -91,6 +95,7 @@ proof fn no_choice_is_left(
   scene: Scene,
   from: Vector,
   to: Vector,
+  normal: Vector,
   push: Push,
   choices: [Hop],
   first: Int,
@@ -100,11 +105,10 @@ proof fn no_choice_is_left(
     has_all_possible(scene, from, to, push, choices)
   require 0 <= first < choices.size, hits_line(scene, choices[first].arc, line)
   require every hop in choices {
-    not (strangeness(hop.arc.launch(), push.natural)
-      < strangeness(choices[first].arc.launch(), push.natural))
+    not (strangeness(hop.arc, normal, push) < strangeness(choices[first].arc, normal, push))
   }
 
   require every at in first..choices.size { not is_clear(scene, choices[at].arc) }
 
-  claim is_blocked(scene, from, to, push, choices[first].frames, line)
+  claim is_blocked(scene, from, to, normal, push, choices[first].frames, line)
 }

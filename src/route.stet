@@ -131,8 +131,8 @@ fn solve_hop(scene: Scene, from: Vector, push: Push, landing: Landing) -> Hop {
   claim if fails Reason(reason) { is_true(reason, scene, from, push, landing) }
 
   choices = hops_within_reach(scene, from, push, landing)
-  first =
-    choices.find_min_by(hop => strangeness(hop.arc.launch(), push.natural)) else fail Reason.too_far
+  normal = landing.normal(from)
+  first = choices.find_min_by(hop => strangeness(hop.arc, normal, push)) else fail Reason.too_far
   natural = choices[first]
   prove every hop in choices { hop.arc.launch().length() <= push.top_speed }
 
@@ -147,8 +147,8 @@ fn solve_hop(scene: Scene, from: Vector, push: Push, landing: Landing) -> Hop {
     }
   }
 
-  spec to = landing.point + landing.normal(from) * scene.ball.radius
-  proof no_choice_is_left(scene, from, to, push, choices, first, in_the_way.line)
+  spec to = landing.point + normal * scene.ball.radius
+  proof no_choice_is_left(scene, from, to, normal, push, choices, first, in_the_way.line)
   fail Reason.blocked(in_the_way.line)
 }
 
@@ -196,7 +196,11 @@ fn obstacle(scene: Scene, arc: Arc) -> Surface? {
   scene.surfaces.first_where(surface => not arc.clears(surface.segment, scene.ball.clearance()))
 }
 
-// Height counts for more than sideways speed, since it's what shows how lively the ball is.
-fn strangeness(launch: Vector, natural: Vector) -> F64 {
-  (launch - natural).times(vec2(0.5, 1.0)).length()
+// How unlike the natural bounce an arc is, if it ends on a surface that faces `normal`.
+fn strangeness(arc: Arc, normal: Vector, push: Push) -> F64 {
+  // Raising is no cure for an arc that comes down through its own ceiling.
+  if normal.y < 0.0 and arc.arrival().dot(normal) > 0.0 { return F64.infinity() }
+
+  // Height counts for more than sideways speed, since it's what shows how lively the ball is.
+  (arc.launch() - push.natural).times(vec2(0.5, 1.0)).length()
 }

@@ -64,7 +64,7 @@ test "a landing too near a wall has no room for the ball" {
 }
 
 test "a mark on a ceiling is hit on the way up" {
-  hop = solved("ball superball\nwall 80 70 400 70\nland 60\nland 130 70\nland 200 0")[1]
+  hop = solved("ball superball\nwall 80 70 400 70\nland 60\nland 130 70\nland 180 0")[1]
   expect hop.arc.to == vec2(130.0, 58.0) and hop.arc.arrival().y > 0.0 and hop.raised is none
 }
 
