@@ -72,3 +72,8 @@ test "the ball can be thrown at a ceiling" {
   hop = solved("wall -500 250 900 250\nland 150 250\nland 300")[0]
   expect hop.arc.to == vec2(150.0, 238.0) and hop.arc.arrival().y > 0.0
 }
+
+test "the ball can turn back from a ceiling" {
+  hop = solved("ball superball\nwall 80 70 400 70\nland 60\nland 130 70\nland 75 0")[2]
+  expect hop.arc.to == vec2(75.0, 12.0) and hop.arc.launch().y < 0.0
+}
