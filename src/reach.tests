@@ -230,3 +230,36 @@ test "a mark with nothing else in its way is reached, if any flight can reach it
 
   expect hit_from_below > 100
 }
+
+test "the wall that the ball leaves never keeps it from a mark on the same side" {
+  set_time_limit(120s)
+  var left_from_below = 0
+  for seed in 0..400 {
+    text = lone_wall_scene(seed)
+    to_wall = scene_file.parse(text)
+    start = to_wall.start else panic("these scenes have a start")
+    hops = route.solve(to_wall, start) catch _ { continue }
+    last = hops[hops.size - 1]
+
+    // The next mark is on a small shelf, a little below the ball.
+    shelf = last.arc.to + vec2(F64(seed % 21 - 10) * 10.0, -F64(30 + seed % 4 * 10))
+    scene = scene_file.parse(
+      "{text}\nfloor {shelf.x - 1.0} {shelf.y} {shelf.x + 1.0} {shelf.y}\nland {shelf.x} {shelf.y}"
+    )
+
+    var leg = first_leg(scene, start)
+    for index, hop in hops { leg = leg_after(scene, leg, hop.frames, index + 1) }
+    if (leg.to - leg.from).dot(last.normal) <= 0.0 { continue }
+
+    _ = route.solve(scene, start) catch miss {
+      // The shelf may have got in the way of an earlier arc.
+      if miss.landing < hops.size { continue }
+      expect leg.within_speed(scene).all(frames => leg.room(scene, frames) < surely_clears)
+      continue
+    }
+
+    if last.normal.y < -0.5 { left_from_below += 1 }
+  }
+
+  expect left_from_below > 50
+}
