@@ -21,7 +21,7 @@
 - There's at least one frame in the air before each marked landing.
 - A marked bounce leaves no faster than a ball whose liveliness was the square root of this one's.
 - The first arc begins at its top, unless it's lobbed to a far mark or raised. The thrower has enough to spare to lift the ball by the scene's height.
-- A ceiling or an overhang is hit on the way up, by the arc of that kind that's nearest to the natural bounce.
+- The natural arc is the nearest to the ball's own bounce of those that don't go through a ceiling or an overhang that it leaves or lands on. So a ceiling is hit on the way up.
 - Arcs are settled in order. None is lowered to duck under scenery, or raised to help a later one.
 - Squash and stretch are eased off where they would push the ball into scenery.
 - After the last mark, the floor grips as little as keeps the ball in the scene. If no grip does, the ball falls out of the picture instead of rolling, the command says so, and it still exits with 0.

@@ -10,9 +10,16 @@ import ./samples { awkward_scene, random_scene, sample_scenes }
 import ./scene { Landing, Scene }
 import ./scene_file
 
-// The ball has to get from one center to another, where it touches `mark`. It would set off at
-// `natural` if left alone.
-data Leg { from: Vector, to: Vector, mark: Vector, natural: Vector, top_speed: F64 }
+// The ball has to get from one center to another, and from touching `last_mark` to touching `mark`.
+// It would set off at `natural` if left alone.
+data Leg {
+  from: Vector,
+  to: Vector,
+  last_mark: Vector?,
+  mark: Vector,
+  natural: Vector,
+  top_speed: F64,
+}
 
 // The ball may sink a thousandth of its radius into scenery, and a near thing may count as a hit.
 // Between these shares of its radius, an arc can be either kept or rejected.
@@ -49,6 +56,7 @@ fn first_leg(scene: Scene, from: Vector) -> Leg {
   Leg {
     from,
     to,
+    last_mark: none,
     mark: scene.landings[0].point,
     natural,
     top_speed: (natural.dot(natural) + 2.0 * earth_gravity * lift).sqrt(),
@@ -64,6 +72,7 @@ fn leg_after(scene: Scene, leg: Leg, frames: Int, index: Int) -> Leg {
   Leg {
     from: leg.to,
     to: target(scene, scene.landings[index], leg.to),
+    last_mark: leg.mark,
     mark: scene.landings[index].point,
     natural: along - inward * scene.ball.liveliness.pow(0.5),
     top_speed: (along - inward * scene.ball.liveliness.pow(0.25)).length(),
@@ -82,16 +91,18 @@ fn Leg.within_speed(self, scene: Scene) -> List<Int> {
     .filter(frames => @launch(scene, frames).length() <= @top_speed)
 }
 
-// The mark is overhead, and the ball would reach it from the far side.
-fn Leg.drops_through(self, scene: Scene, frames: Int) -> Bool {
-  arrival = @launch(scene, frames) - vec2(0.0, earth_gravity * F64(frames) / F64(scene.fps))
-  @mark.y > @to.y and arrival.dot(@mark - @to) < 0.0
+// The ball would set off into a mark that's overhead, or reach one from the far side.
+fn Leg.pierces_ceiling(self, scene: Scene, frames: Int) -> Bool {
+  launch = @launch(scene, frames)
+  arrival = launch - vec2(0.0, earth_gravity * F64(frames) / F64(scene.fps))
+  (@last_mark is some(last) and last.y > @from.y and launch.dot(last - @from) > 0.0)
+    or (@mark.y > @to.y and arrival.dot(@mark - @to) < 0.0)
 }
 
 // The flights that are within its speed, from the natural arc upward.
 fn Leg.choices(self, scene: Scene) -> List<Int> {
   counts = @within_speed(scene)
-  natural = counts.filter(frames => not @drops_through(scene, frames)).min_by(frames => {
+  natural = counts.filter(frames => not @pierces_ceiling(scene, frames)).min_by(frames => {
     change = @launch(scene, frames) - @natural
     change.x * change.x / 4.0 + change.y * change.y
   }) else return counts

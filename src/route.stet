@@ -22,8 +22,9 @@ pub data OutOfReach { landing: Int, reason: Reason }
 // A line is where the scene file draws the scenery that's in the way.
 pub type Reason = too_high | too_far | no_room(line: Int) | blocked(line: Int)
 
-// How the ball would set off if it were left alone, and the fastest that it may.
-data Push { natural: Vector, top_speed: F64 }
+// How the ball would set off if it were left alone, and the fastest that it may. `normal` is that
+// of the surface that it leaves, if any.
+data Push { natural: Vector, top_speed: F64, normal: Vector? = none }
 
 pub fn Hop.impact(self) -> Impact { Impact { velocity: @arc.arrival(), normal: @normal } }
 
@@ -102,7 +103,11 @@ pub spec fn is_clear(scene: Scene, arc: Arc) -> Bool {
 
 fn bounce_push(scene: Scene, impact: Impact) -> Push {
   liveliness = scene.ball.liveliness
-  Push { natural: impact.rebound(liveliness), top_speed: impact.top_speed(liveliness) }
+  Push {
+    natural: impact.rebound(liveliness),
+    top_speed: impact.top_speed(liveliness),
+    normal: impact.normal,
+  }
 }
 
 // The ball starts at the top of its arc, or is lobbed if it would then land flatter than 45
@@ -198,9 +203,15 @@ fn obstacle(scene: Scene, arc: Arc) -> Surface? {
 
 // How unlike the natural bounce an arc is, if it ends on a surface that faces `normal`.
 fn strangeness(arc: Arc, normal: Vector, push: Push) -> F64 {
-  // Raising is no cure for an arc that comes down through its own ceiling.
-  if normal.y < 0.0 and arc.arrival().dot(normal) > 0.0 { return F64.infinity() }
+  // Raising is no cure for an arc that goes through a ceiling that it leaves or lands on.
+  if push.normal is some(left) and enters_ceiling(arc.launch(), left) { return F64.infinity() }
+  if enters_ceiling(-arc.arrival(), normal) { return F64.infinity() }
 
   // Height counts for more than sideways speed, since it's what shows how lively the ball is.
   (arc.launch() - push.natural).times(vec2(0.5, 1.0)).length()
+}
+
+// Whether `direction` leads into a surface that faces `normal`, and that surface is overhead.
+fn enters_ceiling(direction: Vector, normal: Vector) -> Bool {
+  normal.y < 0.0 and direction.dot(normal) < 0.0
 }
