@@ -173,3 +173,12 @@ test "a ball that only brushes the tip of a wall gains no speed from it" {
   scenery = "floor 700 10 360 10 360 0 -200 0\nwall 340 40 343 -76"
   expect check_rules("ball 0.48\nradius 2\nfps 1\n{scenery}\nland 340 40")
 }
+
+test "a lively ball settles in a shaft that only just fits it" {
+  expect check_rules(
+    each(
+      "ball 0.99\nfloor 0 0 600 0\nwall 100 0 100 200\nwall 123.99 0 123.99 200\nland 111.995",
+      "ball 0.9\nradius 100\nfloor 0 0 9000 0\nwall 1000 0 1000 2000\nwall 1199.9 0 1199.9 2000\nland 1099.95",
+    )
+  )
+}
