@@ -64,3 +64,32 @@ pub fn awkward_scene(seed: Int) -> Text {
   for _ in 0..1 + rng.below(3) { text.add("land {spots[rng.below(spots.size)]}\n") }
   text
 }
+
+// A ball that loses very little, in a place where it keeps bouncing: a shaft of about its own
+// width, a V, a bowl or a room with a rough floor.
+pub fn trap_scene(seed: Int) -> Text {
+  var rng = random.new(seed)
+  radius = [0.5, 5.0, 12.0, 40.0][rng.below(4)]
+  var text = "ball 0.{[90, 97, 99, 99][rng.below(4)]}\nradius {radius}\n"
+  text.add("fps {[12, 24, 240][rng.below(3)]}\n")
+  kind = rng.below(4)
+  if kind == 0 {
+    half = radius * [0.9992, 0.9996, 1.0, 1.02][rng.below(4)]
+    top = half + F64(rng.below(2) * rng.below(20))
+    return "{text}floor -99 0 99 0\nwall {-half} 0 {-top} 200\nwall {half} 0 {top} 200\nland 0"
+  }
+
+  text.add("wall -200 0 -200 900 200 900 200 0\nfloor")
+  depth = 20 + rng.below(400)
+  for x in -200..=200 by 50 {
+    y = match kind {
+      1 => depth * x.abs() / 200
+      2 => depth * x * x / 40_000
+      else => rng.below(40)
+    }
+
+    text.add(" {x} {y}")
+  }
+
+  "{text}\nland {50 * rng.below(6) - 125}"
+}

@@ -1,8 +1,8 @@
 import vectors { vec2 }
 import ./opening
 import ./route
-import ./ruler { crosses, distance }
-import ./samples { awkward_scene, random_scene }
+import ./ruler { crosses, distance, earth_gravity }
+import ./samples { awkward_scene, random_scene, trap_scene }
 import ./scene_file
 
 // The ball comes down at x = 0 from a bounce that lasted one second.
@@ -95,4 +95,31 @@ test "the ball passes through nothing between two frames, whatever the grip" {
       check_path(scene, hops[hops.size - 1], Grip.all[seed % Grip.all.size])
     }
   }
+}
+
+// The height that the ball could reach.
+fn energy(motion: Motion) -> F64 {
+  motion.center.y + motion.velocity.length_squared() / (2.0 * earth_gravity)
+}
+
+// The ball has only so much height to lose, so this is why the bouncing ends.
+test "each bounce after the last mark costs the ball at least a hundredth of a millimeter" {
+  set_time_limit(120s)
+  batch = each(0..10)
+  var bounces = 0
+  for seed in batch * 20..batch * 20 + 20 {
+    scene = scene_file.parse(trap_scene(seed))
+    start = opening.choose_start(scene) else continue
+    hop = (route.solve(scene, start) catch _ { continue })[0]
+    grip = Grip.all[seed % Grip.all.size]
+    var coast = bounce(scene, hop.arc.to, hop.impact(), grip)
+    while coast.ending is :hits(impact) {
+      next = bounce(scene, coast.end().center, impact, grip)
+      expect next.ending is not :hits(_) or energy(next.end()) <= energy(coast.end()) - 0.001
+      coast = next
+      bounces += 1
+    }
+  }
+
+  expect bounces > 500
 }
