@@ -4,7 +4,7 @@ import ./arc { gravity }
 import ./geometry { Vector }
 import ./pose { Motion }
 import ./rebound { Impact }
-import ./scene { Scene }
+import ./scene { Ball, Scene, Surface }
 
 pub type Ending = hits(Impact) | rests | falls_out
 
@@ -86,29 +86,55 @@ fn step(scene: Scene, from: Motion, seconds: F64, friction: F64) -> Motion {
   center = from.center + (from.velocity + velocity) * (seconds / 2.0)
   var next = Motion { center, velocity, touch: :air }
 
-  // In a corner, being pushed out of one surface can push the ball into another.
+  // In a corner, being pushed out of one surface can push the ball into another. Each gets its
+  // turn, or two walls that passed the ball back and forth would let it sink into the floor.
   for _ in 0..8 {
-    point = scene.nearest(next.center)
-    distance = (next.center - point).length()
-    if distance >= scene.ball.radius - 1e-9 { return next }
+    overlapped = scene.surfaces.filter(surface => overlaps(scene.ball, next.center, surface))
+    if overlapped.is_empty() { return with_impact_speed(from, next) }
 
-    normal = (next.center - point) / distance
-    next.center = point + normal * scene.ball.radius
-    impact = Impact { velocity: next.velocity, normal }
-    if next.touch is :impact(_) or impact.speed() <= 0.0 { continue }
-    if impact.speed() > bump_speed {
-      // It hit partway through the step. Taking the slower end means that it can't gain energy.
-      if from.velocity.length() < next.velocity.length() { next.velocity = from.velocity }
-      next.touch = :impact(normal)
-    } else {
-      next.velocity = impact.glide_slowed_by(friction * impact.speed())
-      next.touch = :roll(normal)
+    for surface in overlapped.sorted_by(each => each.segment.distance(next.center)) {
+      if overlaps(scene.ball, next.center, surface) {
+        push_out(edit next, scene.ball, surface, friction)
+      }
     }
   }
 
-  if scene.obstacle_at(next.center) is none { return next }
+  if scene.obstacle_at(next.center) is none { return with_impact_speed(from, next) }
 
   // The ball is wedged in a gap that narrows, and gets no further.
   if next.touch is not :impact(_) { next.velocity = vec2(0.0, 0.0) }
-  Motion { ..next, center: from.center }
+  with_impact_speed(from, Motion { ..next, center: from.center })
+}
+
+fn overlaps(ball: Ball, center: Vector, surface: Surface) -> Bool {
+  surface.segment.distance(center) < ball.radius - 1e-9
+}
+
+fn push_out(edit motion: Motion, ball: Ball, surface: Surface, friction: F64) {
+  point = surface.segment.nearest(motion.center)
+  normal = (motion.center - point) / (motion.center - point).length()
+  motion.center = point + normal * ball.radius
+  impact = Impact { velocity: motion.velocity, normal }
+  if motion.touch is :impact(_) or impact.speed() <= 0.0 { return }
+  if impact.speed() > bump_speed {
+    motion.touch = :impact(normal)
+  } else {
+    motion.velocity = impact.glide_slowed_by(friction * impact.speed())
+    motion.touch = :roll(normal)
+  }
+}
+
+// The ball hits partway through a step, so it takes the speed of the slower end. It also pays for
+// any height that it gained by being pushed out, or a lively ball could bounce forever.
+fn with_impact_speed(from: Motion, next: Motion) -> Motion {
+  if next.touch is not :impact(_) { return next }
+  velocity = if from.velocity.length() < next.velocity.length() {
+    from.velocity
+  } else {
+    next.velocity
+  }
+
+  most_squared = from.velocity.length_squared() + 2.0 * gravity * (from.center.y - next.center.y)
+  if velocity.length_squared() <= most_squared { return Motion { ..next, velocity } }
+  Motion { ..next, velocity: velocity.normalize_or_zero() * max(most_squared, 0.0).sqrt() }
 }
