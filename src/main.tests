@@ -147,3 +147,12 @@ test "a picture that can't be saved exits with 3, and never replaces the scene" 
     expect read_file("animation.svg") == plain
   })
 }
+
+test "a mark on the edge of a platform is reached from along its top" with scenarios {
+  lines = each(
+    "floor 16.1,40 102.2,40 102.2,0 500,0\nstart 20,200\nland 102.2,40",
+    "floor 0,0 100,0 110,60 500,60\nstart 400,200\nland 250\nland 110",
+  )
+
+  with_scene(lines, () => { expect run_command("a.scene out").stderr == "" })
+}
