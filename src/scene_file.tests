@@ -1,3 +1,5 @@
+import random
+
 const every_word = """
   # A comment, and then a blank line.
 
@@ -29,6 +31,25 @@ test "a mark with no height goes on the highest floor" {
 test "a mark on the edge of a step is on its tread" {
   landing = parse("floor 0 0 0 40 100 40\nland 0 40").landings[0]
   expect landing.normal(vec2(-50.0, 100.0)) == vec2(0.0, 1.0)
+}
+
+test "a mark on a floor's corner is on its flatter side, however the floor is drawn" {
+  var rng = random.new(each(0..300))
+  side = [1.0, -1.0][rng.below(2)]
+
+  // In tenths, which floats don't hold exactly.
+  [x, y, run, rise] =
+    List.filled_by(4, _ => F64(rng.below(2000)) / 10.0) else panic("there are four")
+  top = "{(x - side * (30.0 + run)).to_fixed(1)} {(y - rise / 20.0).to_fixed(1)}"
+  foot = "{x + side * [0.0, 3.0, 40.0][rng.below(3)]} {y - 50.0}"
+  for outline in ["{top} {x} {y} {foot}", "{foot} {x} {y} {top}"] {
+    for mark in ["{x}", "{x} {y}", "{x + side} {y + 2.0}"] {
+      landing = parse("floor {outline}\nland {mark}").landings[0]
+      expect (landing.point - vec2(x, y)).length() < 1e-9
+      segment = landing.surface.segment
+      expect min(segment.from.y, segment.to.y) > y - 49.0
+    }
+  }
 }
 
 test "reads a file from a Windows editor" {
