@@ -17,6 +17,7 @@
 ## Other rules
 - Gravity is Earth's, so a scene's size sets its timing. Coordinates run from -100000 to 100000.
 - A mark moves to the nearest surface by up to the ball's radius, and is a mistake if it's further off.
+- A mark on a corner belongs to the flattest floor there. Between two walls, or two floors that are just as steep, it belongs to the one that was drawn first.
 - The marks decide the ball's direction, even if it has to turn back or hurry sideways.
 - There's at least one frame in the air before each marked landing.
 - A marked bounce leaves no faster than a ball whose liveliness was the square root of this one's.

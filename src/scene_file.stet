@@ -121,13 +121,14 @@ fn parse_liveliness(text: Str) -> Liveliness? {
   Liveliness.of(try text.to_float())
 }
 
-// A mark moves to the nearest surface, by up to the ball's radius. On a corner, the floor wins.
+// A mark moves to the nearest surface, by up to the ball's radius.
 fn place(mark: Mark, scene: Scene) -> Landing? {
   y = mark.y else return place_on_top(mark, scene)
   spot = vec2(mark.x, y)
-  surface = try scene.surfaces.min_by(each => (each.segment.distance(spot), not each.is_ground()))
-  if surface.segment.distance(spot) > scene.ball.radius { return none }
-  Landing { point: surface.segment.nearest(spot), surface, line: mark.line }
+  near = scene.surfaces.filter(surface => surface.segment.distance(spot) <= scene.ball.radius)
+  choices =
+    near.map(surface => Landing { point: surface.segment.nearest(spot), surface, line: mark.line })
+  best_of(choices, landing => (landing.point - spot).length())
 }
 
 fn place_on_top(mark: Mark, scene: Scene) -> Landing? {
@@ -136,5 +137,16 @@ fn place_on_top(mark: Mark, scene: Scene) -> Landing? {
     some(Landing { point: try surface.segment.point_at_x(mark.x), surface, line: mark.line })
   })
 
-  choices.max_by(landing => landing.point.y)
+  best_of(choices, landing => -landing.point.y)
+}
+
+// The choice that's least far off. On a corner, where only rounding tells two apart, the flattest
+// floor wins.
+fn best_of(choices: [Landing], how_far: fn(Landing) -> F64) -> Landing? {
+  least = how_far(try choices.min_by(how_far))
+  tied = choices.filter(landing => how_far(landing) <= least + 1e-9)
+  tied.min_by(landing => {
+    span = landing.surface.segment.to - landing.surface.segment.from
+    if landing.surface.is_ground() { (span.y / span.x).abs() } else { F64.infinity() }
+  })
 }
