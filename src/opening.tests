@@ -36,3 +36,14 @@ test "no likely start gets further than the one that's chosen" {
     expect likely_starts(scene).all(start => landings_reached(scene, start) <= reached)
   }
 }
+
+test "a far mark in a low room doesn't put the start on the roof" {
+  expect hops_of("wall 0 0 0 100 900 100 900 0\nland 100\nland 880") fails route.OutOfReach {
+    landing: 1,
+    ..,
+  }
+}
+
+test "a wall that's marked twice is reached from inside its room" {
+  expect hops_of("wall 0 0 0 300 900 300 900 0\nland 900 100\nland 900 50")[0].arc.from.x < 900.0
+}
