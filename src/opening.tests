@@ -1,4 +1,4 @@
-import ./samples { random_scene }
+import ./samples { awkward_scene, random_scene }
 import ./scene_file
 
 fn hops_of(lines: Str) -> List<route.Hop> {
@@ -46,4 +46,24 @@ test "a far mark in a low room doesn't put the start on the roof" {
 
 test "a wall that's marked twice is reached from inside its room" {
   expect hops_of("wall 0 0 0 300 900 300 900 0\nland 900 100\nland 900 50")[0].arc.from.x < 900.0
+}
+
+fn reached_unaided(scene: Scene) -> Int {
+  start = choose_start(scene) else return 0
+  landings_reached(scene, start)
+}
+
+test "adding a mark never puts an earlier one out of reach" {
+  set_time_limit(120s)
+  batch = each(0..5)
+  for seed in batch * 100..batch * 100 + 100 {
+    for text in [random_scene(seed), awkward_scene(seed)] {
+      scene = scene_file.parse(text)
+      reached = List.filled_by(scene.landings.size, last => {
+        reached_unaided(Scene { ..scene, landings: copy scene.landings[..last + 1] })
+      })
+
+      expect reached.is_sorted()
+    }
+  }
 }
