@@ -21,6 +21,7 @@
 - The marks decide the ball's direction, even if it has to turn back or hurry sideways.
 - There's at least one frame in the air before each marked landing.
 - A marked bounce leaves no faster than a ball whose liveliness was the square root of this one's.
+- Without a `start`, only a few dozen places are tried, so a landing that's refused may still be reached from a start that I give. It's never refused only because of the marks that follow it.
 - The first arc begins at its top, unless it's lobbed to a far mark or raised. The thrower has enough to spare to lift the ball by the scene's height.
 - The natural arc is the nearest to the ball's own bounce of those that don't go through a ceiling or an overhang that it leaves or lands on. So a ceiling is hit on the way up.
 - Arcs are settled in order. None is lowered to duck under scenery, or raised to help a later one.

@@ -9,7 +9,18 @@ import ./scene { Scene }
 pub fn choose_start(scene: Scene) -> Vector? {
   if scene.start is not none { return scene.start }
   free = likely_starts(scene).filter(start => scene.obstacle_at(start) is none)
-  free.min_by(start => shortfall(scene, start))
+  var best = free.min_by(start => shortfall(scene, start))
+
+  // A later mark can make every likely place a bad one, such as on the roof of a room. So before a
+  // landing is given up, this tries the start that it would get if it were the last.
+  loop {
+    missed = if best is some(start) { shortfall(scene, start).0 } else { scene.landings.size }
+    if missed <= 1 { return best }
+    landings = copy scene.landings[..scene.landings.size - missed + 1]
+    rival = choose_start(Scene { ..copy scene, landings }) else return best
+    if shortfall(scene, rival).0 >= missed { return best }
+    best = rival
+  }
 }
 
 // How many landings the ball misses, and whether it has to be tossed over something to begin.

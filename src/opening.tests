@@ -53,17 +53,16 @@ fn reached_unaided(scene: Scene) -> Int {
   landings_reached(scene, start)
 }
 
-test "adding a mark never puts an earlier one out of reach" {
+test "the landing that's refused would be refused without the marks that follow it" {
   set_time_limit(120s)
   batch = each(0..5)
   for seed in batch * 100..batch * 100 + 100 {
     for text in [random_scene(seed), awkward_scene(seed)] {
       scene = scene_file.parse(text)
-      reached = List.filled_by(scene.landings.size, last => {
-        reached_unaided(Scene { ..scene, landings: copy scene.landings[..last + 1] })
-      })
-
-      expect reached.is_sorted()
+      reached = reached_unaided(scene)
+      if reached == scene.landings.size { continue }
+      shorter = Scene { ..scene, landings: copy scene.landings[..reached + 1] }
+      expect reached_unaided(shorter) <= reached
     }
   }
 }
