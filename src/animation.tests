@@ -1,5 +1,9 @@
+import vectors { vec2 }
+import ./geometry { Vector }
+import ./lesson
+import ./scene_file
 import ./stage { Picture, solved_scenes }
-import ./svg { Element, numbers_in }
+import ./svg { Element, numbers_in, read_svg }
 
 // The seconds into each loop at which a viewer shows the group and hides it, and the loop's length.
 fn schedule(group: Element) -> (F64, F64, F64) {
@@ -35,4 +39,19 @@ test "the animation shows each frame at its time, and keeps the rules as it's dr
   for (scene, lesson) in solved_scenes(each(0..8)) {
     check_animation(Picture(scene, lesson, draw(scene, lesson)))
   }
+}
+
+fn landing_numbers(marks: Str) -> List<Vector> {
+  scene = scene_file.parse("ball superball\nfloor 0 0 1100 0\n{marks}")
+  worked = lesson.work_out(scene, scene.landings[0].point + vec2(0.0, 200.0))
+  read_svg(draw(scene, worked)).with_class("mark").map(ring => ring.placement.origin)
+}
+
+test "a landing's number isn't hidden when the ball turns back" {
+  rings = landing_numbers("land 200\nland 170\nland 177")
+  expect (rings[0] - rings[2]).length() >= 22.0
+}
+
+test "the numbers of a spot that's marked many times stay on the page" {
+  expect landing_numbers("land 1090\n".repeat(5)).all(ring => ring.x <= 1189.0)
 }
