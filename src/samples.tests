@@ -93,3 +93,12 @@ pub fn trap_scene(seed: Int) -> Text {
 
   "{text}\nland {50 * rng.below(6) - 125}"
 }
+
+// Several marks close together and in no order, in the middle of the page or at an edge.
+pub fn crowded_scene(seed: Int) -> Text {
+  var rng = random.new(seed)
+  var text = "ball superball\nfps 12\nfloor 0 0 1100 0\n"
+  left = [0, 500, 1040][rng.below(3)]
+  for _ in 0..3 + rng.below(5) { text.add("land {left + rng.below(60)}\n") }
+  text
+}

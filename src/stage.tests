@@ -3,7 +3,7 @@ import ./geometry { Segment }
 import ./lesson
 import ./opening
 import ./ruler { distance }
-import ./samples { awkward_scene, random_scene, sample_scenes }
+import ./samples { awkward_scene, crowded_scene, random_scene, sample_scenes }
 import ./scene_file
 import ./svg { Element, Placement, numbers_in, read_svg }
 
@@ -22,7 +22,7 @@ pub fn Picture.new(take scene: Scene, take lesson: Lesson, source: Str) -> Pictu
 pub fn solved_scenes(batch: Int) -> List<(Scene, Lesson)> {
   var texts = if batch == 0 { sample_scenes() } else { List<Text>() }
   for seed in max(batch - 1, 0) * 10..batch * 10 {
-    texts.append([random_scene(seed), awkward_scene(seed)])
+    texts.append([random_scene(seed), awkward_scene(seed), crowded_scene(seed)])
   }
 
   texts.filter_map(text => {
@@ -104,6 +104,13 @@ pub fn Picture.check_rules(self, balls: [Element]) {
   [left, top, width, height] = numbers_in(@root.get("viewBox")) else panic("the page has a size")
   expect left == 0.0 and top == 0.0
   for mark in marks { expect scenery.any(line => distance(line, mark) < rounding) }
+
+  // Each number in the scene, a landing's or a frame's, is on the page and under no other.
+  rings = @root.with_class("ring").map(ring => ring.placement.origin)
+  for at, ring in rings {
+    expect 11.0 <= ring.x <= width - 11.0 and 11.0 <= ring.y <= height - 11.0
+    expect rings[..at].all(other => (other - ring).length() > 22.0 - rounding)
+  }
 
   radius = @scene.ball.radius * @scale
   for at, ball in balls {
