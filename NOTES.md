@@ -29,4 +29,5 @@
 - After the last mark, the floor grips as little as keeps the ball in the scene. If no grip does, the ball falls out of the picture instead of rolling, the command says so, and it still exits with 0.
 - After the last mark, a hop onto the same slope is nudged in height to fit whole frames. Other moves, such as one into a wall, keep their path and are retimed.
 - A ball with no sideways speed stops where it is. A ball that has stopped is held for up to half a second. One that's still rolling at over 1 cm a second hasn't stopped, unless it's only rattling in a gap.
-- On the sheet, a frame number that would cover another is left out. The charts number every key.
+- A landing's number moves along its surface to keep clear of the others. If the page has no room left that way, its mark gets a pin with no number.
+- On the sheet, a frame number that would cover any other number is left out. The charts number every key.

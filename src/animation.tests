@@ -55,3 +55,9 @@ test "a landing's number isn't hidden when the ball turns back" {
 test "the numbers of a spot that's marked many times stay on the page" {
   expect landing_numbers("land 1090\n".repeat(5)).all(ring => ring.x <= 1189.0)
 }
+
+test "a number is left out only when the page has no room for it" {
+  scene = scene_file.parse("ball 0.99\nfps 60\nfloor 0 0 1100 0\n{"land 550\n".repeat(55)}")
+  root = read_svg(draw(scene, lesson.work_out(scene, vec2(550.0, 200.0))))
+  expect (root.with_class("pin").size, root.with_class("mark").size) == (55, 51)
+}

@@ -38,14 +38,16 @@ pub fn draw(scene: Scene, lesson: Lesson) -> Text {
   }
 
   body.add(stage.scenery(scene, lesson))
-  body.add(frame_numbers(stage, frames, keys.keys()))
+  tags = stage.landing_tags(scene, lesson).filter_map(tag => tag)
+  body.add(frame_numbers(stage, frames, keys.keys(), tags))
   body.add(chart.draw_all(frames, moves, stage.bottom))
   page(scene, lesson, stage.bottom + chart.height(moves), body, scrolls: true)
 }
 
 // Where the last small hops crowd together, a number that would cover another is left out.
-fn frame_numbers(stage: Stage, frames: [Frame], keys: [Int]) -> Html {
-  var numbers = List<Html>(), taken = List<Vector>()
+// `taken` has the places of the landings' numbers.
+fn frame_numbers(stage: Stage, frames: [Frame], keys: [Int], take taken: List<Vector>) -> Html {
+  var numbers = List<Html>()
   for at in keys {
     frame = frames[at]
     away = if frame.motion.touch is :impact(normal) { normal } else { vec2(0.0, 1.0) }

@@ -153,7 +153,9 @@ fn check_key_numbers(picture: Picture, keys: [Int], balls: [Element]) {
       spot = rings[index].placement.origin
       expect rings[..index].all(other => (other.placement.origin - spot).length() > 22.0)
     } else {
-      expect gaps.any(gap => gap < 16.0 + 23.0)
+      center = outline_of(balls[at]).origin
+      expect picture.root.with_class("ring")
+        .any(ring => (ring.placement.origin - center).length() - radius < 16.0 + 23.0)
     }
   }
 }

@@ -10,6 +10,7 @@ pub const page_width = 1200.0
 pub const margin = 50.0
 const heading_height = 120.0
 const tallest_stage = 640.0
+const ring_radius = 11.0
 
 const style: Html = embed "style.html"
 
@@ -61,31 +62,50 @@ pub fn page(scene: Scene, lesson: Lesson, height: F64, body: Html, scrolls: Bool
 // A number in a ring, centered on a point of the page.
 pub fn ringed(number: Int, center: Vector, class: Str) -> Html {
   """
-    <g class="ring {class}" transform="translate({xy(center)})"><circle r="11"/><text y="4">{number}</text></g>
+    <g class="ring {class}" transform="translate({xy(center)})"><circle r="{ring_radius}"/><text y="4">{number}</text></g>
 
     """
 }
 
-// The floors and walls, with each landing's number behind its mark.
+// The floors and walls, with each landing's pin and number.
 pub fn Stage.scenery(self, scene: Scene, lesson: Lesson) -> Html {
-  var parts = scene.surfaces.map(surface => @surface(surface)), tags = List<Vector>()
-  for index, landing in scene.landings {
-    spot = @place(landing.point)
-    behind = -flipped(lesson.hops[index].normal)
-
-    // The numbers of marks on one spot line up side by side.
-    var tag = spot + behind * 24.0
-    for other in tags {
-      if (other - tag).length() < 22.0 { tag = other - behind.perpendicular() * 23.0 }
-    }
-
-    tags.push(tag)
-    parts.push("<path class='pin' d='M{xy(spot)} L{xy(tag)}'/>")
+  var parts = scene.surfaces.map(surface => @surface(surface)), numbers = List<Html>()
+  for index, tag in @landing_tags(scene, lesson) {
+    spot = @place(scene.landings[index].point)
+    head = tag else (spot - flipped(lesson.hops[index].normal) * ring_radius)
+    parts.push("<path class='pin' d='M{xy(spot)} L{xy(head)}'/>")
+    if tag is not none { numbers.push(ringed(index + 1, head, "mark")) }
   }
 
-  for index, tag in tags { parts.push(ringed(index + 1, tag, "mark")) }
+  Html.join(parts + numbers)
+}
 
-  Html.join(parts)
+// Where each landing's number goes, which is behind its mark. If that's taken, it moves along the
+// surface, one way and then the other. It's none if there's no room on the page.
+pub fn Stage.landing_tags(self, scene: Scene, lesson: Lesson) -> List<Vector?> {
+  var tags = List<Vector?>(), taken = List<Vector>()
+  for index, landing in scene.landings {
+    behind = -flipped(lesson.hops[index].normal)
+    home = @place(landing.point) + behind * 24.0
+    aside = behind.perpendicular() * (2.0 * ring_radius + 1.0)
+    tag = @free_spot(home, -aside, taken) else @free_spot(home, aside, taken)
+    if tag is some(spot) { taken.push(spot) }
+    tags.push(tag)
+  }
+
+  tags
+}
+
+// The first place for a ring, stepping from `from` as far as the edge of the stage.
+fn Stage.free_spot(self, from: Vector, step: Vector, taken: [Vector]) -> Vector? {
+  var spot = from
+  while ring_radius <= spot.x <= page_width - ring_radius
+      and heading_height - margin / 2.0 <= spot.y <= @bottom - ring_radius {
+    if taken.all(other => (other - spot).length() >= 2.0 * ring_radius) { return spot }
+    spot = spot + step
+  }
+
+  none
 }
 
 // A floor is hatched underneath, as it would be in pencil.
