@@ -156,3 +156,9 @@ test "a mark on the edge of a platform is reached from along its top" with scena
 
   with_scene(lines, () => { expect run_command("a.scene out").stderr == "" })
 }
+
+test "a ball that stops just left of 0 is at 0" with scenarios {
+  with_scene("floor -100 0 100 0\nstart -0.2 100\nland -0.2", () => {
+    expect run_command("a.scene out").stdout.ends_with("at x = 0\n")
+  })
+}
