@@ -15,8 +15,9 @@ pub fn summary(scene: Scene, lesson: Lesson) -> Text {
   }
 
   ending = if lesson.comes_to_rest { "comes to rest" } else { "falls out of the scene" }
-  x = lesson.frames[lesson.frames.size - 1].motion.center.x
-  "{text}\nthe ball {ending} at x = {x.to_fixed(0)}"
+  center = lesson.frames[lesson.frames.size - 1].motion.center
+  x = center.x.round().to_int() else panic("the ball's place is finite")
+  "{text}\nthe ball {ending} at x = {x}"
 }
 
 pub fn timing(scene: Scene, lesson: Lesson) -> Text {
