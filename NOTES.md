@@ -5,6 +5,9 @@
 - It doesn't say how far an arc may be raised. Here a raised bounce still has to lose energy, and a dull ball more than a lively one. Beyond that, the landing is out of reach.
 - It doesn't say what's drawn when a landing is out of reach. Here nothing is, since a picture that skipped a mark would break rule 1.
 - It doesn't say whether brushing a mark counts as landing on it. Here it does: a ball can reach a mark on the very end of a wall or floor while it's already moving slightly away from that surface.
+- It says that a blocked arc is raised, and doesn't say whether one may be lowered. Here none is, so a mark beyond a hanging wall can be refused although a lower bounce would pass under it.
+- It doesn't say whether the ball may stop on a hillside. Here it does, on a slope of up to 3 in 10, if it would otherwise roll out of the scene.
+- It doesn't say what becomes of an earlier run's pictures when a run fails. Here a refusal leaves both in the folder, and a save that fails can leave one old and one new.
 
 ## Rules that must always hold
 1. Every landing that I marked gets a contact frame of its own, on its mark, in the order that I gave.

@@ -45,7 +45,7 @@ The proofs begin with the scene as it was read and the start that was chosen. Th
 Proved, for every scene that gets an animation:
 
 - Each marked landing has exactly one contact frame, which no other landing shares, in the order given.
-- On that frame the ball is against its mark, on top of the floor or on the side of the wall that it came from, and is squashed straight onto it.
+- On that frame the ball is against its mark, on top of the floor or on the side of the wall that it came from, and any squash is straight onto it.
 - On every frame, the ball's shape has the round ball's area, to 12 digits.
 - The first arc begins at the start, and each other begins where the last one ended. Each lasts its number of frames, and every frame up to the last mark lies on its arc, at its time.
 - An arc is a free flight under Earth's gravity between its two ends, to a micron. That covers flights of up to 1000 seconds.
@@ -55,16 +55,19 @@ Proved, for every scene that gets an animation:
 Proved, for every landing that's refused as out of reach:
 
 - The landings before it can be reached by those rules, and the reason is true of some such route. The scenery that's named leaves no room, or the ball is too slow to get that high, or no flight on whole frames is within its speed, or the natural arc hits the scenery that's named and every higher one hits something.
-- That takes as given the ball's natural bounce, its top speed, its longest time in the air and the clearance checks. Those are only tested.
+- That takes as given which arc is the natural one, the ball's top speed, its longest time in the air and the clearance checks. Those are only tested.
+- It doesn't say that there's no way to get there. A lower arc, another start or a higher bounce earlier on might do it.
 
 Checked as the program runs: each surface is long enough to have a direction, and friction is never negative.
 
 Only tested, on examples and on random scenes, which include steps, ceilings, funnels, marks on edges and frame rates from 1 to 60:
 
 - Each arc is the lowest that's clear, from the natural one upward, and each refusal is right. A separate, plain version of the rules judges 2,000 scenes.
-- No pose cuts into scenery.
-- After the last mark, the ball gains no speed from a bounce and passes through nothing, even between two frames. It ends either resting on something or falling below all of the scenery. Nothing proves that it always ends.
-- The pictures, which are read back from their SVG. Each ball has its frame's place, shape, tilt and spin, and shows at the right time. As drawn, it touches its mark and stays out of the scenery. The numbers, ticks and captions belong to the frames that they're beside.
+- A mark on a ceiling or a leaning wall is reached, if the ball has the speed and nothing else is in the way. So is the next mark on the same side.
+- When the start is chosen for you, a landing isn't refused because of the marks that follow it.
+- The ball does squash and stretch, and no pose cuts into scenery.
+- After the last mark, the ball gains no speed from a bounce and passes through nothing, even between two frames. It ends either resting on something or falling below all of the scenery. Each bounce costs it some height, even in a tight shaft, but nothing proves that it always ends.
+- The pictures, which are read back from their SVG. Each ball has its frame's place, shape, tilt and spin, and shows at the right time. As drawn, it touches its mark and stays out of the scenery. The numbers, ticks and captions belong to the frames that they're beside, and no number in the scene covers another.
 - The scene file is read as described, a mark is put on its surface, and the messages name the right landing, frame and line.
 
 No test opens the pictures in a browser, so their colors and fonts aren't checked.
