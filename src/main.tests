@@ -162,3 +162,16 @@ test "a ball that stops just left of 0 is at 0" with scenarios {
     expect run_command("a.scene out").stdout.ends_with("at x = 0\n")
   })
 }
+
+test "the ball rolls off a bare hillside, and stops only if a wall catches it" with scenarios {
+  (wall, timing, ending) = each(
+    ("", "97 frames at 24 fps (4.0 s)", "falls out of the scene at x = 1081"),
+    ("wall 1000,0 1000,200", "291 frames at 24 fps (12.1 s)", "comes to rest at x = 988"),
+  )
+
+  with_scene("floor 0,100 1000,0\n{wall}\nland 100", () => {
+    expect run_command("a.scene out") == CommandResult {
+      stdout: "Bouncing ball: {timing}\nlanding 1: frame 14\nthe ball {ending}\n",
+    }
+  })
+}
