@@ -3,7 +3,7 @@ import vectors { vec2 }
 import ./geometry { Segment }
 import ./opening
 import ./ruler { crosses, earth_gravity, offset_from }
-import ./samples { awkward_scene, random_scene, sample_scenes }
+import ./samples { awkward_scene, hill_scene, random_scene, sample_scenes }
 import ./scene_file
 
 fn frames_of(lines: Str) -> List<Frame> {
@@ -109,13 +109,13 @@ fn check_way_between(scene: Scene, frames: [Frame]) {
   }
 }
 
-// The ball has all but stopped on a gentle slope, or is caught between two surfaces that together
-// push it straight up.
+// The ball has all but stopped on a slope of 1 in 20 or less, or is caught between two surfaces
+// that together push it straight up.
 fn is_resting(scene: Scene, motion: Motion) -> Bool {
   pushes = scene.surfaces
     .map(surface => offset_from(surface.segment, motion.center))
     .filter(offset => offset.length() <= scene.ball.radius * 1.001)
-  (motion.velocity.length() < 1.1 and pushes.any(push => push.x.abs() <= push.y / 3.0))
+  (motion.velocity.length() < 1.1 and pushes.any(push => push.x.abs() <= push.y * 0.050001))
     or pushes.any(left => pushes.any(right => left.x > 0.0 > right.x and left.cross(right) > 0.0))
 }
 
@@ -163,6 +163,12 @@ test "the rules hold in awkward scenes" {
   batch = each(0..30)
   expect List.filled_by(30, at => batch * 30 + at).count(seed => check_rules(awkward_scene(seed)))
     > 5
+}
+
+test "the rules hold on hillsides" {
+  set_time_limit(120s)
+  batch = each(0..10)
+  for seed in batch * 30..batch * 30 + 30 { expect check_rules(hill_scene(seed)) }
 }
 
 test "the rules hold in the sample scenes" {

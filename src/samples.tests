@@ -94,6 +94,24 @@ pub fn trap_scene(seed: Int) -> Text {
   "{text}\nland {50 * rng.below(6) - 125}"
 }
 
+// A hill of two pieces that runs down to the left or the right, and ends in a drop, a kerb, a short
+// level stretch or a dip. The ball may begin against a wall at the top, which can't hold it.
+pub fn hill_scene(seed: Int) -> Text {
+  var rng = random.new(seed)
+  side = [1, -1][rng.below(2)]
+  [upper, lower] =
+    List.filled_by(2, _ => [0, 9, 10, 11, 20, 50, 80][rng.below(7)]) else panic("there are two")
+  foot = ["", "{400 * side} 15", "{430 * side} 0", "{440 * side} 6"][rng.below(4)]
+  (start, mark) = if rng.below(4) == 0 { (12, 12) } else { (40, 40 + rng.below(300)) }
+  """
+    ball 0.{rng.below(80).zero_pad(2)}
+    floor 0 {upper + lower} {200 * side} {lower} {400 * side} 0 {foot}
+    wall 0 0 0 400
+    start {start * side} 300
+    land {mark * side}
+    """
+}
+
 // Several marks close together and in no order, in the middle of the page or at an edge.
 pub fn crowded_scene(seed: Int) -> Text {
   var rng = random.new(seed)
