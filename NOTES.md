@@ -6,7 +6,6 @@
 - It doesn't say what's drawn when a landing is out of reach. Here nothing is, since a picture that skipped a mark would break rule 1.
 - It doesn't say whether brushing a mark counts as landing on it. Here it does: a ball can reach a mark on the very end of a wall or floor while it's already moving slightly away from that surface.
 - It says that a blocked arc is raised, and doesn't say whether one may be lowered. Here none is, so a mark beyond a hanging wall can be refused although a lower bounce would pass under it.
-- It doesn't say whether the ball may stop on a hillside. Here it does, on a slope of up to 3 in 10, if it would otherwise roll out of the scene.
 - It doesn't say what becomes of an earlier run's pictures when a run fails. Here a refusal leaves both in the folder, and a save that fails can leave one old and one new.
 
 ## Rules that must always hold
@@ -16,6 +15,7 @@
 4. The ball never leaves a bounce faster than it arrived.
 5. The bounces die away into a roll, if there's floor to roll on, and the animation ends.
 6. The animation, the sheet and the spacing charts show the same frames.
+7. The ball never comes to rest on an open slope that's steeper than 1 in 20.
 
 ## Other rules
 - Gravity is Earth's, so a scene's size sets its timing. Coordinates run from -100000 to 100000.
@@ -29,7 +29,9 @@
 - The natural arc is the nearest to the ball's own bounce of those that don't go through a ceiling or an overhang that it leaves or lands on. So a ceiling is hit on the way up.
 - Arcs are settled in order. None is lowered to duck under scenery, or raised to help a later one.
 - Squash and stretch are eased off where they would push the ball into scenery.
-- After the last mark, the floor grips as little as keeps the ball in the scene. If no grip does, the ball falls out of the picture instead of rolling, the command says so, and it still exits with 0.
+- The ball may rest only on a slope of 1 in 20 or less, or where it's caught between pieces of scenery, as in a dip or against a wall. Scenery that it's free to roll away from doesn't catch it.
+- On a corner, the slope is that of the ball's outline where it touches. So it can balance on a post, but can't hang over an edge.
+- After the last mark, the floor grips as little as brings the ball to rest where it may. If no grip does, the ball falls out of the scene with the least grip, the command says so, and it still exits with 0.
 - After the last mark, a hop onto the same slope is nudged in height to fit whole frames. Other moves, such as one into a wall, keep their path and are retimed.
 - A ball with no sideways speed stops where it is. A ball that has stopped is held for up to half a second. One that's still rolling at over 1 cm a second hasn't stopped, unless it's only rattling in a gap.
 - A landing's number moves along its surface to keep clear of the others. If the page has no room left that way, its mark gets a pin with no number.

@@ -66,7 +66,7 @@ Only tested, on examples and on random scenes, which include steps, ceilings, fu
 - A mark on a ceiling or a leaning wall is reached, if the ball has the speed and nothing else is in the way. So is the next mark on the same side.
 - When the start is chosen for you, a landing isn't refused because of the marks that follow it.
 - The ball does squash and stretch, and no pose cuts into scenery.
-- After the last mark, the ball gains no speed from a bounce and passes through nothing, even between two frames. It ends either resting on something or falling below all of the scenery. Each bounce costs it some height, even in a tight shaft, but nothing proves that it always ends.
+- After the last mark, the ball gains no speed from a bounce and passes through nothing, even between two frames. It ends resting on a slope of 1 in 20 or less, caught between pieces of scenery, or falling below all of it. Each bounce costs it some height, even in a tight shaft, but nothing proves that it always ends.
 - The pictures, which are read back from their SVG. Each ball has its frame's place, shape, tilt and spin, and shows at the right time. As drawn, it touches its mark and stays out of the scenery. The numbers, ticks and captions belong to the frames that they're beside, and no number in the scene covers another.
 - The scene file is read as described, a mark is put on its surface, and the messages name the right landing, frame and line.
 

@@ -20,14 +20,35 @@ table Grip | skid: F64 | roll_speed: F64 | friction: F64 {
   mud      | 20.0      | 0.0             | 0.3
 }
 
-// Uses the least grip that keeps the ball in the scene. If none does, it falls out naturally.
+// The steepest open slope that the ball may rest on is 1 in 20, with a little over for rounding.
+const steepest_rest = 1.0 / 20.0 + 1e-9
+
+// A ball that has stopped is touching any scenery within this many centimeters of it.
+const touch_distance = 0.01
+
+// Uses the least grip that brings the ball to rest where it may. If none does, it falls out
+// naturally.
 pub fn settle(scene: Scene, center: Vector, impact: Impact) -> Tail {
   for grip in Grip.all {
     tail = settle_with(scene, center, impact, grip)
-    if tail.comes_to_rest { return tail }
+    if not tail.comes_to_rest { continue }
+
+    // Friction holds the ball only on a slope that's no steeper than the friction itself.
+    end = tail.motions[tail.motions.size - 1].center
+    if grip.friction < steepest_rest or may_rest_at(scene, end) { return tail }
   }
 
   settle_with(scene, center, impact, :boards)
+}
+
+// The ball is on a gentle slope, or is caught between two surfaces that together push it straight
+// up. On a corner, the slope is that of the ball's own outline where it touches.
+fn may_rest_at(scene: Scene, center: Vector) -> Bool {
+  pushes = scene.surfaces
+    .map(surface => center - surface.segment.nearest(center))
+    .filter(push => push.length() <= scene.ball.radius + touch_distance)
+  pushes.any(push => push.x.abs() <= push.y * steepest_rest)
+    or pushes.any(left => pushes.any(right => left.x > 0.0 > right.x and left.cross(right) > 0.0))
 }
 
 fn settle_with(scene: Scene, center: Vector, impact: Impact, grip: Grip) -> Tail {

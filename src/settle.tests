@@ -60,6 +60,30 @@ test "a ball settles in a V, and balances on a post" {
   expect settled("wall 0 -50 0 0", sideways: 0.0).comes_to_rest
 }
 
+test "a slope of 1 in 20 holds the ball, and one that's any steeper doesn't" {
+  (side, drop) = (each(1.0, -1.0), each(22.5, 25.0, 25.01, 100.0))
+  tail = settled("floor {-side} 0 {side} 0 {501.0 * side} {-drop}", sideways: 100.0 * side)
+  expect tail.comes_to_rest == (drop <= 25.0)
+}
+
+test "a dip holds a ball that only the strongest grip keeps from rolling out of it" {
+  tail = settled("floor -9 0 0 0 409 -130 419 -125\nball 0", sideways: 300.0)
+  expect tail.comes_to_rest and (tail.motions[tail.motions.size - 1].center.x - 409.0).abs() < 2.0
+}
+
+test "the ball doesn't stop while it hangs over the edge of a level floor" {
+  var stops = 0
+  for length in 1..100 {
+    edge = F64(length) / 10.0
+    tail = settled("floor -9 0 {edge} 0\nball 0", sideways: 300.0)
+    if not tail.comes_to_rest { continue }
+    expect tail.motions[tail.motions.size - 1].center.x <= edge + 12.0 / 20.0
+    stops += 1
+  }
+
+  expect 0 < stops < 99
+}
+
 // Follows the ball from the last mark in slow motion, and finds each frame on that path, in order.
 fn check_path(scene: Scene, hop: route.Hop, grip: Grip) {
   frames = settle_with(scene, hop.arc.to, hop.impact(), grip).motions
