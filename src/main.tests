@@ -175,3 +175,28 @@ test "the ball rolls off a bare hillside, and stops only if a wall catches it" w
     }
   })
 }
+
+const room = "floor 0,0 900,0\nwall 0,0 0,300 900,300 900,0\n"
+
+test "a first mark on a ceiling is a mistake if there's no start" with scenarios {
+  with_scene(room + "land 300,300\n" + each("", "land 450"), () => {
+    advice = "add a `start` line on the side that the ball comes from"
+    expect run_command("a.scene out")
+      == refusal(2, "a.scene:3: this first mark could be hit from above or below: {advice}")
+    expect read_file("out/animation.svg") is none
+  })
+}
+
+test "a start inside the room says which side of its ceiling is hit" with scenarios {
+  with_scene(room + "start 100,100\nland 300,300\nland 450", () => {
+    expect run_command("a.scene out") == CommandResult {
+      stdout: """
+        Bouncing ball: 230 frames at 24 fps (9.6 s)
+        landing 1: frame 15
+        landing 2: frame 32
+        the ball comes to rest at x = 395
+
+        """,
+    }
+  })
+}
