@@ -85,3 +85,23 @@ fn mistake_in(text: Str) -> Mistake? {
   _ = parse(text) catch mistake { return mistake }
   none
 }
+
+test "just a first mark, on a wall that's flatter than 45 degrees, needs a start" {
+  var rng = random.new(each(0..300))
+
+  // In tenths, which floats don't hold exactly.
+  (x, y, run) = (rng.below(9000), rng.below(9000), 2 + rng.below(2000))
+  rise = [0, rng.below(run), run - 1, run, run + 1, 9 * run][rng.below(6)]
+  from = vec2(F64(x), F64(y)) / 10.0
+  to = vec2(F64(x + run * [1, -1][rng.below(2)]), F64(y + rise * [1, -1][rng.below(2)])) / 10.0
+  spot = from.mix(to, [0.0, 0.4, 1.0][rng.below(3)]) + vec2(0.0, F64(rng.below(3) - 1))
+  (piece, mark) = ("{from.x} {from.y} {to.x} {to.y}", "land {spot.x} {spot.y}")
+  elsewhere = "floor -900 0 -800 0\nland -850"
+
+  blamed = if rise < run { some(2) } else { none }
+  expect mistake_in("wall {piece}\n{mark}")?.line == blamed
+  expect mistake_in("wall {piece}\n{mark}\n{elsewhere}")?.line == blamed
+  expect mistake_in("wall {piece}\n{mark}\nstart -850 50") is none
+  expect mistake_in("wall {piece}\n{elsewhere}\n{mark}") is none
+  expect mistake_in("floor {piece}\n{mark}") is none
+}
