@@ -32,7 +32,7 @@ Lengths are in centimeters, and y points up. There are more samples in scenes/.
 | `land X,Y` | Marks the next landing, on the floor or wall at that point. |
 | `ball KIND` | How lively it is: the share of its height that a bounce gives back, from 0 to 0.99, or `bowling` (0.15), `tennis` (0.55), `rubber` (0.65, the default), `pingpong` (0.75) or `superball` (0.85). A livelier ball also squashes more. |
 | `radius R` | The ball's size, from 0.5 to 10000. The default is 12. |
-| `start X,Y` | The ball's center on frame 1. Without it, a place above the first landing is chosen, so give one to hit a ceiling first. |
+| `start X,Y` | The ball's center on frame 1. Without it, a place above the first landing is chosen. If the first mark is on a piece of `wall` that's flatter than 45 degrees, such as a ceiling, you have to give one, on the side that the ball comes from. |
 | `fps N` | Frames a second, from 1 to 240. The default is 24. |
 | `title TEXT` | The heading of both pictures. |
 

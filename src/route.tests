@@ -69,7 +69,7 @@ test "a mark on a ceiling is hit on the way up" {
 }
 
 test "the ball can be thrown at a ceiling" {
-  hop = solved("wall -500 250 900 250\nland 150 250\nland 300")[0]
+  hop = solved("wall -500 250 900 250\nland 150 250\nland 300\nstart 0 134.625")[0]
   expect hop.arc.to == vec2(150.0, 238.0) and hop.arc.arrival().y > 0.0
 }
 

@@ -1,5 +1,6 @@
 // Scene files for the other tests to try.
 import random
+import ./scene_file
 
 const scenes_folder: [(Str, [u8])] = embed "../scenes/"
 
@@ -57,12 +58,20 @@ pub fn awkward_scene(seed: Int) -> Text {
     spots.push("{x} {y}")
   }
 
-  if rng.below(2) == 0 {
-    text.add("start {rng.below(600) - 100} {200 + rng.below(200)}\n")
-  }
+  if rng.below(2) == 0 { text.add(high_start(edit rng)) }
 
   for _ in 0..1 + rng.below(3) { text.add("land {spots[rng.below(spots.size)]}\n") }
+
+  // A first mark on a flat wall needs a start.
+  _ = scene_file.parse(text) catch mistake {
+    if mistake.problem == :side_unknown { text.add(high_start(edit rng)) }
+  }
+
   text
+}
+
+fn high_start(edit rng: random.Rng) -> Text {
+  "start {rng.below(600) - 100} {200 + rng.below(200)}\n"
 }
 
 // A ball that loses very little, in a place where it keeps bouncing: a shaft of about its own

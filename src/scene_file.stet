@@ -18,6 +18,7 @@ pub table Problem  | message: Str {
   bad_radius       | "`radius` takes a number from 0.5 to 10000"
   bad_fps          | "`fps` takes a whole number from 1 to 240"
   mark_in_air      | "this mark isn't on a floor or a wall"
+  side_unknown     | "this first mark could be hit from above or below: add a `start` line on the side that the ball comes from"
   start_in_scenery | "the ball would start inside a floor or a wall"
   no_landings      | "no landing is marked: add a line such as `land 100`"
 }
@@ -57,7 +58,17 @@ pub fn parse(text: Str) -> Scene {
     place(mark, draft.scene) else fail Mistake { problem: :mark_in_air, line: mark.line }
   })
 
+  if draft.scene.start is none and is_flat_wall(landings[0].surface) {
+    fail Mistake { problem: :side_unknown, line: landings[0].line }
+  }
+
   Scene { ..draft.scene, landings }
+}
+
+// Whether it's a wall that's flatter than 45 degrees, by more than rounding.
+fn is_flat_wall(surface: Surface) -> Bool {
+  span = surface.segment.to - surface.segment.from
+  surface.kind == :wall and span.y.abs() < span.x.abs() - 1e-9
 }
 
 fn Draft.read_line(edit self, text: Str, line: Int) {
