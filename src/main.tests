@@ -200,3 +200,19 @@ test "a start inside the room says which side of its ceiling is hit" with scenar
     }
   })
 }
+
+test "a sheet that can't be saved leaves the old animation" with scenarios {
+  with_scene("floor 0,0 600,0\nland 200\n", () => {
+    write_file("out/animation.svg", "floor 0,0 900,0\nland 100\n")
+    write_file("out/sheet.svg/keep", "keep\n")
+    expect run_command("a.scene out") == refusal(3, "\"out/sheet.svg\": it's a folder")
+    expect run_command("out/animation.svg again") == CommandResult {
+      stdout: """
+        Bouncing ball: 175 frames at 24 fps (7.3 s)
+        landing 1: frame 14
+        the ball comes to rest at x = 660
+
+        """,
+    }
+  })
+}
