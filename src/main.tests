@@ -1,6 +1,8 @@
 // These tests run the real main on a simulated machine.
 import vectors { vec2 }
-import server/scenarios { CommandResult, read_file, write_file, run_command }
+import server/scenarios {
+  CommandResult, check_concurrent, main_host, read_file, write_file, run_command,
+}
 
 const plain = "floor 0 0 600 0\nstart 20 162\nland 100\nland 220\n"
 const plain_frames = 161
@@ -214,5 +216,59 @@ test "a sheet that can't be saved leaves the old animation" with scenarios {
 
         """,
     }
+  })
+}
+
+// Its pictures are small, so it's quick to save many times.
+const brief = "floor 0 0 99 0\nball 0\nfps 2\nstart 50 40\nland 50\n"
+
+// Each file in the folder, even a hidden one, with its contents.
+fn saved_files() -> List<(Text, List<u8>)> {
+  main_host()
+    .edit_disk(disk => { disk.files.map((path, bytes) => (copy path, copy bytes)) })
+    .filter(((path, _)) => path.starts_with("out/"))
+    .sorted()
+}
+
+fn write_old_pictures() {
+  for name in ["animation.svg", "sheet.svg"] {
+    if each(true, false) { write_file("out/{name}", "old {name}") }
+  }
+}
+
+test "whichever call to the disk fails, both pictures are saved or nothing changes" with scenarios {
+  set_time_limit(120s)
+  with_scene(brief, () => {
+    write_old_pictures()
+    before = saved_files()
+    (has_links, good_calls) = (each(true, false), each(0..=120))
+    main_host().edit_disk(disk => {
+      disk.supports_links = has_links
+      disk.failing_calls = [good_calls]
+    })
+
+    ran = run_command("a.scene out")
+    if ran.exit_code == 0 {
+      scene = scene_file.parse(brief)
+      worked = lesson.work_out(scene, vec2(50.0, 40.0))
+      expect picture("animation.svg") == animation.draw(scene, worked)
+      expect picture("sheet.svg") == sheet.draw(scene, worked)
+    } else {
+      // The first few calls read the scene.
+      expect ran.exit_code == if good_calls < 2 { 2 } else { 3 }
+      expect ran.stdout == "" and saved_files() == before
+    }
+
+    // The last choice is past all of the command's calls, so none was left untried.
+    if good_calls == 120 {
+      expect main_host().edit_disk(disk => disk.failing_calls.size) == 1
+    }
+  })
+}
+
+test "two runs into one folder leave the pictures of one scene" with scenarios {
+  with_scene(brief, () => {
+    write_file("b.scene", brief + "title Another")
+    check_concurrent("a.scene out", "b.scene out")
   })
 }

@@ -28,3 +28,11 @@ expect_text err 'no such file or folder'
 
 expect_exit 0 "$PROGRAM" --help
 expect_text out usage
+
+# A run whose summary is lost has failed, so it leaves the folder as it was.
+mkdir kept
+echo old > kept/animation.svg
+expect_exit 101 sh -c '"$0" plain.scene kept > /dev/full' "$PROGRAM"
+expect_text err 'standard output'
+[ "$(ls -A kept)" = animation.svg ] && [ "$(cat kept/animation.svg)" = old ] ||
+  { echo "a failed run changed the folder"; exit 1; }
