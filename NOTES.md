@@ -6,7 +6,6 @@
 - It doesn't say what's drawn when a landing is out of reach. Here nothing is, since a picture that skipped a mark would break rule 1.
 - It doesn't say whether brushing a mark counts as landing on it. Here it does: a ball can reach a mark on the very end of a wall or floor while it's already moving slightly away from that surface.
 - It says that a blocked arc is raised, and doesn't say whether one may be lowered. Here none is, so a mark beyond a hanging wall can be refused although a lower bounce would pass under it.
-- It doesn't say what becomes of an earlier run's pictures when a run fails. Here a refusal leaves both in the folder, and a save that fails can leave one old and one new.
 
 ## Rules that must always hold
 1. Every landing that I marked gets a contact frame of its own, on its mark, in the order that I gave.
@@ -16,6 +15,7 @@
 5. The bounces die away into a roll, if there's floor to roll on, and the animation ends.
 6. The animation, the sheet and the spacing charts show the same frames.
 7. The ball never comes to rest on an open slope that's steeper than 1 in 20.
+8. A run that reports a failure leaves both of my pictures as they were.
 
 ## Other rules
 - Gravity is Earth's, so a scene's size sets its timing. Coordinates run from -100000 to 100000.

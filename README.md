@@ -12,6 +12,11 @@ It prints the frame of each landing, and saves two pictures in the folder, to op
 
 It exits with 1 if a landing is out of reach, and says which and why. A mistake in the scene or the command exits with 2, and a picture that can't be saved with 3.
 
+A run that fails leaves both pictures as they were, or absent, and no stray file. That includes one that can't print its summary, which exits with 101, or with 141 if the pipe is closed. A folder that it made stays. There are two limits:
+
+- If the command is killed or the power fails while it saves, one picture can be new and the other old, and hidden `.bounce-*` files can be left. A power cut just after a failed save can do the same. The next save removes those files.
+- If the disk also fails while the old pictures are put back, the command says so, and leaves them as `.bounce-old-*`. A disk that won't remove files can leave hidden ones too.
+
 ## Writing a scene
 
 Lengths are in centimeters, and y points up. There are more samples in scenes/.
@@ -68,6 +73,7 @@ Only tested, on examples and on random scenes, which include steps, ceilings, fu
 - The ball does squash and stretch, and no pose cuts into scenery.
 - After the last mark, the ball gains no speed from a bounce and passes through nothing, even between two frames. It ends resting on a slope of 1 in 20 or less, caught between pieces of scenery, or falling below all of it. Each bounce costs it some height, even in a tight shaft, but nothing proves that it always ends.
 - The pictures, which are read back from their SVG. Each ball has its frame's place, shape, tilt and spin, and shows at the right time. As drawn, it touches its mark and stays out of the scenery. The numbers, ticks and captions belong to the frames that they're beside, and no number in the scene covers another.
+- A failed run leaves the folder's files as they were, whichever one call to the disk fails. Two runs at once leave the pictures of one scene, on a disk that has locks.
 - The scene file is read as described, a mark is put on its surface, and the messages name the right landing, frame and line.
 
 No test opens the pictures in a browser, so their colors and fonts aren't checked.

@@ -1,4 +1,4 @@
-// The command. Only this module reads or writes files.
+// The command. Only this module and saving.stet read or write files.
 import cli
 import io
 import system
@@ -6,6 +6,7 @@ import ./animation
 import ./lesson
 import ./opening
 import ./report
+import ./saving
 import ./scene { Scene }
 import ./scene_file
 import ./sheet
@@ -22,6 +23,8 @@ table Trouble  | exit_code: u8 {
   out_of_reach | 1
   bad_input    | 2
   not_saved    | 3
+  output_lost  | 101
+  pipe_closed  | 141
 }
 
 data Failure { trouble: Trouble, message: Text }
@@ -34,7 +37,15 @@ fn read_scene(file: cli.File) -> Scene {
   }
 }
 
-fn save(options: Options, pictures: [(Str, Text)]) {
+fn print(summary: Str) {
+  io.write_stdout("{summary}\n") catch e {
+    trouble: Trouble = if e.reason is :closed { :pipe_closed } else { :output_lost }
+    fail Failure { trouble, message: "couldn't write to standard output, so nothing was saved" }
+  }
+}
+
+// The pictures are kept only if the summary is printed too, since otherwise the run has failed.
+fn save_and_print(options: Options, pictures: [(Str, Text)], summary: Str) {
   folder = options.folder.path()
   {
     io.make_folders(folder)
@@ -44,9 +55,16 @@ fn save(options: Options, pictures: [(Str, Text)]) {
       }
     }
 
-    for (name, picture) in pictures { io.save("{folder}/{name}", picture) }
-  } catch io.Error(e) {
-    fail Failure { trouble: :not_saved, message: "{e}" }
+    saving.save_together(folder, pictures, () => print(summary))
+  } catch e {
+    fail match e {
+      Failure(failure) => failure
+      io.Error(cause) => Failure { trouble: :not_saved, message: "{cause}" }
+      saving.NotRestored(stuck) => Failure {
+        trouble: :not_saved,
+        message: "the save failed, and the pictures couldn't be put back as they were: {stuck.cause}",
+      }
+    }
   }
 }
 
@@ -62,11 +80,12 @@ fn run(options: Options) {
     fail Failure { trouble: :out_of_reach, message: "{place}: {report.out_of_reach(miss)}" }
   }
 
-  save(options, [
+  pictures: List<(Str, Text)> = [
     ("animation.svg", animation.draw(scene, worked)),
     ("sheet.svg", sheet.draw(scene, worked)),
-  ])
-  Console.print(report.summary(scene, worked))
+  ]
+
+  save_and_print(options, pictures, report.summary(scene, worked))
 }
 
 fn main() -> u8 {

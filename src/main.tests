@@ -272,3 +272,51 @@ test "two runs into one folder leave the pictures of one scene" with scenarios {
     check_concurrent("a.scene out", "b.scene out")
   })
 }
+
+test "a disk that fills up partway leaves the folder as it was" with scenarios {
+  with_scene(brief, () => {
+    write_old_pictures()
+    before = saved_files()
+    scene = scene_file.parse(brief)
+    room_for_one = animation.draw(scene, lesson.work_out(scene, vec2(50.0, 40.0))).size + 100
+    free_bytes = each(0, 100, room_for_one)
+    main_host().edit_disk(disk => { disk.free_bytes = free_bytes })
+    expect run_command("a.scene out").exit_code == 3 and saved_files() == before
+  })
+}
+
+test "if the disk fails twice, the old pictures are put back or the command says so"
+    with scenarios {
+  with_scene(brief, () => {
+    names = ["animation.svg", "sheet.svg"]
+    for name in names { write_file("out/{name}", "old {name}") }
+    good_changes: List<Int> = [each(0..20), each(0..3)]
+    main_host().edit_disk(disk => { disk.failing_changes = copy good_changes })
+
+    ran = run_command("a.scene out")
+    if ran.exit_code == 0 { return }
+    expect ran.exit_code == 3
+    for name in names.filter(name => picture(name) != "old {name}") {
+      expect ran.stderr.contains("couldn't be put back")
+      expect picture(".bounce-old-{name}") == "old {name}"
+    }
+  })
+}
+
+test "a save leaves just the two pictures, even after a run that was killed" with scenarios {
+  with_scene(brief, () => {
+    write_old_pictures()
+    for spare in ["new-animation.svg", "old-sheet.svg"] {
+      write_file("out/.bounce-{spare}", "left")
+    }
+
+    is_plain_disk = each(true, false)
+    main_host().edit_disk(disk => {
+      disk.supports_links = not is_plain_disk
+      disk.has_flock = not is_plain_disk
+    })
+
+    expect run_command("a.scene out").exit_code == 0
+    expect saved_files().map(((path, _)) => copy path) == ["out/animation.svg", "out/sheet.svg"]
+  })
+}

@@ -29,10 +29,29 @@ expect_text err 'no such file or folder'
 expect_exit 0 "$PROGRAM" --help
 expect_text out usage
 
+expect_kept() {
+  [ "$(ls -A kept)" = animation.svg ] && [ "$(cat kept/animation.svg)" = old ] ||
+    { echo "a failed run changed the folder"; exit 1; }
+}
+
 # A run whose summary is lost has failed, so it leaves the folder as it was.
 mkdir kept
 echo old > kept/animation.svg
 expect_exit 101 sh -c '"$0" plain.scene kept > /dev/full' "$PROGRAM"
 expect_text err 'standard output'
-[ "$(ls -A kept)" = animation.svg ] && [ "$(cat kept/animation.svg)" = old ] ||
-  { echo "a failed run changed the folder"; exit 1; }
+expect_kept
+
+# A link or a pipe in a picture's place isn't replaced, and then nor is the other picture.
+for make in 'ln -s animation.svg' 'ln -s missing' mkfifo; do
+  $make kept/sheet.svg
+  expect_exit 3 "$PROGRAM" plain.scene kept
+  expect_text err sheet.svg
+  rm kept/sheet.svg
+  expect_kept
+done
+
+# A picture keeps its permissions.
+chmod 600 kept/animation.svg
+expect_exit 0 "$PROGRAM" plain.scene kept
+expect_exit 0 ls -l kept/animation.svg
+expect_text out '-rw-------'
