@@ -320,3 +320,16 @@ test "a save leaves just the two pictures, even after a run that was killed" wit
     expect saved_files().map(((path, _)) => copy path) == ["out/animation.svg", "out/sheet.svg"]
   })
 }
+
+test "a title's control characters are printed as spaces" with scenarios {
+  with_scene("title Week\u{1B}[31m 1\tcafé #2\nfloor 0,0 900,0\nland 100\n", () => {
+    expect run_command("a.scene out") == CommandResult {
+      stdout: """
+        Week [31m 1 café #2: 175 frames at 24 fps (7.3 s)
+        landing 1: frame 14
+        the ball comes to rest at x = 660
+
+        """,
+    }
+  })
+}
