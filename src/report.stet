@@ -4,7 +4,7 @@ import ./route { OutOfReach }
 import ./scene { Scene }
 
 pub fn summary(scene: Scene, lesson: Lesson) -> Text {
-  var text = "{scene.title}: {timing(scene, lesson)}"
+  var text = "{without_controls(scene.title)}: {timing(scene, lesson)}"
   for at, frame in lesson.frames {
     index = frame.landing else continue
     text.add("\nlanding {index + 1}: frame {at + 1}")
@@ -18,6 +18,16 @@ pub fn summary(scene: Scene, lesson: Lesson) -> Text {
   center = lesson.frames[lesson.frames.size - 1].motion.center
   x = center.x.round().to_int() else panic("the ball's place is finite")
   "{text}\nthe ball {ending} at x = {x}"
+}
+
+// Each control character becomes a space, so that a scene can't garble the terminal.
+fn without_controls(text: Str) -> Text {
+  var safe = ""
+  for char in text.chars {
+    safe.push_char(if Int(char) is 0x00..=0x1F | 0x7F..=0x9F { ' ' } else { char })
+  }
+
+  safe
 }
 
 pub fn timing(scene: Scene, lesson: Lesson) -> Text {
