@@ -1,11 +1,7 @@
 # Notes
 
 ## Open questions
-- The spec doesn't say how the teacher "draws". Here she writes a short text file of coordinates.
-- It doesn't say how far an arc may be raised. Here a raised bounce still has to lose energy, and a dull ball more than a lively one. Beyond that, the landing is out of reach.
-- It doesn't say what's drawn when a landing is out of reach. Here nothing is, since a picture that skipped a mark would break rule 1.
-- It doesn't say whether brushing a mark counts as landing on it. Here it does: a ball can reach a mark on the very end of a wall or floor while it's already moving slightly away from that surface.
-- It says that a blocked arc is raised, and doesn't say whether one may be lowered. Here none is, so a mark beyond a hanging wall can be refused although a lower bounce would pass under it.
+None.
 
 ## Rules that must always hold
 1. Every landing that I marked gets a contact frame of its own, on its mark, in the order that I gave.
@@ -18,16 +14,20 @@
 8. A run that reports a failure leaves both of my pictures as they were.
 
 ## Other rules
+- I draw the scene by writing a text file of coordinates.
 - Gravity is Earth's, so a scene's size sets its timing. Coordinates run from -100000 to 100000.
 - A mark moves to the nearest surface by up to the ball's radius, and is a mistake if it's further off.
 - A mark on a corner belongs to the flattest floor there. Between two walls, or two floors that are just as steep, it belongs to the one that was drawn first.
+- Brushing a mark on the very end of a surface counts as landing on it, even if the ball is already moving slightly away.
 - The marks decide the ball's direction, even if it has to turn back or hurry sideways.
 - There's at least one frame in the air before each marked landing.
-- A marked bounce leaves no faster than a ball whose liveliness was the square root of this one's.
+- A marked bounce leaves no faster than a ball whose liveliness was the square root of this one's. So a raised bounce must still lose energy, or the landing is out of reach.
+- A refusal draws nothing, and never removes an earlier run's pictures.
 - Without a `start`, only a few dozen places are tried, so a landing that's refused may still be reached from a start that I give. It's never refused only because of the marks that follow it.
 - The first arc begins at its top, unless it's lobbed to a far mark or raised. The thrower has enough to spare to lift the ball by the scene's height.
 - The natural arc is the nearest to the ball's own bounce of those that don't go through a ceiling or an overhang that it leaves or lands on. So a ceiling is hit on the way up.
-- Arcs are settled in order. None is lowered to duck under scenery, or raised to help a later one.
+- Arcs are settled in order. None is raised to help a later one.
+- An arc isn't lowered to pass under scenery. It's raised, or the landing is refused.
 - Squash and stretch are eased off where they would push the ball into scenery.
 - The ball may rest only on a slope of 1 in 20 or less, or where it's caught between pieces of scenery, as in a dip or against a wall. Scenery that it's free to roll away from doesn't catch it.
 - On a corner, the slope is that of the ball's outline where it touches. So it can balance on a post, but can't hang over an edge.

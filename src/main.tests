@@ -333,3 +333,14 @@ test "a title's control characters are printed as spaces" with scenarios {
     }
   })
 }
+
+test "an arc isn't lowered under a wall, and the refusal keeps the old pictures" with scenarios {
+  scenery = "floor 0,0 900,0\nwall 300,150 300,400\n"
+  with_scene(scenery + "start 20,250\nball superball\nland 200\nland 400\n", () => {
+    write_old_pictures()
+    before = saved_files()
+    why = "the scenery on line 2 is in the way, and no higher bounce gets there"
+    expect run_command("a.scene out") == refusal(1, "a.scene:6: landing 2 is out of reach: {why}")
+    expect saved_files() == before
+  })
+}
