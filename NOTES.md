@@ -33,6 +33,6 @@ None.
 - On a corner, the slope is that of the ball's outline where it touches. So it can balance on a post, but can't hang over an edge.
 - After the last mark, the floor grips as little as brings the ball to rest where it may. If no grip does, the ball falls out of the scene with the least grip, the command says so, and it still exits with 0.
 - After the last mark, a hop onto the same slope is nudged in height to fit whole frames. Other moves, such as one into a wall, keep their path and are retimed.
-- A ball with no sideways speed stops where it is. A ball that has stopped is held for up to half a second. One that's still rolling at over 1 cm a second hasn't stopped, unless it's only rattling in a gap.
+- On level ground, a ball with no sideways speed stops where it is. A ball that has stopped is held for up to half a second. One that's still rolling at over 1 cm a second hasn't stopped, unless it's only rattling in a gap.
 - A landing's number moves along its surface to keep clear of the others. If the page has no room left that way, its mark gets a pin with no number.
 - On the sheet, a frame number that would cover any other number is left out. The charts number every key.
