@@ -1,7 +1,8 @@
 # Notes
 
 ## Open questions
-None.
+- The frame that a refusal offers takes no account of later pins. If moving the pin there leaves a later pin too few frames, that later pin is then a mistake (exit 2), and has to move too. Should the refusal warn of that?
+- If a pinned landing can only be reached after frame 1000000, there's no frame to offer, and none of the other reasons is true. The refusal gives the first frame that works, and says that it's too late to pin. Is that the wording you want?
 
 ## Rules that must always hold
 1. Every landing that I marked gets a contact frame of its own, on its mark, in the order that I gave.
@@ -12,6 +13,9 @@ None.
 6. The animation, the sheet and the spacing charts show the same frames.
 7. The ball never comes to rest on an open slope that's steeper than 1 in 20.
 8. A run that reports a failure leaves both of my pictures as they were.
+9. From my `start`, a landing is refused only if no route that these rules allow reaches it.
+10. A pinned landing's contact is on exactly its frame, in the summary and both pictures, or the scene is refused.
+11. A scene with no pins, in which no arc has to be raised to help a later one, keeps the start, the summary and the animation that it had before routes were planned.
 
 ## Other rules
 - I draw the scene by writing a text file of coordinates.
@@ -23,11 +27,14 @@ None.
 - There's at least one frame in the air before each marked landing.
 - A marked bounce leaves no faster than a ball whose liveliness was the square root of this one's. So a raised bounce must still lose energy, or the landing is out of reach.
 - A refusal draws nothing, and never removes an earlier run's pictures.
-- Without a `start`, only a few dozen places are tried, so a landing that's refused may still be reached from a start that I give. It's never refused only because of the marks that follow it.
-- The first arc begins at its top, unless it's lobbed to a far mark or raised. The thrower has enough to spare to lift the ball by the scene's height.
+- Without a `start`, only a few dozen places are tried, so a landing that's refused may still be reached from a start that I give. It's never refused only because of the marks or pins that follow it.
+- Without a `start`, a scene with no pins takes a place that needs no planning, if there is one. Otherwise it takes the first place that gets furthest, and prefers one whose first arc isn't raised. A pinned first arc doesn't count as raised.
+- Without a `start`, the frame that a refusal offers is the nearest from any of the places that are tried. Pinned to that frame, the landing is reached.
+- The first arc begins at its top, unless it's lobbed to a far mark, raised or pinned. The thrower has enough to spare to lift the ball by the scene's height.
 - The natural arc is the nearest to the ball's own bounce of those that don't go through a ceiling or an overhang that it leaves or lands on. So a ceiling is hit on the way up.
-- Arcs are settled in order. None is raised to help a later one.
-- An arc isn't lowered to pass under scenery. It's raised, or the landing is refused.
+- An unpinned arc is the natural one, given how the ball really arrived, or a higher one. It may be raised to help a later landing, and is never lowered. Only a pinned arc may be lower.
+- Of the routes that reach every landing and keep every pin, the one whose landing 1 is earliest is taken, then the one whose landing 2 is, and so on.
+- A refusal names the first landing that no route reaches while keeping its own pin and the earlier ones. Unless it offers another frame, its reason is that of the earliest route up to that landing.
 - Squash and stretch are eased off where they would push the ball into scenery.
 - The ball may rest only on a slope of 1 in 20 or less, or where it's caught between pieces of scenery, as in a dip or against a wall. Scenery that it's free to roll away from doesn't catch it.
 - On a corner, the slope is that of the ball's outline where it touches. So it can balance on a post, but can't hang over an edge.
@@ -35,4 +42,4 @@ None.
 - After the last mark, a hop onto the same slope is nudged in height to fit whole frames. Other moves, such as one into a wall, keep their path and are retimed.
 - On level ground, a ball with no sideways speed stops where it is. A ball that has stopped is held for up to half a second. One that's still rolling at over 1 cm a second hasn't stopped, unless it's only rattling in a gap.
 - A landing's number moves along its surface to keep clear of the others. If the page has no room left that way, its mark gets a pin with no number.
-- On the sheet, a frame number that would cover any other number is left out. The charts number every key.
+- On the sheet, a contact's frame number goes behind the surface, and no number covers another. A marked contact's is left out only if there's no room behind the surface within 100 pixels of its mark. Any other frame number is left out if its own place is taken. The charts number every key.
