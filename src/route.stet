@@ -1,11 +1,11 @@
 // Solves the arcs from the start through each marked landing.
-part refusal
+part leg, refusal
 
 import vectors { vec2 }
 import ./arc { Arc, gravity, longest_flight }
 import ./geometry { Vector, is_normal }
 import ./rebound { Impact }
-import ./scene { Landing, Scene, Surface, is_right_side }
+import ./scene { FrameRate, Landing, Scene, Surface, is_right_side }
 
 // The flight to one landing, where the ball meets a surface that faces `normal`.
 pub data Hop { arc: Arc, frames: HopFrames, normal: Vector, raised: Raise? = none }
@@ -135,63 +135,22 @@ fn solve_hop(scene: Scene, from: Vector, push: Push, landing: Landing) -> Hop {
 
   claim if fails Reason(reason) { is_true(reason, scene, from, push, landing) }
 
-  choices = hops_within_reach(scene, from, push, landing)
-  normal = landing.normal(from)
-  first = choices.find_min_by(hop => strangeness(hop.arc, normal, push)) else fail Reason.too_far
-  natural = choices[first]
-  prove every hop in choices { hop.arc.launch().length() <= push.top_speed }
+  leg = Leg(scene, from, landing)
+  if scene.obstacle_at(leg.to) is some(surface) { fail Reason.no_room(surface.line) }
+  if leg.most_frames(push) is none { fail Reason.too_high }
 
+  choices = leg.choices([push])[0] else fail Reason.too_far
+  natural = leg.hop(choices.natural)
   in_the_way = obstacle(scene, natural.arc) else return natural
 
-  for hop in choices[first + 1..] {
-    if obstacle(scene, hop.arc) is none {
-      return Hop {
-        ..hop,
-        raised: Raise { frames: hop.frames - natural.frames, line: in_the_way.line },
-      }
+  for frames in choices.natural + 1..choices.longest + 1 {
+    hop = leg.hop(frames)
+    if hop.arc.launch().length() <= push.top_speed and obstacle(scene, hop.arc) is none {
+      return Hop { ..hop, raised: Raise { frames: frames - natural.frames, line: in_the_way.line } }
     }
   }
 
-  spec to = landing.point + normal * scene.ball.radius
-  proof no_choice_is_left(scene, from, to, normal, push, choices, first, in_the_way.line)
   fail Reason.blocked(in_the_way.line)
-}
-
-// Every flight to the landing that takes a whole number of frames, from the lowest to the highest.
-fn hops_within_reach(scene: Scene, from: Vector, push: Push, landing: Landing) -> List<Hop> {
-  spec target = landing.point + landing.normal(from) * scene.ball.radius
-  claim if fails Reason(reason) { is_true(reason, scene, from, push, landing) }
-  claim if succeeds {
-    every hop in result { lands_on(scene, hop, landing) }
-  }
-
-  claim if succeeds { are_possible(scene, from, target, push, result) }
-  claim if succeeds { has_all_possible(scene, from, target, push, result) }
-
-  normal = landing.normal(from)
-  to = landing.point + normal * scene.ball.radius
-  if scene.obstacle_at(to) is some(surface) { fail Reason.no_room(surface.line) }
-
-  longest = longest_flight(push.top_speed, to.y - from.y) else fail Reason.too_high
-  most_frames = (longest * F64(scene.fps)).floor().to_int() else panic("a flight's time is finite")
-
-  var hops = List<Hop>()
-  for frames in 2..most_frames + 1 {
-    invariant every hop in hops { lands_on(scene, hop, landing) and hop.frames < frames }
-
-    // The hops so far are just the possible flights that are shorter than this one.
-    invariant are_possible(scene, from, to, push, hops)
-    invariant every done in 2..frames {
-      if is_possible(scene, from, to, push, done) {
-        any hop in hops { hop.frames == done }
-      }
-    }
-
-    arc = Arc { from, to, seconds: F64(frames) / F64(scene.fps) }
-    if arc.launch().length() <= push.top_speed { hops.push(Hop { arc, frames, normal }) }
-  }
-
-  hops
 }
 
 fn obstacle(scene: Scene, arc: Arc) -> Surface? {
@@ -199,19 +158,4 @@ fn obstacle(scene: Scene, arc: Arc) -> Surface? {
   claim if result is some(surface) { hits_line(scene, arc, surface.line) }
 
   scene.surfaces.first_where(surface => not arc.clears(surface.segment, scene.ball.clearance()))
-}
-
-// How unlike the natural bounce an arc is, if it ends on a surface that faces `normal`.
-fn strangeness(arc: Arc, normal: Vector, push: Push) -> F64 {
-  // Raising is no cure for an arc that goes through a ceiling that it leaves or lands on.
-  if push.normal is some(left) and enters_ceiling(arc.launch(), left) { return F64.infinity() }
-  if enters_ceiling(-arc.arrival(), normal) { return F64.infinity() }
-
-  // Height counts for more than sideways speed, since it's what shows how lively the ball is.
-  (arc.launch() - push.natural).times(vec2(0.5, 1.0)).length()
-}
-
-// Whether `direction` leads into a surface that faces `normal`, and that surface is overhead.
-fn enters_ceiling(direction: Vector, normal: Vector) -> Bool {
-  normal.y < 0.0 and direction.dot(normal) < 0.0
 }
