@@ -30,18 +30,18 @@ test "prints the frame of each landing" with scenarios {
 }
 
 test "a landing that's out of reach exits with 1" with scenarios {
-  with_scene(plain + "land 590", () => {
+  with_scene(plain + "floor 600 0 990 0\nland 980", () => {
     why = "the ball hasn't enough bounce left to get there"
-    expect run_command("a.scene out") == refusal(1, "a.scene:5: landing 3 is out of reach: {why}")
+    expect run_command("a.scene out") == refusal(1, "a.scene:6: landing 3 is out of reach: {why}")
     expect read_file("out/animation.svg") is none
   })
 }
 
 test "each other reason for a refusal has its own words, and names its line" with scenarios {
   (lines, why) = each(
-    ("floor 300 200 400 200", "the ball hasn't enough bounce left to get that high"),
+    ("floor 300 900 400 900", "the ball hasn't enough bounce left to get that high"),
     ("wall 310 0 310 50", "the scenery on line 5 leaves no room for the ball"),
-    ("wall 260 0 260 150", "the scenery on line 5 is in the way, and no higher bounce gets there"),
+    ("wall 260 0 260 900", "the scenery on line 5 is in the way, and no higher bounce gets there"),
   )
 
   with_scene(plain + "{lines}\nland 300", () => {
@@ -334,8 +334,57 @@ test "a title's control characters are printed as spaces" with scenarios {
   })
 }
 
+// The scene is drawn, with this summary after its title.
+fn expect_summary(scene: Str, summary: Str) {
+  with_scene(scene, () => {
+    expect run_command("a.scene out") == CommandResult { stdout: "Bouncing ball: {summary}\n" }
+  })
+}
+
+fn fenced(height: Int) -> Text {
+  "floor 0,0 1000,0\nwall 280,0 280,{height}\nstart 20,180\nland 100\nland 220\nland 330\n"
+}
+
+test "an earlier arc is raised to get a later one over a fence" with scenarios {
+  expect_summary(fenced(100), """
+    205 frames at 24 fps (8.5 s)
+    landing 1: frame 15
+    landing 2: frame 40, arc raised by 2 frames to reach landing 3
+    landing 3: frame 62, arc raised by 2 frames to clear the scenery on line 2
+    the ball comes to rest at x = 783
+    """)
+}
+
+test "a higher fence raises the throw too" with scenarios {
+  expect_summary(fenced(130), """
+    238 frames at 24 fps (9.9 s)
+    landing 1: frame 26, arc raised by 11 frames to reach landing 3
+    landing 2: frame 55, arc raised by 2 frames to reach landing 3
+    landing 3: frame 81, arc raised by 3 frames to clear the scenery on line 2
+    the ball comes to rest at x = 785
+    """)
+}
+
+test "the refusal names the first landing that no route reaches" with scenarios {
+  with_scene(fenced(130) + "land 950\n", () => {
+    why = "the ball hasn't enough bounce left to get there"
+    expect run_command("a.scene out") == refusal(1, "a.scene:7: landing 4 is out of reach: {why}")
+  })
+}
+
+const hanging_wall = "floor 0,0 900,0\nwall 300,150 300,400\nstart 20,250\nball superball\n"
+
+test "the ball is thrown high enough to bounce over a hanging wall" with scenarios {
+  expect_summary(hanging_wall + "land 200\nland 400\n", """
+    543 frames at 24 fps (22.6 s)
+    landing 1: frame 40, arc raised by 22 frames to reach landing 2
+    landing 2: frame 84, arc raised by 1 frame to clear the scenery on line 2
+    the ball comes to rest at x = 850
+    """)
+}
+
 test "an arc isn't lowered under a wall, and the refusal keeps the old pictures" with scenarios {
-  scenery = "floor 0,0 900,0\nwall 300,150 300,400\n"
+  scenery = "floor 0,0 900,0\nwall 300,150 300,400 0,400\n"
   with_scene(scenery + "start 20,250\nball superball\nland 200\nland 400\n", () => {
     write_old_pictures()
     before = saved_files()

@@ -4,29 +4,58 @@ import ./geometry { Vector }
 import ./route
 import ./scene { Scene }
 
-// Of a few likely places, the first from which the ball gets furthest through the landings. It's
-// none if they're all inside scenery.
+// Whether an arc may be raised to help a later one.
+type Routing = direct | planned
+
+// The ball gets to `reached` landings from `start`. `is_tossed` is whether its first arc is raised.
+data Trial { start: Vector, reached: Int, is_tossed: Bool }
+
+// Of a few likely places, the first from which the ball gets furthest through the landings, and one
+// that needs no planning if there is one. It's none if they're all inside scenery.
 pub fn choose_start(scene: Scene) -> Vector? {
   if scene.start is not none { return scene.start }
+  if search(scene, :direct) is some(best) and best.reached == scene.landings.size {
+    return best.start
+  }
+
+  search(scene, :planned)?.start
+}
+
+fn search(scene: Scene, routing: Routing) -> Trial? {
   free = likely_starts(scene).filter(start => scene.obstacle_at(start) is none)
-  var best = free.min_by(start => shortfall(scene, start))
+  var best = best_of(scene, free, routing)
 
   // A later mark can make every likely place a bad one, such as on the roof of a room. So before a
   // landing is given up, this tries the start that it would get if it were the last.
   loop {
-    missed = if best is some(start) { shortfall(scene, start).0 } else { scene.landings.size }
-    if missed <= 1 { return best }
-    landings = copy scene.landings[..scene.landings.size - missed + 1]
-    rival = choose_start(Scene { ..copy scene, landings }) else return best
-    if shortfall(scene, rival).0 >= missed { return best }
+    reached = best?.reached else 0
+    if reached + 1 >= scene.landings.size { return best }
+    shorter = Scene { ..copy scene, landings: copy scene.landings[..reached + 1] }
+    start = match routing {
+      :direct => search(shorter, :direct)?.start
+      :planned => choose_start(shorter)
+    }
+
+    rival = best_of(scene, [start else return best], routing) else return best
+    if rival.reached <= reached { return best }
     best = rival
   }
 }
 
-// How many landings the ball misses, and whether it has to be tossed over something to begin.
-fn shortfall(scene: Scene, start: Vector) -> (Int, Bool) {
-  hops = route.solve(scene, start) catch miss { return (scene.landings.size - miss.landing, false) }
-  (0, hops[0].raised is not none)
+fn best_of(scene: Scene, starts: [Vector], routing: Routing) -> Trial? {
+  starts.map(start => trial(scene, start, routing)).min_by(each => (-each.reached, each.is_tossed))
+}
+
+fn trial(scene: Scene, start: Vector, routing: Routing) -> Trial {
+  hops = match routing {
+    :direct => route.direct_route(scene, start)
+    :planned => route.solve(scene, start) catch miss {
+      return Trial { start, reached: miss.landing, is_tossed: false }
+    }
+  }
+
+  is_tossed = hops.size == scene.landings.size and hops[0].raised is not none
+  Trial { start, reached: hops.size, is_tossed }
 }
 
 fn likely_starts(scene: Scene) -> List<Vector> {

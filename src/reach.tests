@@ -2,11 +2,12 @@
 // from route.stet, even where they look alike.
 import random
 import vectors { vec2 }
+import ./arc { Arc }
 import ./geometry { Vector }
 import ./opening
 import ./route { Hop, Reason }
 import ./ruler { distance, earth_gravity }
-import ./samples { awkward_scene, random_scene, sample_scenes }
+import ./samples { awkward_scene, course_scene, random_scene, sample_scenes }
 import ./scene { Landing, Scene }
 import ./scene_file
 
@@ -115,7 +116,7 @@ fn Leg.choices(self, scene: Scene) -> List<Int> {
 fn Leg.room(self, scene: Scene, frames: Int, line: Int? = none) -> F64 {
   (launch, seconds) = (@launch(scene, frames), F64(frames) / F64(scene.fps))
   fastest = launch.length() + earth_gravity * seconds
-  var time = 0.0, least = F64.infinity()
+  var time = 0.0, least = room_at(scene, @to, line)
   while time <= seconds and least >= surely_hits {
     center = @from + launch * time - vec2(0.0, earth_gravity * time * time / 2.0)
     room = room_at(scene, center, line)
@@ -137,16 +138,97 @@ fn room_at(scene: Scene, center: Vector, line: Int? = none) -> F64 {
   least / scene.ball.radius
 }
 
-// The hop is the lowest clear arc from the natural one upward, and says truly why it was raised.
+// The hop is a clear arc from the natural one upward. Unless it's raised for a later landing, it's
+// the lowest, and says truly why it was raised.
 fn check_hop(scene: Scene, leg: Leg, hop: Hop) {
   expect (hop.arc.from - leg.from).length() < 1e-9 and (hop.arc.to - leg.to).length() < 1e-9
   choices = leg.choices(scene)
   expect choices.has(hop.frames) and leg.room(scene, hop.frames) >= surely_hits
-  expect choices.all(frames => frames >= hop.frames or leg.room(scene, frames) < surely_clears)
   expect (hop.raised?.frames else 0) == hop.frames - choices[0]
-  if hop.raised is some(raise) {
-    expect leg.room(scene, choices[0], raise.line) < surely_clears
+
+  lower = choices.filter(frames => frames < hop.frames)
+  match hop.raised?.purpose {
+    some(:to_clear(line)) => {
+      expect leg.room(scene, choices[0], line) < surely_clears
+      expect lower.all(frames => leg.room(scene, frames) < surely_clears)
+    }
+    some(:to_reach(_)) => expect lower.any(frames => leg.room(scene, frames) >= surely_hits)
+    none => expect lower.is_empty()
   }
+}
+
+// Only the program's own check can say which way a near thing goes.
+fn Leg.is_clear(self, scene: Scene, frames: Int) -> Bool {
+  room = @room(scene, frames)
+  if not surely_hits <= room < surely_clears { return room >= surely_clears }
+  arc = Arc { from: @from, to: @to, seconds: F64(frames) / F64(scene.fps) }
+  scene.surfaces.all(surface => arc.clears(surface.segment, scene.ball.clearance()))
+}
+
+// Tries every route. It remembers its answers by the landing that an arc leads to, and the frames
+// of the arc before it or of the arc itself.
+data Judge {
+  scene: Scene,
+  start: Vector,
+  choices: Map<(Int, Int), List<Int>> = Map(),
+  is_clear: Map<(Int, Int), Bool> = Map(),
+}
+
+// A route is written as the frames of each of its arcs. These are the arcs that may come next.
+fn Judge.next_arcs(edit self, arcs: [Int]) -> List<Int> {
+  var leg = first_leg(@scene, @start)
+  for index, frames in arcs { leg = leg_after(@scene, leg, frames, index + 1) }
+
+  key = (arcs.size, arcs.last() else 0)
+  if not @choices.has(key) { @choices[key] = leg.choices(@scene) }
+  var clear = List<Int>()
+  for frames in @choices[key] {
+    if @is_clear.get_or_insert_by((arcs.size, frames), () => leg.is_clear(@scene, frames)) {
+      clear.push(frames)
+    }
+  }
+
+  clear
+}
+
+// The routes that get furthest, of those that begin as one of `routes` does. Both lists are in
+// order, and of the routes that end with the same arc, only the earliest is kept.
+fn Judge.furthest(edit self, routes: [List<Int>]) -> List<List<Int>> {
+  if routes[0].size == @scene.landings.size { return copy routes }
+  var longer = List<List<Int>>(), seen = Set<Int>()
+  for arcs in routes {
+    for frames in @next_arcs(arcs) {
+      if seen.add(frames) { longer.push(arcs + [frames]) }
+    }
+  }
+
+  if longer.is_empty() { copy routes } else { @furthest(longer) }
+}
+
+// The frames of each arc of the earliest route that gets furthest, and the landing that it's raised
+// to reach, if any.
+fn Judge.best_route(edit self) -> List<(Int, Int?)> {
+  best = @furthest([[]])[0]
+  var arcs = List<(Int, Int?)>()
+  for index, frames in best {
+    earlier = copy best[..index]
+    lower = @next_arcs(earlier).filter(other => other < frames).map(other => earlier + [other])
+    arcs.push((frames, if lower.is_empty() { none } else { some(@furthest(lower)[0].size) }))
+  }
+
+  arcs
+}
+
+fn check_plan(scene: Scene, start: Vector, hops: [Hop]) {
+  planned = hops.map(hop => {
+    (
+      Int(hop.frames),
+      if hop.raised?.purpose is some(:to_reach(later)) { some(later) } else { none },
+    )
+  })
+
+  var judge = Judge { scene, start }
+  expect judge.best_route() == planned
 }
 
 fn check_refusal(scene: Scene, leg: Leg, reason: Reason) {
@@ -174,6 +256,7 @@ fn check_route(text: Str) -> Reason? {
     route.solve(Scene { ..scene, landings: copy scene.landings[..miss.landing] }, start)
   }
 
+  check_plan(scene, start, hops)
   var leg = first_leg(scene, start)
   for index, hop in hops {
     check_hop(scene, leg, hop)
@@ -200,6 +283,21 @@ test "a landing is refused only if it's out of reach, and for the reason given" 
   expect reasons.has(:too_high) and reasons.has(:too_far)
   expect reasons.any(reason => reason is :no_room(_))
     and reasons.any(reason => reason is :blocked(_))
+}
+
+test "the earliest route over a course of fences is taken, and each raise names its landing" {
+  set_time_limit(120s)
+  batch = each(0..5)
+  var helped = 0
+  for seed in batch * 60..batch * 60 + 60 {
+    text = course_scene(seed)
+    if check_route(text) is not none { continue }
+    scene = scene_file.parse(text)
+    start = opening.choose_start(scene) else panic("these scenes have room to start")
+    if route.direct_route(scene, start).size < scene.landings.size { helped += 1 }
+  }
+
+  expect helped > 5
 }
 
 // A throw, or a bounce off a small pad, at the middle of a wall that leans at any angle.

@@ -9,11 +9,7 @@ pub spec fn is_out_of_reach(scene: Scene, start: Vector, miss: OutOfReach) -> Bo
 spec fn is_stuck_after(scene: Scene, start: Vector, hops: [Hop], miss: OutOfReach) -> Bool {
   if hops.size != miss.landing or hops.size >= scene.landings.size { return false }
   landing = scene.landings[miss.landing]
-  (from, push) = match hops.last() {
-    some(last) => (last.arc.to, bounce_push(scene, last.impact()))
-    none => (start, first_push(scene, start, landing))
-  }
-
+  (from, push) = setting_off(scene, start, hops)
   is_route(scene, start, hops) and is_true(miss.reason, scene, from, push, landing)
 }
 

@@ -10,7 +10,10 @@ pub fn summary(scene: Scene, lesson: Lesson) -> Text {
     text.add("\nlanding {index + 1}: frame {at + 1}")
     if lesson.hops[index].raised is some(raise) {
       extra = raise.frames.with_noun("frame", "frames")
-      text.add(", arc raised by {extra} to clear the scenery on line {raise.line}")
+      text.add(match raise.purpose {
+        :to_clear(line) => ", arc raised by {extra} to clear the scenery on line {line}"
+        :to_reach(later) => ", arc raised by {extra} to reach landing {later + 1}"
+      })
     }
   }
 

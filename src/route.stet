@@ -1,5 +1,5 @@
 // Solves the arcs from the start through each marked landing.
-part leg, refusal
+part leg, plan, refusal
 
 import vectors { vec2 }
 import ./arc { Arc, gravity, longest_flight }
@@ -10,8 +10,11 @@ import ./scene { FrameRate, Landing, Scene, Surface, is_right_side }
 // The flight to one landing, where the ball meets a surface that faces `normal`.
 pub data Hop { arc: Arc, frames: HopFrames, normal: Vector, raised: Raise? = none }
 
-// An arc was made `frames` longer, and so higher, than one that hit the scenery drawn on `line`.
-pub data Raise { frames: Int, line: Int }
+// An arc was made `frames` longer, and so higher, than the natural one.
+pub data Raise { frames: Int, purpose: Purpose }
+
+// The natural arc hit the scenery that's drawn on `line`, or no lower arc leads to a later landing.
+pub type Purpose = to_clear(line: Int) | to_reach(landing: Int)
 
 // There's always a drawing in the air between two marked contacts.
 pub type HopFrames = Int where it >= 2
@@ -28,12 +31,37 @@ data Push { natural: Vector, top_speed: F64, normal: Vector? = none }
 
 pub fn Hop.impact(self) -> Impact { Impact { velocity: @arc.arrival(), normal: @normal } }
 
+// The earliest route through all of the landings.
 pub fn solve(scene: Scene, start: Vector) -> List<Hop> {
   claim if succeeds {
     result.size == scene.landings.size and is_route(scene, start, result)
   }
 
   claim if fails OutOfReach(miss) { is_out_of_reach(scene, start, miss) }
+
+  // Most scenes need no planning, and no route is earlier than the direct one.
+  direct = direct_route(scene, start)
+  if direct.size == scene.landings.size { return direct }
+
+  plan = Plan(scene, start)
+  hops = follow(scene, start, plan)
+  if hops.size != plan.reached { panic("the ball gets as far as its plan says") }
+  landing = scene.landings.get(hops.size) else return hops
+
+  (from, push) = setting_off(scene, start, hops)
+  _ = solve_hop(scene, from, push, landing) catch reason {
+    fail OutOfReach { landing: hops.size, reason }
+  }
+
+  panic("the plan would have taken this hop")
+}
+
+// As far as the ball gets if no arc is raised to help a later one.
+pub fn direct_route(scene: Scene, start: Vector) -> List<Hop> { follow(scene, start, none) }
+
+// Takes the lowest arcs that keep to the plan, if there is one, until the ball is stuck.
+fn follow(scene: Scene, start: Vector, plan: Plan?) -> List<Hop> {
+  claim is_route(scene, start, result)
 
   var hops = List<Hop>()
   for index, landing in scene.landings {
@@ -42,19 +70,24 @@ pub fn solve(scene: Scene, start: Vector) -> List<Hop> {
     // Each hop sets off from where the one before it ended.
     invariant joins_up(start, hops)
 
-    (from, push) = match hops.last() {
-      some(last) => (last.arc.to, bounce_push(scene, last.impact()))
-      none => (start, first_push(scene, start, landing))
+    (from, push) = setting_off(scene, start, hops)
+    var hop = solve_hop(scene, from, push, landing) catch _ { break }
+    if plan is some(ahead) {
+      hop = raise_for_later(scene, Leg(scene, from, landing), push, hop, ahead, index)
     }
 
-    hops.push(solve_hop(scene, from, push, landing) catch reason {
-      prove is_route(scene, start, hops) and is_true(reason, scene, from, push, landing)
-      prove is_stuck_after(scene, start, hops, OutOfReach { landing: index, reason })
-      fail OutOfReach { landing: index, reason }
-    })
+    hops.push(hop)
   }
 
   hops
+}
+
+// Where the ball is after these hops, and how it would go on.
+fn setting_off(scene: Scene, start: Vector, hops: [Hop]) -> (Vector, Push) {
+  match hops.last() {
+    some(last) => (last.arc.to, bounce_push(scene, last.impact()))
+    none => (start, first_push(scene, start, scene.landings[0]))
+  }
 }
 
 // The hops are one unbroken path from the start through the first `hops.size` landings. Each lasts
@@ -144,13 +177,40 @@ fn solve_hop(scene: Scene, from: Vector, push: Push, landing: Landing) -> Hop {
   in_the_way = obstacle(scene, natural.arc) else return natural
 
   for frames in choices.natural + 1..choices.longest + 1 {
-    hop = leg.hop(frames)
-    if hop.arc.launch().length() <= push.top_speed and obstacle(scene, hop.arc) is none {
-      return Hop { ..hop, raised: Raise { frames: frames - natural.frames, line: in_the_way.line } }
-    }
+    hop = clear_hop(scene, leg, push, frames) else continue
+    raised = Raise { frames: frames - natural.frames, purpose: :to_clear(in_the_way.line) }
+    return Hop { ..hop, raised }
   }
 
   fail Reason.blocked(in_the_way.line)
+}
+
+// Raises the lowest clear arc to a landing until the ball can go on as far as the plan does.
+fn raise_for_later(scene: Scene, leg: Leg, push: Push, lowest: Hop, plan: Plan, index: Int) -> Hop {
+  outlooks = plan.outlooks[index]
+  var furthest = outlooks[lowest.frames]
+  if furthest == plan.reached { return lowest }
+
+  natural = lowest.frames - (lowest.raised?.frames else 0)
+  for frames in lowest.frames + 1..outlooks.size {
+    reached = outlooks[frames]
+    if reached == plan.reached {
+      hop = clear_hop(scene, leg, push, frames) else break
+      return Hop { ..hop, raised: Raise { frames: frames - natural, purpose: :to_reach(furthest) } }
+    }
+
+    furthest = max(furthest, reached)
+  }
+
+  panic("a plan leaves a way on from each of its hops")
+}
+
+// The flight that takes this many frames, if it's within the ball's speed and hits nothing.
+fn clear_hop(scene: Scene, leg: Leg, push: Push, frames: HopFrames) -> Hop? {
+  hop = leg.hop(frames)
+  is_within_speed =
+    frames <= (try leg.most_frames(push)) and hop.arc.launch().length() <= push.top_speed
+  if is_within_speed and obstacle(scene, hop.arc) is none { hop } else { none }
 }
 
 fn obstacle(scene: Scene, arc: Arc) -> Surface? {

@@ -31,7 +31,7 @@ test "the ball is lobbed to a first landing that's far away" {
 
 test "a landing that takes more than the ball has left is out of reach" {
   expect solved("land 60\nland 900") fails OutOfReach { landing: 1, reason: :too_far }
-  expect solved("floor 100 200 200 200\nland 60\nland 150") fails OutOfReach {
+  expect solved("floor 100 900 200 900\nland 60\nland 150") fails OutOfReach {
     landing: 1,
     reason: :too_high,
   }
@@ -42,11 +42,12 @@ test "an arc is raised just enough to clear a wall" {
   (height, frames) = each((30, 12), (35, 13), (40, 14), (45, 15))
   hop = solved("ball 0.25\nwall 150 0 150 {height}\nland 100\nland 200")[1]
   expect hop.frames == frames
-  expect hop.raised == if frames == 12 { none } else { Raise { frames: frames - 12, line: 3 } }
+  expect hop.raised
+    == if frames == 12 { none } else { Raise { frames: frames - 12, purpose: :to_clear(3) } }
 }
 
 test "a landing that raising can't get to is out of reach" {
-  scenery = each("wall 110 0 110 130", "floor 120 40 200 40 200 0", "wall 110 0 110 99 300 99")
+  scenery = each("wall 110 0 110 900", "floor 120 40 200 40 200 0", "wall 110 0 110 99 300 99")
   expect solved("{scenery}\nland 60 0\nland 160 0") fails OutOfReach {
     landing: 1,
     reason: :blocked(2),

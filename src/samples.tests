@@ -129,3 +129,27 @@ pub fn crowded_scene(seed: Int) -> Text {
   for _ in 0..3 + rng.below(5) { text.add("land {left + rng.below(60)}\n") }
   text
 }
+
+// A row of marks with fences and low beams between them, some of which take planning to get past.
+pub fn course_scene(seed: Int) -> Text {
+  var rng = random.new(seed)
+  var text = "ball 0.{60 + rng.below(35)}\nradius 8\nfps {[8, 12, 24][rng.below(3)]}\n"
+  text.add("floor 0 0 1200 {[0, 0, -90][rng.below(3)]}\n")
+  if rng.below(4) > 0 { text.add("start 20 {100 + rng.below(150)}\n") }
+
+  var x = 100
+  for _ in 0..2 + rng.below(6) {
+    text.add("land {x}\n")
+    (gap, top) = (60 + 2 * rng.below(40), 40 + rng.below(130))
+    middle = x + gap / 2
+    match rng.below(6) {
+      0 | 1 => text.add("wall {middle} -90 {middle} {top}\n")
+      2 => text.add("wall {middle} {top} {middle} {top + 30}\n")
+      else => {}
+    }
+
+    x += gap
+  }
+
+  text
+}
