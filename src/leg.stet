@@ -6,7 +6,7 @@ part of route
 data Leg { from: Vector, to: Vector, normal: Vector, fps: FrameRate }
 
 // How many frames the flights that are within the ball's speed take. A longer one is higher.
-data Choices { natural: HopFrames, longest: HopFrames }
+data Choices { shortest: HopFrames, natural: HopFrames, longest: HopFrames }
 
 // The ball's velocity at each end of an arc, and its speed as it sets off.
 data Flight { launch: Vector, arrival: Vector, speed: F64 }
@@ -55,7 +55,12 @@ fn choose(flights: [Flight], normal: Vector, push: Push) -> Choices? {
     if choices is some(shorter) and not (how_strange < least) {
       choices = Choices { ..shorter, longest: frames }
     } else {
-      choices = Choices { natural: frames, longest: frames }
+      choices = Choices {
+        shortest: choices?.shortest else frames,
+        natural: frames,
+        longest: frames,
+      }
+
       least = how_strange
     }
   }

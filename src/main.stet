@@ -77,7 +77,7 @@ fn run(options: Options) {
 
   worked = lesson.work_out(scene, start) catch miss {
     place = "{options.scene.text()}:{scene.landings[miss.landing].line}"
-    fail Failure { trouble: :out_of_reach, message: "{place}: {report.out_of_reach(miss)}" }
+    fail Failure { trouble: :out_of_reach, message: "{place}: {report.out_of_reach(scene, miss)}" }
   }
 
   pictures: List<(Str, Text)> = [

@@ -14,7 +14,9 @@ data Trial { start: Vector, reached: Int, is_tossed: Bool }
 // that needs no planning if there is one. It's none if they're all inside scenery.
 pub fn choose_start(scene: Scene) -> Vector? {
   if scene.start is not none { return scene.start }
-  if search(scene, :direct) is some(best) and best.reached == scene.landings.size {
+  if scene.landings.all(landing => landing.pin is none)
+      and search(scene, :direct) is some(best)
+      and best.reached == scene.landings.size {
     return best.start
   }
 

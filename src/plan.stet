@@ -1,85 +1,117 @@
 // Looks ahead through all of the routes at once. What the ball can do after a landing depends only
-// on its last arc, so the routes that share that arc are followed together.
+// on its last arc and on the frame, so the routes that share that arc are followed together.
 part of route
 
-// `reached` is the most landings that any route reaches. `outlooks[landing][frames]` is the most
-// that are reached by way of an arc of that many frames to that landing, or 0 if there's no such
-// arc.
-data Plan { reached: Int, outlooks: List<List<Int>> }
+// `reached` is the most landings that any route reaches. If only its pin keeps the ball from the
+// next, `nearest_frame` is the one to offer for it.
+//
+// `outlooks[landing][frames]` is for an arc of that many frames to that landing. It has the most
+// landings that are reached by setting off along it on each frame, or 0 if that isn't allowed.
+data Plan { reached: Int, nearest_frame: Int?, outlooks: List<List<Timeline>> }
 
 // Every way in which the ball can come to be at one point.
 data Front { point: Vector, ways: List<Way> }
 
-// The ball arrives by an arc of `frames`, and so sets off with `push`.
-data Way { frames: Int, push: Push }
+// The ball arrives by an arc of `frames`, and so sets off with `push`. `times` is over 0 on each
+// frame on which it can do that.
+data Way { frames: Int, push: Push, times: Timeline }
 
-// The arcs that take at least `first` frames, and fewer than `end`.
-data Span { first: Int, end: Int }
-
-// An arc that some route takes, and the arcs that may follow it.
-data Link { frames: Int, next: Span }
+// The frames of each arc that some route takes to a landing, and of the arcs that may follow it.
+data Links { frames: List<Int>, next: List<Span> }
 
 fn Plan.new(scene: Scene, start: Vector) -> Plan {
-  var front = Front.at_start(scene, start), links = List<List<Link>>()
+  var front = Front.at_start(scene, start), links = List<Links>(), nearest_frame: Int? = none
   var spans = front.spans(scene, 0)
   for index, landing in scene.landings {
-    front = front.fly(scene, landing, spans)
-    if front.ways.is_empty() { break }
+    arrived = front.fly(scene, landing, spans)
+    front = arrived.keeping(landing.pin)
+    if front.ways.is_empty() {
+      if landing.pin is some(pin) { nearest_frame = arrived.nearest_frame(pin) }
+      break
+    }
+
     spans = front.spans(scene, index + 1)
-    links.push(List.filled_by(spans.size, at => Link {
-      frames: front.ways[at].frames,
-      next: spans[at],
-    }))
+    links.push(Links { frames: front.ways.map(way => way.frames), next: copy spans })
   }
 
-  Plan { reached: links.size, outlooks: look_back(links) }
+  Plan { reached: links.size, nearest_frame, outlooks: look_back(scene, links) }
+}
+
+// The most landings that are reached by each arc to a landing, if it begins on `frame`.
+fn Plan.outlook(self, index: Int, frame: Int) -> List<Int> {
+  @outlooks[index].map(line => Int(line.at(frame)))
 }
 
 fn Front.at_start(scene: Scene, start: Vector) -> Front {
-  Front {
-    point: start,
-    ways: [Way { frames: 0, push: first_push(scene, start, scene.landings[0]) }],
-  }
+  push = first_push(scene, start, scene.landings[0])
+  Front { point: start, ways: [Way { frames: 0, push, times: Timeline.only(1, 1) }] }
 }
 
-// For each way, the arcs that the ball may take to a landing. There are none after the last.
+// For each way, the frames of the arcs that it may take to a landing. There are none after the
+// last.
 fn Front.spans(self, scene: Scene, index: Int) -> List<Span> {
   no_arcs = Span { first: 0, end: 0 }
   landing = scene.landings.get(index) else return @ways.map(_ => no_arcs)
   Leg(scene, @point, landing).choices(@ways.map(way => way.push)).map(found => {
     choices = found else return no_arcs
-    Span { first: choices.natural, end: choices.longest + 1 }
+    lowest = if landing.pin is none { choices.natural } else { choices.shortest }
+    Span { first: lowest, end: choices.longest + 1 }
   })
 }
 
-// The ways in which the ball can arrive at the next landing, from the lowest arc to the highest.
+// The ways in which the ball can arrive at the next landing, on any frame, from the lowest arc up.
 fn Front.fly(self, scene: Scene, landing: Landing, spans: [Span]) -> Front {
   leg = Leg(scene, @point, landing)
   var ways = List<Way>()
   if scene.obstacle_at(leg.to) is not none { return Front { point: leg.to, ways } }
 
-  for frames in 2..(spans.map(span => span.end).max() else 0) {
+  departures = timeline.spread(@ways.map(way => copy way.times), spans, end_of(spans))
+  for frames in 2..departures.size {
     hop = leg.hop(frames)
-    if spans.any(span => span.first <= frames < span.end) and obstacle(scene, hop.arc) is none {
-      ways.push(Way { frames, push: bounce_push(scene, hop.impact()) })
+    if departures[frames].highest() > 0 and obstacle(scene, hop.arc) is none {
+      times = departures[frames].delayed(frames)
+      ways.push(Way { frames, push: bounce_push(scene, hop.impact()), times })
     }
   }
 
   Front { point: leg.to, ways }
 }
 
-// Works out each landing's outlooks from those of the next.
-fn look_back(links: [List<Link>]) -> List<List<Int>> {
-  var outlooks = List.filled(links.size + 1, List<Int>())
-  for index, arcs in reverse links {
-    later = outlooks[index + 1]
-    var here = List.filled(arcs[arcs.size - 1].frames + 1, 0)
-    for arc in arcs {
-      onward = later[min(arc.next.first, later.size)..min(arc.next.end, later.size)]
-      here[arc.frames] = max(onward.max() else 0, index + 1)
-    }
+fn end_of(spans: [Span]) -> Size { spans.map(span => span.end).max() else 0 }
 
-    outlooks[index] = here
+// Just the ways that are on time.
+fn Front.keeping(self, pin: Pin?) -> Front {
+  frame = pin else return copy self
+  ways = @ways.map(way => Way { ..way, times: Timeline.only(frame, way.times.at(frame)) })
+  Front { point: @point, ways: ways.filter(way => way.times.highest() > 0) }
+}
+
+// Of the frames on which the ball can be here, the one to offer in place of `pin`.
+fn Front.nearest_frame(self, pin: Pin) -> Int? {
+  var times = Timeline.always(0)
+  for way in @ways { times = times.merged(way.times) }
+  times.frames_nearest(pin).min_by(frame => offer_rank(frame, pin))
+}
+
+// The nearest comes first, and then the earlier. One that's too late to pin is a last resort.
+fn offer_rank(frame: Int, pin: Pin) -> (Bool, Int, Int) {
+  (frame > latest_pin, (frame - pin).abs(), frame)
+}
+
+// Works out each landing's outlooks from those of the next.
+fn look_back(scene: Scene, links: [Links]) -> List<List<Timeline>> {
+  var outlooks = List.filled(links.size + 1, List<Timeline>())
+  for index, arcs in reverse links {
+    var later = copy outlooks[index + 1]
+    later.grow_to(end_of(arcs.next), Timeline.always(0))
+    for at, onward in timeline.gather(later, arcs.next) {
+      var line = onward.merged(Timeline.always(index + 1))
+      if scene.landings[index].pin is some(pin) { line = Timeline.only(pin, line.at(pin)) }
+
+      frames = arcs.frames[at]
+      outlooks[index].grow_to(frames + 1, Timeline.always(0))
+      outlooks[index][frames] = line.delayed(-frames)
+    }
   }
 
   outlooks

@@ -238,6 +238,7 @@ fn check_refusal(scene: Scene, leg: Leg, reason: Reason) {
   match reason {
     :no_room(line) => expect room_at(scene, leg.to, line) < surely_clears
     :too_high => expect highest < leg.to.y
+    :wrong_frame(_) => panic("these scenes have no pins")
     :too_far => expect highest >= leg.to.y - 1e-9 and choices.is_empty()
     :blocked(line) => {
       expect leg.room(scene, choices[0], line) < surely_clears

@@ -21,6 +21,7 @@ spec fn is_true(reason: Reason, scene: Scene, from: Vector, push: Push, landing:
     }
     :too_high => push.top_speed * push.top_speed - 2.0 * gravity * (leg.to.y - from.y) < 0.0
     :too_far => every frames: HopFrames { not is_possible(leg, push, frames) }
+    :wrong_frame(_) => landing.pin is not none
     :blocked(line) => any natural: HopFrames { is_blocked(scene, leg, push, natural, line) }
   }
 }

@@ -1,13 +1,14 @@
 // What the command tells the teacher.
 import ./lesson { Lesson }
 import ./route { OutOfReach }
-import ./scene { Scene }
+import ./scene { Scene, latest_pin }
 
 pub fn summary(scene: Scene, lesson: Lesson) -> Text {
   var text = "{without_controls(scene.title)}: {timing(scene, lesson)}"
   for at, frame in lesson.frames {
     index = frame.landing else continue
     text.add("\nlanding {index + 1}: frame {at + 1}")
+    if scene.landings[index].pin is not none { text.add(", pinned") }
     if lesson.hops[index].raised is some(raise) {
       extra = raise.frames.with_noun("frame", "frames")
       text.add(match raise.purpose {
@@ -38,13 +39,20 @@ pub fn timing(scene: Scene, lesson: Lesson) -> Text {
   "{lesson.frames.size} frames at {scene.fps} fps ({seconds.to_fixed(1)} s)"
 }
 
-pub fn out_of_reach(miss: OutOfReach) -> Text {
+pub fn out_of_reach(scene: Scene, miss: OutOfReach) -> Text {
   why = match miss.reason {
     :too_high => "the ball hasn't enough bounce left to get that high"
     :too_far => "the ball hasn't enough bounce left to get there"
     :no_room(line) => "the scenery on line {line} leaves no room for the ball"
     :blocked(line) => "the scenery on line {line} is in the way, and no higher bounce gets there"
+    :wrong_frame(nearest) if nearest <= latest_pin => "the nearest frame that works is {nearest}"
+    :wrong_frame(first) => "the ball can't get there until frame {first}, which is too late to pin"
   }
 
-  "landing {miss.landing + 1} is out of reach: {why}"
+  when = match (miss.reason, scene.landings[miss.landing].pin) {
+    (:wrong_frame(_), some(pin)) => " on frame {pin}"
+    else => ""
+  }
+
+  "landing {miss.landing + 1} is out of reach{when}: {why}"
 }

@@ -5,7 +5,8 @@ import vectors { vec2 }
 import ./arc { Arc, gravity, longest_flight }
 import ./geometry { Vector, is_normal }
 import ./rebound { Impact }
-import ./scene { FrameRate, Landing, Scene, Surface, is_right_side }
+import ./scene { FrameRate, Landing, Pin, Scene, Surface, is_right_side, latest_pin }
+import ./timeline { Span, Timeline }
 
 // The flight to one landing, where the ball meets a surface that faces `normal`.
 pub data Hop { arc: Arc, frames: HopFrames, normal: Vector, raised: Raise? = none }
@@ -22,8 +23,14 @@ pub type HopFrames = Int where it >= 2
 // `landing` is a position in the scene's landings.
 pub data OutOfReach { landing: Int, reason: Reason }
 
-// A line is where the scene file draws the scenery that's in the way.
-pub type Reason = too_high | too_far | no_room(line: Int) | blocked(line: Int)
+// A line is where the scene file draws the scenery that's in the way. `nearest` is a frame that
+// the landing could be on, if it weren't pinned to another.
+pub type Reason =
+  | too_high
+  | too_far
+  | no_room(line: Int)
+  | blocked(line: Int)
+  | wrong_frame(nearest: Int)
 
 // How the ball would set off if it were left alone, and the fastest that it may. `normal` is that
 // of the surface that it leaves, if any.
@@ -31,7 +38,7 @@ data Push { natural: Vector, top_speed: F64, normal: Vector? = none }
 
 pub fn Hop.impact(self) -> Impact { Impact { velocity: @arc.arrival(), normal: @normal } }
 
-// The earliest route through all of the landings.
+// The earliest route that reaches every landing and keeps every pin.
 pub fn solve(scene: Scene, start: Vector) -> List<Hop> {
   claim if succeeds {
     result.size == scene.landings.size and is_route(scene, start, result)
@@ -47,6 +54,9 @@ pub fn solve(scene: Scene, start: Vector) -> List<Hop> {
   hops = follow(scene, start, plan)
   if hops.size != plan.reached { panic("the ball gets as far as its plan says") }
   landing = scene.landings.get(hops.size) else return hops
+  if plan.nearest_frame is some(nearest) {
+    fail OutOfReach { landing: hops.size, reason: :wrong_frame(nearest) }
+  }
 
   (from, push) = setting_off(scene, start, hops)
   _ = solve_hop(scene, from, push, landing) catch reason {
@@ -63,7 +73,7 @@ pub fn direct_route(scene: Scene, start: Vector) -> List<Hop> { follow(scene, st
 fn follow(scene: Scene, start: Vector, plan: Plan?) -> List<Hop> {
   claim is_route(scene, start, result)
 
-  var hops = List<Hop>()
+  var hops = List<Hop>(), frame = 1
   for index, landing in scene.landings {
     invariant hops.size == index and never_speeds_up(hops)
 
@@ -71,12 +81,20 @@ fn follow(scene: Scene, start: Vector, plan: Plan?) -> List<Hop> {
     invariant joins_up(start, hops)
 
     (from, push) = setting_off(scene, start, hops)
-    var hop = solve_hop(scene, from, push, landing) catch _ { break }
-    if plan is some(ahead) {
-      hop = raise_for_later(scene, Leg(scene, from, landing), push, hop, ahead, index)
+    leg = Leg(scene, from, landing)
+    hop = if landing.pin is some(pin) {
+      pinned_hop(scene, leg, push, pin - frame) else break
+    } else {
+      lowest = solve_hop(scene, from, push, landing) catch _ { break }
+      if plan is some(ahead) {
+        raise_for_later(scene, leg, push, lowest, ahead.outlook(index, frame), ahead.reached)
+      } else {
+        lowest
+      }
     }
 
     hops.push(hop)
+    frame += hop.frames
   }
 
   hops
@@ -185,24 +203,29 @@ fn solve_hop(scene: Scene, from: Vector, push: Push, landing: Landing) -> Hop {
   fail Reason.blocked(in_the_way.line)
 }
 
-// Raises the lowest clear arc to a landing until the ball can go on as far as the plan does.
-fn raise_for_later(scene: Scene, leg: Leg, push: Push, lowest: Hop, plan: Plan, index: Int) -> Hop {
-  outlooks = plan.outlooks[index]
-  var furthest = outlooks[lowest.frames]
-  if furthest == plan.reached { return lowest }
+// Raises the lowest clear arc to a landing until the ball can go on to reach `goal` landings in
+// all. `outlook` says how many it can reach by an arc of each number of frames.
+fn raise_for_later(
+  scene: Scene,
+  leg: Leg,
+  push: Push,
+  lowest: Hop,
+  outlook: [Int],
+  goal: Int,
+) -> Hop {
+  frames = lowest.frames + (outlook[lowest.frames..].find(goal) else panic("a plan has a way on"))
+  furthest = outlook[lowest.frames..frames].max() else return lowest
 
-  natural = lowest.frames - (lowest.raised?.frames else 0)
-  for frames in lowest.frames + 1..outlooks.size {
-    reached = outlooks[frames]
-    if reached == plan.reached {
-      hop = clear_hop(scene, leg, push, frames) else break
-      return Hop { ..hop, raised: Raise { frames: frames - natural, purpose: :to_reach(furthest) } }
-    }
+  hop = clear_hop(scene, leg, push, frames)
+    else panic("a plan has only arcs that the ball can take")
+  extra = frames - lowest.frames + (lowest.raised?.frames else 0)
+  Hop { ..hop, raised: Raise { frames: extra, purpose: :to_reach(furthest) } }
+}
 
-    furthest = max(furthest, reached)
-  }
-
-  panic("a plan leaves a way on from each of its hops")
+// A pin leaves just one arc, which may be lower than the natural one.
+fn pinned_hop(scene: Scene, leg: Leg, push: Push, frames: Int) -> Hop? {
+  if scene.obstacle_at(leg.to) is not none { return none }
+  clear_hop(scene, leg, push, try HopFrames.of(frames))
 }
 
 // The flight that takes this many frames, if it's within the ball's speed and hits nothing.

@@ -18,8 +18,12 @@ pub type Kind = floor | wall
 // One straight piece of scenery. `line` is where the scene file draws it.
 pub data Surface { kind: Kind, segment: Segment, line: Int } where segment.has_direction()
 
+// The frame that a contact has to be on. The animation begins on frame 1.
+pub const latest_pin = 1_000_000
+pub type Pin = Int where 1 <= it <= latest_pin
+
 // A marked spot. `point` lies on `surface`.
-pub data Landing { point: Vector, surface: Surface, line: Int }
+pub data Landing { point: Vector, surface: Surface, line: Int, pin: Pin? = none }
 
 pub data Scene {
   title: Text = "Bouncing ball",

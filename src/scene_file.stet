@@ -1,7 +1,7 @@
 // Reads a scene file. README.md describes the format.
 import vectors { vec2 }
 import ./geometry { Segment, Vector }
-import ./scene { Coordinate, FrameRate, Kind, Landing, Liveliness, Radius, Scene, Surface }
+import ./scene { Coordinate, FrameRate, Kind, Landing, Liveliness, Pin, Radius, Scene, Surface }
 
 // `line` is none for a mistake in the file as a whole.
 pub data Mistake { problem: Problem, line: Int? }
@@ -13,6 +13,8 @@ pub table Problem  | message: Str {
   bad_outline      | "a floor or a wall takes two or more points, as in `floor 0 0 400 0`"
   no_length        | "the same point comes twice in a row"
   bad_mark         | "`land` takes X, or X and Y"
+  bad_pin          | "`frame` takes a whole number up to 1000000"
+  early_pin        | "this frame is too early: each arc since the last pin, or since frame 1, takes at least two frames"
   bad_start        | "`start` takes X and Y"
   bad_ball         | "`ball` takes bowling, tennis, rubber, pingpong, superball or a number from 0 to 0.99"
   bad_radius       | "`radius` takes a number from 0.5 to 10000"
@@ -32,12 +34,13 @@ table BallKind | liveliness: Liveliness {
 }
 
 // Without a y, a mark means the highest floor at x.
-data Mark { x: F64, y: F64?, line: Int }
+data Mark { x: F64, y: F64?, pin: Pin?, line: Int }
 
 // Marks are placed last, so that scenery can be drawn anywhere in the file.
 data Draft {
   scene: Scene = Scene {},
   marks: List<Mark> = [],
+  earliest_frame: Int = 1,  // for the last mark so far, or else for the start
   setting_lines: Map<Text, Int> = Map(),
 }
 
@@ -55,7 +58,8 @@ pub fn parse(text: Str) -> Scene {
   }
 
   landings = draft.marks.map(mark => {
-    place(mark, draft.scene) else fail Mistake { problem: :mark_in_air, line: mark.line }
+    landing = place(mark, draft.scene) else fail Mistake { problem: :mark_in_air, line: mark.line }
+    Landing { ..landing, pin: mark.pin }
   })
 
   if draft.scene.start is none and is_flat_wall(landings[0].surface) {
@@ -78,14 +82,29 @@ fn Draft.read_line(edit self, text: Str, line: Int) {
   match word {
     "floor" => @draw(:floor, coordinates(values), line)
     "wall" => @draw(:wall, coordinates(values), line)
-    "land" => @marks.push(match coordinates(values) {
-      [x] => Mark { x, y: none, line }
-      [x, y] => Mark { x, y, line }
-      else => fail Problem.bad_mark
-    })
+    "land" => @mark(values, line)
     "title" => @set(word, text.trim_prefix(word).trim(), line)  // A title may contain a #.
     else => @set(word, values, line)
   }
+}
+
+fn Draft.mark(edit self, values: Str, line: Int) {
+  words = values.words().list()
+  end = words.find("frame") else words.size
+  @earliest_frame += 2
+  var pin: Pin? = none
+  if end < words.size {
+    number = words[end + 1..].join(" ").to_int() else fail Problem.bad_pin
+    if number < @earliest_frame { fail Problem.early_pin }
+    pin = Pin.of(number) else fail Problem.bad_pin
+    @earliest_frame = number
+  }
+
+  @marks.push(match coordinates(words[..end].join(" ")) {
+    [x] => Mark { x, y: none, pin, line }
+    [x, y] => Mark { x, y, pin, line }
+    else => fail Problem.bad_mark
+  })
 }
 
 fn Draft.set(edit self, name: Str, value: Str, line: Int) {

@@ -9,7 +9,7 @@ const every_word = """
   fps 12
   start -20 150
   land 50
-  land 299 60
+  land 299 60 frame 30
   floor 0,40 100,40 100,0 300,0
   wall 300 0 300 200
   """
@@ -21,6 +21,7 @@ test "reads every kind of line" {
   expect scene.start == vec2(-20.0, 150.0)
   expect scene.surfaces.map(surface => surface.line) == [10, 10, 10, 11]
   expect scene.landings.map(landing => landing.point) == [vec2(50.0, 40.0), vec2(300.0, 60.0)]
+  expect scene.landings.map(landing => landing.pin) == [none, some(30)]
 }
 
 test "a mark with no height goes on the highest floor" {
@@ -67,6 +68,16 @@ test "names each mistake and its line" {
     ("wall 0 0 5 5 9", Problem.bad_outline),
     ("wall 1 1 1 1", Problem.no_length),
     ("land", Problem.bad_mark),
+    ("land frame 9", Problem.bad_mark),
+    ("land 50 frame9", Problem.bad_coordinate),
+    ("land 50 frame", Problem.bad_pin),
+    ("land 50 frame 9.5", Problem.bad_pin),
+    ("land 50 frame 1,000", Problem.bad_pin),
+    ("land 50 frame 9 frame 9", Problem.bad_pin),
+    ("land 50 frame 1000001", Problem.bad_pin),
+    ("land 50 frame 99999999999999999999", Problem.bad_pin),
+    ("land 50 frame 2", Problem.early_pin),
+    ("land 50 frame -9", Problem.early_pin),
     ("start 5", Problem.bad_start),
     ("ball 1", Problem.bad_ball),
     ("radius 0", Problem.bad_radius),
@@ -76,6 +87,21 @@ test "names each mistake and its line" {
   )
 
   expect mistake_in("fps 24\nfloor 0 0 100 0\n{line}\nland 50") == Mistake { problem, line: 3 }
+}
+
+test "a pin leaves two frames for each arc since the pin before it, or since frame 1" {
+  (marks, earliest) = each(
+    ("", 3),
+    ("land 1\nland 2\n", 7),
+    ("land 1 frame 13\n", 15),
+    ("land 1\nland 2,0 frame 13\nland 3\n", 17),
+    ("land 1 frame 999998\n", 1_000_000),
+  )
+
+  scene = "floor 0 0 100 0\n{marks}land 4 frame"
+  expect mistake_in("{scene} {earliest}  # on the beat") is none
+  expect mistake_in("{scene} {earliest - 1}")
+    == Mistake { problem: :early_pin, line: scene.lines().size }
 }
 
 expect mistake_in("fps 23.976") == Mistake { problem: :bad_fps, line: 1 }

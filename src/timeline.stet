@@ -27,6 +27,19 @@ pub fn Timeline.highest(self) -> Size {
   highest
 }
 
+// For each run of frames that has something on it, the one that's nearest to `goal`.
+pub fn Timeline.frames_nearest(self, goal: Int) -> List<Int> {
+  var frames = List<Int>(), first = Int.min_value()
+  for step in @steps {
+    if step.until < first { continue }
+    if step.value > 0 { frames.push(goal.clamp(first, step.until)) }
+    first = step.until + 1
+  }
+
+  if @rest > 0 { frames.push(max(goal, first)) }
+  frames
+}
+
 // The same, but that many frames later.
 pub fn Timeline.delayed(self, frames: Int) -> Timeline {
   Timeline { steps: @steps.map(step => Step { ..step, until: step.until + frames }), rest: @rest }

@@ -38,6 +38,12 @@ test "a run of frames with one number takes one step" {
   expect line.steps == [Step { until: 0, value: 0 }, Step { until: 5, value: 7 }]
 }
 
+test "each run offers the frame that's nearest to a goal" {
+  var line = Timeline.always(0)
+  for frame in [2, 3, 4, 8, 9] { line = line.merged(Timeline.only(frame, 1)) }
+  expect [0, 3, 6, 20].map(goal => line.frames_nearest(goal)) == [[2, 8], [3, 8], [4, 8], [4, 9]]
+}
+
 test "spreading and gathering merge the same timelines as a plain loop" {
   var rng = random.new(each(0..200))
   size = rng.below(24)
