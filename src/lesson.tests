@@ -3,7 +3,7 @@ import vectors { vec2 }
 import ./geometry { Segment }
 import ./opening
 import ./ruler { crosses, earth_gravity, offset_from }
-import ./samples { awkward_scene, hill_scene, random_scene, sample_scenes }
+import ./samples { awkward_scene, hill_scene, pinned_scene, random_scene, sample_scenes }
 import ./scene_file
 
 fn frames_of(lines: Str) -> List<Frame> {
@@ -140,6 +140,10 @@ fn check_rules(text: Str) -> Bool {
   lesson = work_out(scene, start) catch _ { return false }
   expect lesson.frames.filter_map(frame => frame.landing)
     == List.filled_by(scene.landings.size, at => at)
+  for index, landing in scene.landings {
+    if landing.pin is some(pin) { expect lesson.frames[pin - 1].landing == index }
+  }
+
   check_poses(scene, lesson.frames)
   check_energy(lesson.frames)
   check_speeds(lesson.frames)
@@ -165,6 +169,13 @@ test "the rules hold in awkward scenes" {
   set_time_limit(120s)
   batch = each(0..30)
   expect List.filled_by(30, at => batch * 30 + at).count(seed => check_rules(awkward_scene(seed)))
+    > 5
+}
+
+test "the rules hold in scenes with pins" {
+  set_time_limit(120s)
+  batch = each(0..10)
+  expect List.filled_by(40, at => batch * 40 + at).count(seed => check_rules(pinned_scene(seed)))
     > 5
 }
 

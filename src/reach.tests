@@ -7,7 +7,7 @@ import ./geometry { Vector }
 import ./opening
 import ./route { Hop, Reason }
 import ./ruler { distance, earth_gravity }
-import ./samples { awkward_scene, course_scene, random_scene, sample_scenes }
+import ./samples { awkward_scene, course_scene, pinned_scene, random_scene, sample_scenes }
 import ./scene { Landing, Scene }
 import ./scene_file
 
@@ -138,10 +138,16 @@ fn room_at(scene: Scene, center: Vector, line: Int? = none) -> F64 {
   least / scene.ball.radius
 }
 
-// The hop is a clear arc from the natural one upward. Unless it's raised for a later landing, it's
-// the lowest, and says truly why it was raised.
-fn check_hop(scene: Scene, leg: Leg, hop: Hop) {
+// Unless it's pinned, the hop is a clear arc from the natural one upward. Unless it's raised for a
+// later landing, it's the lowest, and says truly why it was raised.
+fn check_hop(scene: Scene, leg: Leg, hop: Hop, is_pinned: Bool) {
   expect (hop.arc.from - leg.from).length() < 1e-9 and (hop.arc.to - leg.to).length() < 1e-9
+  if is_pinned {
+    expect leg.within_speed(scene).has(hop.frames) and leg.room(scene, hop.frames) >= surely_hits
+    expect hop.raised is none
+    return
+  }
+
   choices = leg.choices(scene)
   expect choices.has(hop.frames) and leg.room(scene, hop.frames) >= surely_hits
   expect (hop.raised?.frames else 0) == hop.frames - choices[0]
@@ -174,13 +180,18 @@ data Judge {
   is_clear: Map<(Int, Int), Bool> = Map(),
 }
 
-// A route is written as the frames of each of its arcs. These are the arcs that may come next.
+// A route is written as the frames of each of its arcs. These are the arcs that may come next,
+// though they needn't keep that landing's pin.
 fn Judge.next_arcs(edit self, arcs: [Int]) -> List<Int> {
   var leg = first_leg(@scene, @start)
   for index, frames in arcs { leg = leg_after(@scene, leg, frames, index + 1) }
 
   key = (arcs.size, arcs.last() else 0)
-  if not @choices.has(key) { @choices[key] = leg.choices(@scene) }
+  if not @choices.has(key) {
+    is_pinned = @scene.landings[arcs.size].pin is not none
+    @choices[key] = if is_pinned { leg.within_speed(@scene) } else { leg.choices(@scene) }
+  }
+
   var clear = List<Int>()
   for frames in @choices[key] {
     if @is_clear.get_or_insert_by((arcs.size, frames), () => leg.is_clear(@scene, frames)) {
@@ -192,13 +203,17 @@ fn Judge.next_arcs(edit self, arcs: [Int]) -> List<Int> {
 }
 
 // The routes that get furthest, of those that begin as one of `routes` does. Both lists are in
-// order, and of the routes that end with the same arc, only the earliest is kept.
+// order. Of the routes that end with the same arc, only the earliest is kept, or the earliest for
+// each frame if there are pins.
 fn Judge.furthest(edit self, routes: [List<Int>]) -> List<List<Int>> {
-  if routes[0].size == @scene.landings.size { return copy routes }
-  var longer = List<List<Int>>(), seen = Set<Int>()
+  landing = copy @scene.landings.get(routes[0].size) else return copy routes
+  has_pins = @scene.landings.any(other => other.pin is not none)
+  var longer = List<List<Int>>(), seen = Set<(Int, Int)>()
   for arcs in routes {
     for frames in @next_arcs(arcs) {
-      if seen.add(frames) { longer.push(arcs + [frames]) }
+      frame = 1 + arcs.sum() + frames
+      if landing.pin is some(pin) and frame != pin { continue }
+      if seen.add((frames, if has_pins { frame } else { 0 })) { longer.push(arcs + [frames]) }
     }
   }
 
@@ -212,14 +227,30 @@ fn Judge.best_route(edit self) -> List<(Int, Int?)> {
   var arcs = List<(Int, Int?)>()
   for index, frames in best {
     earlier = copy best[..index]
-    lower = @next_arcs(earlier).filter(other => other < frames).map(other => earlier + [other])
+    is_free = @scene.landings[index].pin is none
+    lower = @next_arcs(earlier)
+      .filter(other => is_free and other < frames)
+      .map(other => earlier + [other])
     arcs.push((frames, if lower.is_empty() { none } else { some(@furthest(lower)[0].size) }))
   }
 
   arcs
 }
 
-fn check_plan(scene: Scene, start: Vector, hops: [Hop]) {
+// The frame that's nearest to the pin of the first landing that's missed, of those that it can be
+// on.
+fn Judge.frame_to_offer(edit self) -> Int? {
+  routes = @furthest([[]])
+  pin = try (try @scene.landings.get(routes[0].size)).pin
+  var frames = List<Int>()
+  for arcs in routes {
+    frames.append(@next_arcs(arcs).map(last => 1 + arcs.sum() + last))
+  }
+
+  frames.sorted().min_by(frame => (frame - pin).abs())
+}
+
+fn check_plan(scene: Scene, start: Vector, hops: [Hop], refusal: Reason?) {
   planned = hops.map(hop => {
     (
       Int(hop.frames),
@@ -229,6 +260,8 @@ fn check_plan(scene: Scene, start: Vector, hops: [Hop]) {
 
   var judge = Judge { scene, start }
   expect judge.best_route() == planned
+  expect judge.frame_to_offer()
+    == if refusal is some(:wrong_frame(frame)) { some(frame) } else { none }
 }
 
 fn check_refusal(scene: Scene, leg: Leg, reason: Reason) {
@@ -238,7 +271,7 @@ fn check_refusal(scene: Scene, leg: Leg, reason: Reason) {
   match reason {
     :no_room(line) => expect room_at(scene, leg.to, line) < surely_clears
     :too_high => expect highest < leg.to.y
-    :wrong_frame(_) => panic("these scenes have no pins")
+    :wrong_frame(_) => {}  // check_plan judges the frame.
     :too_far => expect highest >= leg.to.y - 1e-9 and choices.is_empty()
     :blocked(line) => {
       expect leg.room(scene, choices[0], line) < surely_clears
@@ -257,10 +290,10 @@ fn check_route(text: Str) -> Reason? {
     route.solve(Scene { ..scene, landings: copy scene.landings[..miss.landing] }, start)
   }
 
-  check_plan(scene, start, hops)
+  check_plan(scene, start, hops, refusal)
   var leg = first_leg(scene, start)
   for index, hop in hops {
-    check_hop(scene, leg, hop)
+    check_hop(scene, leg, hop, scene.landings[index].pin is not none)
     if index + 1 < scene.landings.size { leg = leg_after(scene, leg, hop.frames, index + 1) }
   }
 
@@ -299,6 +332,21 @@ test "the earliest route over a course of fences is taken, and each raise names 
   }
 
   expect helped > 5
+}
+
+test "pins are kept by the earliest route, or refused with the nearest frame that works" {
+  set_time_limit(120s)
+  batch = each(0..10)
+  var drawn = 0, offers = 0
+  for seed in batch * 60..batch * 60 + 60 {
+    match check_route(pinned_scene(seed)) {
+      none => drawn += 1
+      some(:wrong_frame(_)) => offers += 1
+      some(_) => {}
+    }
+  }
+
+  expect drawn > 5 and offers > 5
 }
 
 // A throw, or a bounce off a small pad, at the middle of a wall that leans at any angle.

@@ -153,3 +153,27 @@ pub fn course_scene(seed: Int) -> Text {
 
   text
 }
+
+// One of the other kinds of scene, with some of its landings pinned about a second apart.
+pub fn pinned_scene(seed: Int) -> Text {
+  var rng = random.new(seed + 1_000_000)
+  unpinned = match seed % 4 {
+    0 => random_scene(seed)
+    1 => awkward_scene(seed)
+    else => course_scene(seed)
+  }
+
+  fps = scene_file.parse(unpinned).fps
+  var text = "", frame = 1
+  for line in unpinned.lines() {
+    text.add(line)
+    if line.starts_with("land") {
+      frame += 2 + fps * (30 + rng.below(80)) / 100
+      if rng.below(5) < 2 { text.add(" frame {frame}") }
+    }
+
+    text.add("\n")
+  }
+
+  text
+}
