@@ -5,6 +5,7 @@ import vectors { vec2 }
 import ./geometry { Vector }
 import ./lesson { Frame }
 import ./moves { Move }
+import ./scene { Scene }
 import ./stage { key_class, margin, page_width, px, ringed, xy }
 
 const heading_height = 56.0
@@ -15,14 +16,14 @@ const ruler_width = (page_width - 2.0 * margin - gutter) / 2.0
 pub fn height(moves: [Move]) -> F64 { heading_height + F64(moves.size.ceil_div(2)) * row_height }
 
 // The charts in two columns, from `top` down.
-pub fn draw_all(frames: [Frame], moves: [Move], top: F64) -> Html {
+pub fn draw_all(scene: Scene, frames: [Frame], moves: [Move], top: F64) -> Html {
   var charts = List<Html>()
   for index, move in moves {
     corner = vec2(
       margin + F64(index % 2) * (ruler_width + gutter),
       top + heading_height + F64(index / 2) * row_height,
     )
-    charts.push(draw(frames, move, corner))
+    charts.push(draw(scene, frames, move, corner))
   }
 
   """
@@ -32,7 +33,7 @@ pub fn draw_all(frames: [Frame], moves: [Move], top: F64) -> Html {
     """
 }
 
-fn draw(frames: [Frame], move: Move, corner: Vector) -> Html {
+fn draw(scene: Scene, frames: [Frame], move: Move, corner: Vector) -> Html {
   stops = shares(travel(frames, move)).map(share => share * ruler_width)
   var ticks = "", steps = "M0 0"
   for index, x in stops {
@@ -44,7 +45,7 @@ fn draw(frames: [Frame], move: Move, corner: Vector) -> Html {
 
   """
     <g transform="translate({xy(corner + vec2(0.0, 28.0))})">
-    <text class="caption" y="-24">{caption(frames, move)}</text>
+    <text class="caption" y="-24">{caption(scene, frames, move)}</text>
     <path class="steps" d="{steps}"/><path class="ruler" d="M0 0H{px(ruler_width)}{ticks}"/>
     {numbers(frames, move, stops)}</g>
 
@@ -92,10 +93,11 @@ fn shares(distances: [F64]) -> List<F64> {
 
 fn is_hold(distances: [F64]) -> Bool { distances.all(distance => distance < 1e-3) }
 
-fn caption(frames: [Frame], move: Move) -> Text {
+fn caption(scene: Scene, frames: [Frame], move: Move) -> Text {
   length = (move.last - move.first).with_noun("frame", "frames")
-  goal = if frames[move.last].landing is some(index) { " to landing {index + 1}" } else { "" }
-  "{action(frames, move)}{goal} · {length}"
+  index = frames[move.last].landing else return "{action(frames, move)} · {length}"
+  pinned = if scene.landings[index].pin is none { "" } else { " · pinned" }
+  "{action(frames, move)} to landing {index + 1} · {length}{pinned}"
 }
 
 fn action(frames: [Frame], move: Move) -> Text {

@@ -40,7 +40,7 @@ pub fn draw(scene: Scene, lesson: Lesson) -> Text {
   body.add(stage.scenery(scene, lesson))
   tags = stage.landing_tags(scene, lesson).filter_map(tag => tag)
   body.add(frame_numbers(stage, frames, keys.keys(), tags))
-  body.add(chart.draw_all(frames, moves, stage.bottom))
+  body.add(chart.draw_all(scene, frames, moves, stage.bottom))
   page(scene, lesson, stage.bottom + chart.height(moves), body, scrolls: true)
 }
 

@@ -9,7 +9,7 @@ fn ringed_frame(ring: Element, frames: [Frame]) -> Int {
 }
 
 // Checks the chart that begins on frame `first`, and returns its keys.
-fn check_chart(chart: Element, frames: [Frame], first: Int) -> List<Int> {
+fn check_chart(chart: Element, scene: Scene, frames: [Frame], first: Int) -> List<Int> {
   // The ruler's first point begins its line, and the others are its ticks.
   ruler = chart.only("ruler")
   ticks = ruler.points()[1..].map(tick => tick.x - ruler.placement.origin.x)
@@ -53,7 +53,9 @@ fn check_chart(chart: Element, frames: [Frame], first: Int) -> List<Int> {
   }
 
   check_numbers(chart, frames, keys, ticks)
-  check_caption(caption, frames, keys, travel)
+  is_pinned = scene.landings.any(landing => landing.pin == last + 1)
+  expect caption.ends_with(" · pinned") == is_pinned
+  check_caption(caption.trim_suffix(" · pinned"), frames, keys, travel)
   keys
 }
 
@@ -104,7 +106,7 @@ fn check_charts(picture: Picture) -> List<Int> {
   charts = picture.root.children.filter(child => not child.with_class("ruler").is_empty())
   var keys: List<Int> = [0]
   for index, chart in charts {
-    keys.extend(check_chart(chart, frames, keys[keys.size - 1])[1..])
+    keys.extend(check_chart(chart, picture.scene, frames, keys[keys.size - 1])[1..])
 
     corner = chart.placement.origin
     expect corner.y + 30.0 < picture.root.number("height")

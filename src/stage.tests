@@ -3,7 +3,7 @@ import ./geometry { Segment }
 import ./lesson
 import ./opening
 import ./ruler { distance }
-import ./samples { awkward_scene, crowded_scene, random_scene, sample_scenes }
+import ./samples { awkward_scene, crowded_scene, pinned_scene, random_scene, sample_scenes }
 import ./scene_file
 import ./svg { Element, Placement, numbers_in, read_svg }
 
@@ -22,7 +22,7 @@ pub fn Picture.new(take scene: Scene, take lesson: Lesson, source: Str) -> Pictu
 pub fn solved_scenes(batch: Int) -> List<(Scene, Lesson)> {
   var texts = if batch == 0 { sample_scenes() } else { List<Text>() }
   for seed in max(batch - 1, 0) * 10..batch * 10 {
-    texts.append([random_scene(seed), awkward_scene(seed), crowded_scene(seed)])
+    texts.append([random_scene(seed), awkward_scene(seed), crowded_scene(seed), pinned_scene(seed)])
   }
 
   texts.filter_map(text => {
