@@ -1,14 +1,11 @@
 // Chooses where the ball starts, if the teacher didn't say.
 import vectors { vec2 }
 import ./geometry { Vector }
-import ./route
+import ./route { Trial }
 import ./scene { Scene }
 
 // Whether an arc may be raised to help a later one.
 type Routing = direct | planned
-
-// The ball gets to `reached` landings from `start`. `is_tossed` is whether its first arc is raised.
-data Trial { start: Vector, reached: Int, is_tossed: Bool }
 
 // Of a few likely places, the first from which the ball gets furthest through the landings, and one
 // that needs no planning if there is one. It's none if they're all inside scenery.
@@ -39,25 +36,21 @@ fn search(scene: Scene, routing: Routing) -> Trial? {
     }
 
     rival = best_of(scene, [start else return best], routing) else return best
-    if rival.reached <= reached { return best }
+    if not rival.beats(best else Trial { start: rival.start, reached: 0 }, scene) { return best }
+    if rival.reached == reached { return rival }
     best = rival
   }
 }
 
+// Of the starts that do best, the first whose first arc isn't raised, or else the first.
 fn best_of(scene: Scene, starts: [Vector], routing: Routing) -> Trial? {
-  starts.map(start => trial(scene, start, routing)).min_by(each => (-each.reached, each.is_tossed))
-}
+  if routing is :planned { return route.race(scene, starts) }
+  routes = starts.map(start => route.direct_route(scene, start))
+  at = try routes.find_min_by(hops => {
+    (-hops.size, hops.size == scene.landings.size and hops[0].raised is not none)
+  })
 
-fn trial(scene: Scene, start: Vector, routing: Routing) -> Trial {
-  hops = match routing {
-    :direct => route.direct_route(scene, start)
-    :planned => route.solve(scene, start) catch miss {
-      return Trial { start, reached: miss.landing, is_tossed: false }
-    }
-  }
-
-  is_tossed = hops.size == scene.landings.size and hops[0].raised is not none
-  Trial { start, reached: hops.size, is_tossed }
+  Trial { start: starts[at], reached: routes[at].size }
 }
 
 fn likely_starts(scene: Scene) -> List<Vector> {

@@ -1,4 +1,4 @@
-import ./samples { awkward_scene, random_scene }
+import ./samples { awkward_scene, course_scene, pinned_scene, random_scene }
 import ./scene_file
 
 fn hops_of(lines: Str) -> List<route.Hop> {
@@ -53,11 +53,11 @@ fn reached_unaided(scene: Scene) -> Int {
   landings_reached(scene, start)
 }
 
-test "the landing that's refused would be refused without the marks that follow it" {
+test "the landing that's refused would be refused without the marks and pins that follow it" {
   set_time_limit(120s)
   batch = each(0..5)
   for seed in batch * 100..batch * 100 + 100 {
-    for text in [random_scene(seed), awkward_scene(seed)] {
+    for text in [random_scene(seed), awkward_scene(seed), pinned_scene(seed)] {
       scene = scene_file.parse(text)
       reached = reached_unaided(scene)
       if reached == scene.landings.size { continue }
@@ -65,4 +65,71 @@ test "the landing that's refused would be refused without the marks that follow 
       expect reached_unaided(shorter) <= reached
     }
   }
+}
+
+fn without_start(text: Str) -> Scene { Scene { ..scene_file.parse(text), start: none } }
+
+test "a scene that needs no planning keeps its start, though an earlier place would now do" {
+  scene = scene_file.parse("floor 0 0 900 0\nland 100\nland 220\nland 340\nwall 280 0 280 80")
+  start = choose_start(scene) else panic("this scene has room to start")
+  expect route.direct_route(scene, start).size == 3
+  expect route.race(scene, likely_starts(scene)) is some(first) and first.start.y < start.y
+}
+
+// Lower is better: it gets further, or has a nearer frame to offer, or needn't raise its first arc.
+fn rank(scene: Scene, start: Vector) -> (Int, Int, Int, Bool) {
+  hops = route.solve(scene, start) catch miss {
+    if miss.reason is :wrong_frame(frame) and scene.landings[miss.landing].pin is some(pin) {
+      return (-miss.landing, (frame - pin).abs(), frame, false)
+    }
+
+    return (-miss.landing, Int.max_value(), 0, false)
+  }
+
+  (-hops.size, 0, 0, hops[0].raised is not none)
+}
+
+test "racing the starts together picks as trying each in turn does" {
+  set_time_limit(120s)
+  batch = each(0..5)
+  for seed in batch * 30..batch * 30 + 30 {
+    for text in [awkward_scene(seed), course_scene(seed), pinned_scene(seed)] {
+      scene = without_start(text)
+      starts = likely_starts(scene).filter(start => scene.obstacle_at(start) is none)
+      winner = route.race(scene, starts) else panic("these scenes have room to start")
+      best = starts.min_by(start => rank(scene, start)) else panic("there's a winner")
+      expect rank(scene, winner.start) == rank(scene, best)
+      expect winner.reached == landings_reached(scene, best)
+      if winner.reached == scene.landings.size { expect winner.start == best }
+    }
+  }
+}
+
+fn reaches_on_frame(scene: Scene, landing: Int, frame: Int) -> Bool {
+  var moved = copy scene
+  moved.landings[landing].pin = frame
+  reached_unaided(moved) > landing
+}
+
+test "a landing is reached on the frame that its refusal offers, and on none that's nearer" {
+  set_time_limit(120s)
+  batch = each(0..5)
+  var offers = 0
+  for seed in batch * 80..batch * 80 + 80 {
+    scene = without_start(pinned_scene(seed))
+    start = choose_start(scene) else panic("these scenes have room to start")
+    _ = route.solve(scene, start) catch miss {
+      :wrong_frame(offer) = miss.reason else continue
+      pin = scene.landings[miss.landing].pin else panic("only a pin gets an offer")
+      expect reaches_on_frame(scene, miss.landing, offer)
+
+      gap = (offer - pin).abs()
+      first = if offer < pin { offer + 1 } else { max(pin - gap, 1) }
+      for frame in first..pin + gap { expect not reaches_on_frame(scene, miss.landing, frame) }
+      offers += 1
+      continue
+    }
+  }
+
+  expect offers > 5
 }

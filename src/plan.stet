@@ -26,7 +26,7 @@ fn Plan.new(scene: Scene, start: Vector) -> Plan {
     arrived = front.fly(scene, landing, spans)
     front = arrived.keeping(landing.pin)
     if front.ways.is_empty() {
-      if landing.pin is some(pin) { nearest_frame = arrived.nearest_frame(pin) }
+      if landing.pin is some(pin) { nearest_frame = frame_to_offer(arrived.times(), pin) }
       break
     }
 
@@ -86,10 +86,15 @@ fn Front.keeping(self, pin: Pin?) -> Front {
   Front { point: @point, ways: ways.filter(way => way.times.highest() > 0) }
 }
 
-// Of the frames on which the ball can be here, the one to offer in place of `pin`.
-fn Front.nearest_frame(self, pin: Pin) -> Int? {
+// The frames on which the ball can be here.
+fn Front.times(self) -> Timeline {
   var times = Timeline.always(0)
   for way in @ways { times = times.merged(way.times) }
+  times
+}
+
+// Of the frames on which a landing can be, the one to offer in place of its pin.
+fn frame_to_offer(times: Timeline, pin: Pin) -> Int? {
   times.frames_nearest(pin).min_by(frame => offer_rank(frame, pin))
 }
 

@@ -1,5 +1,5 @@
 // Solves the arcs from the start through each marked landing.
-part leg, plan, refusal
+part leg, plan, race, refusal
 
 import vectors { vec2 }
 import ./arc { Arc, gravity, longest_flight }
