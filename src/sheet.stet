@@ -1,12 +1,11 @@
 // The sheet of all poses overlaid, with the key drawings numbered and the spacing charts below.
 import markup
-import vectors { vec2 }
 import ./chart
-import ./geometry { Vector }
-import ./lesson { Frame, Lesson }
+import ./lesson { Lesson }
 import ./moves { keys_of, moves_in }
+import ./numbering { Label }
 import ./scene { Scene }
-import ./stage { Stage, flipped, key_class, page, ringed }
+import ./stage { Stage, key_class, page, ring_radius, ringed, xy }
 
 const legend: Html = """
   <g transform="translate(720 76)">
@@ -37,25 +36,23 @@ pub fn draw(scene: Scene, lesson: Lesson) -> Text {
     body.add(stage.ball(frames[at], key_class(frames[at]) + weight))
   }
 
+  labels = numbering.labels(stage, scene, lesson, keys.keys())
+  body.add(leaders(labels))
   body.add(stage.scenery(scene, lesson))
-  tags = stage.landing_tags(scene, lesson).filter_map(tag => tag)
-  body.add(frame_numbers(stage, frames, keys.keys(), tags))
-  body.add(chart.draw_all(scene, frames, moves, stage.bottom))
-  page(scene, lesson, stage.bottom + chart.height(moves), body, scrolls: true)
-}
-
-// Where the last small hops crowd together, a number that would cover another is left out.
-// `taken` has the places of the landings' numbers.
-fn frame_numbers(stage: Stage, frames: [Frame], keys: [Int], take taken: List<Vector>) -> Html {
-  var numbers = List<Html>()
-  for at in keys {
-    frame = frames[at]
-    away = if frame.motion.touch is :impact(normal) { normal } else { vec2(0.0, 1.0) }
-    spot = stage.place(frame.pose.center + away * frame.pose.shape.radius) + flipped(away) * 15.0
-    if taken.any(other => (other - spot).length() < 23.0) { continue }
-    taken.push(spot)
-    numbers.push(ringed(at + 1, spot, key_class(frame)))
+  for label in labels {
+    body.add(ringed(label.at + 1, label.spot, key_class(frames[label.at])))
   }
 
-  Html.join(numbers)
+  // The charts move down to make room for the lowest number.
+  var bottom = stage.bottom
+  for label in labels { bottom = max(bottom, label.spot.y + ring_radius) }
+  body.add(chart.draw_all(scene, frames, moves, bottom))
+  page(scene, lesson, bottom + chart.height(moves), body, scrolls: true)
+}
+
+// A thin line from each contact to its number. Its color is here and not in style.html, which the
+// animation has too.
+fn leaders(labels: [Label]) -> Html {
+  lines = labels.filter_map(label => some("M{xy(try label.touch)}L{xy(label.spot)}"))
+  "<path class='leaders' stroke='#e4572e' d='{lines.join("")}'/>\n"
 }

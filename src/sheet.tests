@@ -1,3 +1,8 @@
+import vectors { vec2 }
+import ./geometry { Vector }
+import ./lesson { Frame }
+import ./opening
+import ./scene_file
 import ./stage { Picture, outline_of, rounding, solved_scenes }
 import ./svg { Element }
 
@@ -140,26 +145,124 @@ fn drawing_of_each_frame(picture: Picture, keys: [Int]) -> List<Element> {
   balls
 }
 
-// A key's number is beside its ball, unless another number is already there.
-fn check_key_numbers(picture: Picture, keys: [Int], balls: [Element]) {
-  rings = picture.root.with_class("ring").filter(ring => not ring.has_class("mark"))
-  numbered = rings.map(ring => ringed_frame(ring, picture.lesson.frames))
-  expect numbered[0] == 0 and numbered.all(at => keys.has(at))
+// Whether a ring there would be off the page, or too near another to be read.
+fn is_crowded(spot: Vector, rings: [Vector], gap: F64) -> Bool {
+  spot.x < 11.0 + rounding
+    or spot.x > 1189.0 - rounding
+    or spot.y < 95.0 + rounding
+    or rings.any(ring => (ring - spot).length() < gap + rounding)
+}
 
-  radius = picture.scene.ball.radius * picture.scale
-  for at in keys {
-    gaps =
-      rings.map(ring => (ring.placement.origin - outline_of(balls[at]).origin).length() - radius)
-    if numbered.find(at) is some(index) {
-      expect 11.0 < gaps[index] < 16.0
-      spot = rings[index].placement.origin
-      expect rings[..index].all(other => (other.placement.origin - spot).length() > 22.0)
-    } else {
-      center = outline_of(balls[at]).origin
-      expect picture.root.with_class("ring")
-        .any(ring => (ring.placement.origin - center).length() - radius < 16.0 + 23.0)
+// A contact's number is wholly behind its surface, near where the ball touches. It's left out only
+// if its place is taken, or every place near the mark if it has one.
+fn check_contact_number(picture: Picture, frame: Frame, normal: Vector, spot: Vector?) {
+  point = frame.motion.center - normal * picture.scene.ball.radius
+  touch = picture.origin + vec2(point.x, -point.y) * picture.scale
+  behind = vec2(-normal.x, normal.y)
+  if spot is some(center) {
+    expect (center - touch).dot(behind) > 12.0
+    expect (center - touch).length() < if frame.landing is none { 25.0 } else { 100.0 + rounding }
+
+    ends = picture.root.only("leaders").points().chunks(2).map(pair => (pair[0], pair[1]))
+    expect ends.any(((from, to)) => picture.shows_at(from, point) and to == center)
+    return
+  }
+
+  rings = picture.root.with_class("ring")
+  if frame.landing is none {
+    expect is_crowded(touch + behind * 24.0, rings.map(ring => ring.placement.origin), 23.0)
+    return
+  }
+
+  // No other kind of frame number may have taken its room. A gap of 25 allows for the search's
+  // grid.
+  rivals = rings
+    .filter(
+      ring => ring.has_class("mark")
+        or picture.lesson.frames[ringed_frame(ring, picture.lesson.frames)].landing is not none
+    )
+    .map(ring => ring.placement.origin)
+  for along in -95..=95 by 5 {
+    for depth in 15..=95 by 5 {
+      offset = behind.perpendicular() * F64(along) + behind * F64(depth)
+      expect offset.length() > 98.0 or is_crowded(touch + offset, rivals, 25.0)
     }
   }
+}
+
+// Any other key's number is above its ball, unless another number is already there.
+fn check_key_numbers(picture: Picture, keys: [Int], balls: [Element]) {
+  frames = picture.lesson.frames
+  rings = picture.root.with_class("ring").filter(ring => not ring.has_class("mark"))
+  numbered = rings.map(ring => ringed_frame(ring, frames))
+  expect numbered.all(at => keys.has(at) and numbered.count(other => other == at) == 1)
+  expect numbered[0] == 0
+
+  charts_top = picture.root.only("heading").number("y") - 19.0
+  for index, ring in rings {
+    spot = ring.placement.origin
+    expect spot.y + 11.0 < charts_top
+    expect rings[..index].all(other => (other.placement.origin - spot).length() > 22.0)
+  }
+
+  for at in keys {
+    spot = numbered.find(at).map(index => rings[index].placement.origin)
+    if frames[at].motion.touch is :impact(normal) {
+      check_contact_number(picture, frames[at], normal, spot)
+      continue
+    }
+
+    above =
+      outline_of(balls[at]).origin - vec2(0.0, picture.scene.ball.radius * picture.scale + 15.0)
+    if spot is some(center) {
+      expect (center - above).length() < 2.0 * rounding
+    } else {
+      expect picture.root.with_class("ring")
+        .any(ring => (ring.placement.origin - above).length() < 23.0 + 2.0 * rounding)
+    }
+  }
+}
+
+fn check_sheet(take scene: Scene, take lesson: Lesson) -> Picture {
+  source = draw(scene, lesson)
+  picture = Picture(scene, lesson, source)
+  keys = check_charts(picture)
+  check_key_numbers(picture, keys, drawing_of_each_frame(picture, keys))
+  picture
+}
+
+// The frame of each marked contact that has a number in the scene.
+fn numbered_contacts(text: Str) -> List<Int> {
+  scene = scene_file.parse(text)
+  start = opening.choose_start(scene) else panic("these scenes have room to start")
+  picture = check_sheet(scene, lesson.work_out(scene, start))
+  frames = picture.lesson.frames
+  rings = picture.root.with_class("ring").filter(ring => ring.has_class("contact"))
+  rings.map(ring => ringed_frame(ring, frames)).filter(at => frames[at].landing is not none)
+}
+
+test "a marked contact is numbered on a wall at the side of the page, and on a ceiling at its top" {
+  room = "ball superball\nfloor 0 0 900 0\nwall 0 0 0 300 900 300 900 0\n"
+  expect numbered_contacts(room + "start 500 100\nland 780 300\nland 900 200\nland 750 0").size == 3
+}
+
+test "a contact's number follows its landing's, if that has moved along the floor" {
+  scene = scene_file.parse("ball superball\nfloor 0 0 1100 0\nland 500\nland 490\nland 476")
+  picture = check_sheet(scene, lesson.work_out(scene, vec2(500.0, 200.0)))
+  rings = picture.root.with_class("ring")
+  for at, frame in picture.lesson.frames {
+    tag = picture.root.with_class("mark")[frame.landing else continue].placement.origin
+    expect rings.any(ring => {
+      ring.only("text").text == "{at + 1}"
+        and (ring.placement.origin - tag - vec2(0.0, 24.0)).length() < rounding
+    })
+  }
+}
+
+test "a spot that's marked again and again has its contacts numbered until there's no room" {
+  scenery = "ball 0.99\nfps 60\nfloor 0 0 1100 0\nstart 550 200\n"
+  expect numbered_contacts(scenery + "land 550\n".repeat(12)).size == 12
+  expect 12 < numbered_contacts(scenery + "land 550\n".repeat(30)).size < 30
 }
 
 test "the sheet and its charts show each frame, with the right numbers on the keys" {

@@ -10,7 +10,10 @@ pub const page_width = 1200.0
 pub const margin = 50.0
 const heading_height = 120.0
 const tallest_stage = 640.0
-const ring_radius = 11.0
+pub const ring_radius = 11.0
+
+// How far behind its mark a landing's number is, in pixels.
+pub const tag_depth = 24.0
 
 const style: Html = embed "style.html"
 
@@ -86,7 +89,7 @@ pub fn Stage.landing_tags(self, scene: Scene, lesson: Lesson) -> List<Vector?> {
   var tags = List<Vector?>(), taken = List<Vector>()
   for index, landing in scene.landings {
     behind = -flipped(lesson.hops[index].normal)
-    home = @place(landing.point) + behind * 24.0
+    home = @place(landing.point) + behind * tag_depth
     aside = behind.perpendicular() * (2.0 * ring_radius + 1.0)
     tag = @free_spot(home, -aside, taken) else @free_spot(home, aside, taken)
     if tag is some(spot) { taken.push(spot) }
@@ -99,13 +102,17 @@ pub fn Stage.landing_tags(self, scene: Scene, lesson: Lesson) -> List<Vector?> {
 // The first place for a ring, stepping from `from` as far as the edge of the stage.
 fn Stage.free_spot(self, from: Vector, step: Vector, taken: [Vector]) -> Vector? {
   var spot = from
-  while ring_radius <= spot.x <= page_width - ring_radius
-      and heading_height - margin / 2.0 <= spot.y <= @bottom - ring_radius {
+  while has_room_for_ring(spot) and spot.y <= @bottom - ring_radius {
     if taken.all(other => (other - spot).length() >= 2.0 * ring_radius) { return spot }
     spot = spot + step
   }
 
   none
+}
+
+// A ring there is within the sides of the page, and below its heading.
+pub fn has_room_for_ring(spot: Vector) -> Bool {
+  ring_radius <= spot.x <= page_width - ring_radius and spot.y >= heading_height - margin / 2.0
 }
 
 // A floor is hatched underneath, as it would be in pencil.
