@@ -6,7 +6,7 @@ import ./geometry { Vector }
 import ./lesson { Frame }
 import ./moves { Move }
 import ./scene { Scene }
-import ./stage { key_class, margin, page_width, px, ringed, xy }
+import ./stage { key_class, margin, number_half_width, page_width, px, ring_half_width, ringed, xy }
 
 const heading_height = 56.0
 const row_height = 92.0
@@ -55,15 +55,22 @@ fn draw(scene: Scene, frames: [Frame], move: Move, corner: Vector) -> Html {
 // Every key is numbered, and so is each in-between that there's room for.
 fn numbers(frames: [Frame], move: Move, stops: [F64]) -> Html {
   keys = [move.first, move.top else move.first, move.last]
+  (ring_room, tick_room) = (ring_half_width(move.last + 1), number_half_width(move.last + 1))
+
+  // The top of a lopsided arc may be almost at one end, so its ring is moved clear.
+  inset = 2.0 * ring_room + 1.0
+  rings = keys.map(key => {
+    x = stops[key - move.first]
+    if key == move.top { x.clamp(inset, ruler_width - inset) } else { x }
+  })
+
   var parts = List<Html>(), previous = 0.0
   for index, x in stops {
     at = move.first + index
-    if keys.has(at) {
-      // The top of a lopsided arc may be almost at one end, so its ring is moved clear.
-      ring_x = if at == move.top { x.clamp(24.0, ruler_width - 24.0) } else { x }
-      parts.push(ringed(at + 1, vec2(ring_x, 19.0), key_class(frames[at])))
-    } else if x - previous >= 19.0
-        and keys.all(key => (stops[key - move.first] - x).abs() >= 22.0) {
+    if keys.find(at) is some(key) {
+      parts.push(ringed(at + 1, vec2(rings[key], 19.0), key_class(frames[at])))
+    } else if x - previous >= max(19.0, 2.0 * tick_room + 2.0)
+        and rings.all(ring => (ring - x).abs() >= max(22.0, ring_room + tick_room + 2.0)) {
       parts.push("<text class='tick' x='{px(x)}' y='19'>{at + 1}</text>")
       previous = x
     }

@@ -1,6 +1,7 @@
 import ./lesson
 import ./moves { moves_in }
 import ./scene_file
+import ./svg { read_svg }
 
 fn worked_out(marks: Str) -> (Scene, List<Frame>) {
   scene = scene_file.parse("floor -99 0 900 0\nball 0.25\n{marks}")
@@ -38,4 +39,34 @@ test "a ball that's dropped straight down ends on a hold" {
   (scene, frames) = worked_out("land 0")
   charts = draw_all(scene, frames, moves_in(frames), 0.0)
   expect charts.text().contains("Hold · ") and not charts.text().lower_ascii().contains("nan")
+}
+
+// The left and right ends of each number on a chart. A digit is 5.56 pixels wide.
+fn number_extents(chart: Html) -> List<(F64, F64)> {
+  root = read_svg(chart.text())
+  rings = root.with_class("ring").map(ring => {
+    (x, half) = (ring.placement.origin.x, max(11.0, 2.78 * F64(ring.only("text").text.size)))
+    (x - half, x + half)
+  })
+
+  rings + root.with_class("tick").map(tick => {
+    (x, half) = (tick.number("x"), 2.78 * F64(tick.text.size))
+    (x - half, x + half)
+  })
+}
+
+test "no number on a chart covers another, however lopsided its arc or long its numbers" {
+  (scene, frames) = worked_out("land {each(60, 280, 300, 320, 360, 600)}")
+  move = moves_in(frames)[0]
+  earlier = each(0, 1000, 10_000)
+  padded = List.filled(earlier, frames[0]) + frames
+  later = Move {
+    ..move,
+    first: earlier,
+    last: earlier + move.last,
+    top: move.top.map(top => earlier + top),
+  }
+
+  extents = number_extents(draw(scene, padded, later, vec2(0.0, 0.0))).sorted()
+  for at in 1..extents.size { expect extents[at - 1].1 <= extents[at].0 }
 }

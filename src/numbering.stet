@@ -3,7 +3,7 @@ import vectors { vec2 }
 import ./geometry { Vector }
 import ./lesson { Frame, Lesson }
 import ./scene { Scene }
-import ./stage { Stage, flipped, has_room_for_ring, ring_radius, tag_depth }
+import ./stage { Stage, flipped, has_room_for_ring, ring_half_width, ring_radius, tag_depth }
 
 // The number of the frame at position `at` is centered on `spot`. A contact's points to `touch`,
 // where the ball meets the surface. Both are on the page.
@@ -53,7 +53,7 @@ pub fn labels(stage: Stage, scene: Scene, lesson: Lesson, keys: [Int]) -> List<L
       )
     } else {
       spot = stage.place(frame.pose.center + vec2(0.0, frame.pose.shape.radius)) - vec2(0.0, 15.0)
-      if is_free(spot, half_width(at + 1), layout.taken) {
+      if is_free(spot, ring_half_width(at + 1), layout.taken) {
         layout.put(Label { at, spot, touch: none })
       }
     }
@@ -61,9 +61,6 @@ pub fn labels(stage: Stage, scene: Scene, lesson: Lesson, keys: [Int]) -> List<L
 
   layout.labels.values().sorted_by(label => label.at)
 }
-
-// Half of the room that a ringed frame number needs. One of five digits is wider than its ring.
-pub fn half_width(number: Int) -> F64 { max(ring_radius, 2.8 * F64("{number}".size)) + 0.5 }
 
 // Where the ball meets a surface on the page, and the way into that surface.
 fn contact(stage: Stage, frame: Frame) -> (Vector, Vector)? {
@@ -73,7 +70,7 @@ fn contact(stage: Stage, frame: Frame) -> (Vector, Vector)? {
 
 // Takes the first of the places that's free, if any is. Behind the surface, it hides no pose.
 fn Layout.put_behind(edit self, at: Int, touch: Vector, behind: Vector, places: [Vector]) {
-  radius = half_width(at + 1)
+  radius = ring_half_width(at + 1)
   nearby =
     @taken.filter(plot => (plot.center - touch).length() < F64(near_mark) + radius + plot.radius)
   for place in places {
@@ -87,7 +84,7 @@ fn Layout.put_behind(edit self, at: Int, touch: Vector, behind: Vector, places: 
 
 fn Layout.put(edit self, label: Label) {
   @labels[label.at] = label
-  @taken.push(Plot { center: label.spot, radius: half_width(label.at + 1) })
+  @taken.push(Plot { center: label.spot, radius: ring_half_width(label.at + 1) })
 }
 
 fn is_free(spot: Vector, radius: F64, taken: [Plot]) -> Bool {

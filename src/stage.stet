@@ -70,6 +70,12 @@ pub fn ringed(number: Int, center: Vector, class: Str) -> Html {
     """
 }
 
+// Half of the width of a frame's number, in pixels.
+pub fn number_half_width(number: Int) -> F64 { 2.8 * F64("{number}".size) }
+
+// Half of the room that it needs in a ring. A number of five digits is wider than the ring itself.
+pub fn ring_half_width(number: Int) -> F64 { max(ring_radius, number_half_width(number)) + 0.5 }
+
 // The floors and walls, with each landing's pin and number.
 pub fn Stage.scenery(self, scene: Scene, lesson: Lesson) -> Html {
   var parts = scene.surfaces.map(surface => @surface(surface)), numbers = List<Html>()
