@@ -36,7 +36,15 @@ spec fn is_near(first: Vector, second: Vector) -> Bool {
 
 // Whether the whole curve, and not just its frames, keeps `clearance` away from the segment.
 pub fn Arc.clears(self, segment: Segment, clearance: F64) -> Bool {
-  @clears_between(0.0, @seconds, segment, clearance)
+  @is_far_from(segment, 2.0 * clearance) or @clears_between(0.0, @seconds, segment, clearance)
+}
+
+// The segment is well to one side of the arc, or below it. That's quick to see, and true of most.
+fn Arc.is_far_from(self, segment: Segment, distance: F64) -> Bool {
+  (low, high) = (segment.from.min(segment.to), segment.from.max(segment.to))
+  high.x + distance < min(@from.x, @to.x)
+    or low.x - distance > max(@from.x, @to.x)
+    or high.y + distance < min(@from.y, @to.y)
 }
 
 // A piece of a parabola strays at most `sag` from its chord. Pieces are halved until that settles

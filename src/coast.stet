@@ -13,6 +13,10 @@ pub type Coast { samples: List<Sample>, pub readonly ending: Ending }
 
 data Sample { time: F64, motion: Motion }
 
+// The surfaces that come within `range` of `center`. A long coast takes millions of steps, and
+// these are all that most of them have to look at.
+data Vicinity { center: Vector, range: F64, surfaces: List<Surface> }
+
 const longest_step = 0.001  // seconds
 
 // A ball that meets a surface more gently than this just rolls on. It's a drop of 3 mm.
@@ -30,10 +34,16 @@ pub fn Coast.follow(scene: Scene, center: Vector, velocity: Vector, friction: F6
   bottom = scene.bounds().low.y - 3.0 * scene.ball.radius
   var now = Sample { time: 0.0, motion: Motion { center, velocity, touch: :air } }
   var samples: List<Sample> = [now], still_since = now
+  var vicinity = Vicinity { center, range: 0.0, surfaces: [] }
   loop {
-    seconds = safe_step(scene, now.motion)
+    vicinity.keep_up(scene, now.motion)
+    seconds = safe_step(scene.ball, vicinity.surfaces, now.motion)
     before = now.motion.center
-    now = Sample { time: now.time + seconds, motion: step(scene, now.motion, seconds, friction) }
+    now = Sample {
+      time: now.time + seconds,
+      motion: step(scene, vicinity.surfaces, now.motion, seconds, friction),
+    }
+
     samples.push(now)
 
     motion = now.motion
@@ -74,17 +84,35 @@ fn Coast.motion_at(self, time: F64) -> Motion {
   Motion { ..earlier.motion, center: earlier.motion.center.mix(later.motion.center, share) }
 }
 
-// A step is too short for the ball to sink far into anything, let alone pass through it.
-fn safe_step(scene: Scene, motion: Motion) -> F64 {
-  room = (motion.center - scene.nearest(motion.center)).length() - scene.ball.radius
-  speed = motion.velocity.length() + gravity * longest_step
-  min(longest_step, max(room, scene.ball.radius / 16.0) / speed)
+// Moves with the ball, so that it has every surface that the next step could meet, with a step to
+// spare.
+fn Vicinity.keep_up(edit self, scene: Scene, motion: Motion) {
+  stride = top_step_speed(motion) * longest_step
+  reach = scene.ball.radius + 2.0 * stride
+  if (motion.center - @center).length() + reach <= @range { return }
+
+  (center, range) = (motion.center, reach + scene.ball.radius + 100.0 * stride)
+  surfaces = scene.surfaces.filter(surface => surface.segment.distance(center) <= range)
+  self = Vicinity { center, range, surfaces }
 }
 
-fn step(scene: Scene, from: Motion, seconds: F64, friction: F64) -> Motion {
+fn top_step_speed(motion: Motion) -> F64 { motion.velocity.length() + gravity * longest_step }
+
+// A step is too short for the ball to sink far into anything, let alone pass through it.
+fn safe_step(ball: Ball, nearby: [Surface], motion: Motion) -> F64 {
+  var room = F64.infinity()
+  for surface in nearby {
+    room = min(room, surface.segment.distance(motion.center) - ball.radius)
+  }
+
+  min(longest_step, max(room, ball.radius / 16.0) / top_step_speed(motion))
+}
+
+fn step(scene: Scene, nearby: [Surface], from: Motion, seconds: F64, friction: F64) -> Motion {
   velocity = from.velocity - vec2(0.0, gravity * seconds)
   center = from.center + (from.velocity + velocity) * (seconds / 2.0)
   var next = Motion { center, velocity, touch: :air }
+  if not nearby.any(surface => overlaps(scene.ball, center, surface)) { return next }
 
   // In a corner, being pushed out of one surface can push the ball into another. Each gets its
   // turn, or two walls that passed the ball back and forth would let it sink into the floor.

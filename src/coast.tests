@@ -1,3 +1,4 @@
+import ./samples { awkward_scene, trap_scene }
 import ./scene_file
 
 fn followed(lines: Str, center: Vector, velocity: Vector) -> Coast {
@@ -44,4 +45,19 @@ test "a ball that turns back on a slope just too steep to hold it isn't at rest"
 test "a ball that wedges itself in a narrowing gap stays there" {
   coast = rolled("wall 0 26 200 22", 250.0)
   expect coast.ending is :rests and (coast.end().center.x - 100.0).abs() < 1.0
+}
+
+test "looking only at the scenery nearby changes no step" {
+  seed = each(0..100)
+  for text in [awkward_scene(seed), trap_scene(seed)] {
+    scene = scene_file.parse(text)
+    center = scene.landings[0].point + vec2(0.0, 300.0)
+    velocity = vec2(F64(seed % 7 - 3) * 40.0, -F64(seed % 5) * 900.0)
+    samples = Coast.follow(scene, center, velocity, 0.04).samples
+    for at in 1..samples.size {
+      from = samples[at - 1].motion
+      seconds = safe_step(scene.ball, scene.surfaces, from)
+      expect samples[at].motion == step(scene, scene.surfaces, from, seconds, 0.04)
+    }
+  }
 }

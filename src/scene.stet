@@ -64,12 +64,6 @@ pub fn Scene.obstacle_at(self, center: Vector) -> Surface? {
   @surfaces.first_where(surface => surface.segment.distance(center) < @ball.clearance())
 }
 
-// The point of the scenery that's nearest to `point`.
-pub fn Scene.nearest(self, point: Vector) -> Vector {
-  surface = @surfaces.min_by(each => each.segment.distance(point)) else panic("there's no scenery")
-  surface.segment.nearest(point)
-}
-
 // The box around the scenery.
 pub fn Scene.bounds(self) -> Bounds {
   corner = @surfaces[0].segment.from
