@@ -35,23 +35,75 @@ fn Leg.most_frames(self, push: Push) -> Int? {
 
 // What the ball can do with each push, which is none if no flight is within its speed.
 fn Leg.choices(self, pushes: [Push]) -> List<Choices?> {
+  claim result.size == pushes.size
+  claim every at, push in pushes { are_choices(self, push, result[at]) }
+
   // A leg can have thousands of pushes and of flights, so each flight is worked out just once.
   var flights = List<Flight>(), choices = List<Choices?>()
-  for push in pushes {
+  for at, push in pushes {
+    invariant are_flights(self, flights) and choices.size == at
+    invariant every done in 0..at { are_choices(self, pushes[done], choices[done]) }
+
     end = max(@most_frames(push) else 0, 0) + 1
-    while flights.size < end { flights.push(@flight(flights.size)) }
-    choices.push(choose(flights[..end], @normal, push))
+    while flights.size < end {
+      invariant are_flights(self, flights)
+
+      flights.push(@flight(flights.size))
+    }
+
+    choices.push(@choose(flights[..end], push))
   }
 
   choices
 }
 
-// Each flight's position in `flights` is its number of frames.
-fn choose(flights: [Flight], normal: Vector, push: Push) -> Choices? {
+// Every flight that's possible is within the choices, and none that's shorter than the natural one
+// is as near to the ball's own bounce.
+spec fn are_choices(leg: Leg, push: Push, found: Choices?) -> Bool {
+  choices = found else return every frames: HopFrames { not is_possible(leg, push, frames) }
+  is_natural(leg, push, choices.natural) and every frames: HopFrames {
+    if is_possible(leg, push, frames) {
+      choices.shortest <= frames <= choices.longest
+        and (frames >= choices.natural or not is_natural(leg, push, frames))
+    }
+  }
+}
+
+// Each flight's position in the list is its number of frames.
+spec fn are_flights(leg: Leg, flights: [Flight]) -> Bool {
+  every frames, flight in flights { identical(flight, leg.flight(frames)) }
+}
+
+fn Leg.choose(self, flights: [Flight], push: Push) -> Choices? {
+  proved require are_flights(self, flights)
+  proved require every frames: HopFrames {
+    is_possible(self, push, frames)
+      == (frames < flights.size and flights[frames].speed <= push.top_speed)
+  }
+
+  claim are_choices(self, push, result)
+
   var choices: Choices? = none, least = 0.0
   for frames in 2..flights.size {
+    invariant if choices is some(so_far) {
+      so_far.natural < frames
+        and so_far.shortest < frames
+        and is_possible(self, push, so_far.natural)
+        and identical(least, strangeness(flights[so_far.natural], @normal, push))
+    }
+
+    invariant every done in 2..frames {
+      if is_possible(self, push, done) {
+        other = strangeness(flights[done], @normal, push)
+        choices is some(so_far)
+          and so_far.shortest <= done <= so_far.longest
+          and if done < so_far.natural { least < other } else { least <= other }
+      }
+    }
+
     if not (flights[frames].speed <= push.top_speed) { continue }
-    how_strange = strangeness(flights[frames], normal, push)
+    how_strange = strangeness(flights[frames], @normal, push)
+    if how_strange.is_nan() { panic("a flight's velocity is finite") }
     if choices is some(shorter) and not (how_strange < least) {
       choices = Choices { ..shorter, longest: frames }
     } else {

@@ -1,7 +1,7 @@
 // Lays the ball's journey out frame by frame. Every picture and report is made from these frames.
 import ./geometry { Vector }
 import ./pose { Motion, Pose, depicts }
-import ./route { Hop }
+import ./route { Hop, frames_in }
 import ./scene { Scene }
 import ./settle
 
@@ -17,13 +17,24 @@ pub fn work_out(scene: Scene, start: Vector) -> Lesson {
     landings_in(result.frames) == range_list(0, scene.landings.size)
   }
 
-  // On that frame the ball is at the mark, and every frame draws it where it is, at its full area.
+  // A pinned landing's contact is on exactly its frame. The first frame is number 1.
+  claim if succeeds {
+    every index, landing in scene.landings {
+      if landing.pin is some(pin) {
+        pin <= result.frames.size and result.frames[pin - 1].landing == index
+      }
+    }
+  }
+
+  // On its contact frame the ball is at the mark, and every frame draws it where it is, at its full
+  // area.
   claim if succeeds {
     every frame in result.frames { is_faithful(scene, frame) }
   }
 
   // Up to the last mark, the frames are the arcs that were solved and checked, played in real time.
   claim if succeeds { route.is_route(scene, start, result.hops) }
+  claim if succeeds { route.is_allowed(scene, start, result.hops) }
   claim if succeeds { result.hops.size == scene.landings.size }
   claim if succeeds {
     is_in_flight(scene, result.frames[0].motion, result.hops[0], 0)
@@ -35,7 +46,7 @@ pub fn work_out(scene: Scene, start: Vector) -> Lesson {
     }
   }
 
-  // A scene is refused only for a landing that's out of reach, and with a true reason.
+  // A scene is refused only for the first landing that no route reaches, and with a true reason.
   claim if fails route.OutOfReach(miss) { route.is_out_of_reach(scene, start, miss) }
 
   hops = route.solve(scene, start)
@@ -76,8 +87,6 @@ spec fn is_at_mark(scene: Scene, motion: Motion, landing: Int?) -> Bool {
     and motion.touch is :impact(normal)
     and route.touches(scene, motion.center, normal, scene.landings[index])
 }
-
-pub spec fn frames_in(hops: [Hop]) -> Int { hops.sum(hop => Int(hop.frames)) }
 
 // The frames after `first` step along the hop's arc, and the last is the contact with its landing.
 pub spec fn plays(scene: Scene, frames: [Frame], first: Int, hop: Hop, landing: Int) -> Bool {

@@ -20,13 +20,29 @@ data Way { frames: Int, push: Push, times: Timeline }
 data Links { frames: List<Int>, next: List<Span> }
 
 fn Plan.new(scene: Scene, start: Vector) -> Plan {
+  claim every hops: List<Hop> {
+    if is_allowed(scene, start, hops) { hops.size <= result.reached }
+  }
+
+  claim is_best_offer(scene, start, result.reached, result.nearest_frame)
+  claim if result.nearest_frame is not none { scene.landings.get(result.reached)?.pin is not none }
+
   var front = Front.at_start(scene, start), links = List<Links>(), nearest_frame: Int? = none
   var spans = front.spans(scene, 0)
   for index, landing in scene.landings {
+    invariant links.size == index and nearest_frame is none and front.has_all(scene, start, index)
+    invariant if index < scene.landings.size {
+      front.are_spans(scene, scene.landings[index], spans)
+    }
+
     arrived = front.fly(scene, landing, spans)
+    proof arrivals_are_known(scene, start, index, front, arrived)
     front = arrived.keeping(landing.pin)
+    proof routes_are_known(scene, start, index, arrived, front)
     if front.ways.is_empty() {
       if landing.pin is some(pin) { nearest_frame = frame_to_offer(arrived.times(), pin) }
+      proof none_goes_further(scene, start, index, front)
+      proof offer_is_best(scene, start, index, arrived, front, nearest_frame)
       break
     }
 
@@ -50,6 +66,8 @@ fn Front.at_start(scene: Scene, start: Vector) -> Front {
 // For each way, the frames of the arcs that it may take to a landing. There are none after the
 // last.
 fn Front.spans(self, scene: Scene, index: Int) -> List<Span> {
+  claim if scene.landings.get(index) is some(next) { @are_spans(scene, next, result) }
+
   no_arcs = Span { first: 0, end: 0 }
   landing = scene.landings.get(index) else return @ways.map(_ => no_arcs)
   Leg(scene, @point, landing).choices(@ways.map(way => way.push)).map(found => {
@@ -61,12 +79,24 @@ fn Front.spans(self, scene: Scene, index: Int) -> List<Span> {
 
 // The ways in which the ball can arrive at the next landing, on any frame, from the lowest arc up.
 fn Front.fly(self, scene: Scene, landing: Landing, spans: [Span]) -> Front {
+  claim if @are_spans(scene, landing, spans) { result.comes_after(self, scene, landing) }
+
   leg = Leg(scene, @point, landing)
   var ways = List<Way>()
   if scene.obstacle_at(leg.to) is not none { return Front { point: leg.to, ways } }
 
   departures = timeline.spread(@ways.map(way => copy way.times), spans, end_of(spans))
   for frames in 2..departures.size {
+    invariant every done in 2..frames {
+      if departures[done].highest() > 0 and is_clear(scene, leg.arc(done)) {
+        any way in ways {
+          identical(way.push, bounce_push(scene, leg.hop(done).impact())) and every frame: Int {
+            if departures[done].has(frame) { way.times.has(frame + done) }
+          }
+        }
+      }
+    }
+
     hop = leg.hop(frames)
     if departures[frames].highest() > 0 and obstacle(scene, hop.arc) is none {
       times = departures[frames].delayed(frames)
@@ -81,6 +111,8 @@ fn end_of(spans: [Span]) -> Size { spans.map(span => span.end).max() else 0 }
 
 // Just the ways that are on time.
 fn Front.keeping(self, pin: Pin?) -> Front {
+  claim result.keeps(self, pin)
+
   frame = pin else return copy self
   ways = @ways.map(way => Way { ..way, times: Timeline.only(frame, way.times.at(frame)) })
   Front { point: @point, ways: ways.filter(way => way.times.highest() > 0) }
@@ -88,6 +120,8 @@ fn Front.keeping(self, pin: Pin?) -> Front {
 
 // The frames on which the ball can be here.
 fn Front.times(self) -> Timeline {
+  claim every way in @ways { result.includes(way.times) }
+
   var times = Timeline.always(0)
   for way in @ways { times = times.merged(way.times) }
   times
@@ -95,6 +129,10 @@ fn Front.times(self) -> Timeline {
 
 // Of the frames on which a landing can be, the one to offer in place of its pin.
 fn frame_to_offer(times: Timeline, pin: Pin) -> Int? {
+  claim every frame: Int {
+    if times.has(frame) { result is some(offered) and is_no_worse(offered, frame, pin) }
+  }
+
   times.frames_nearest(pin).min_by(frame => offer_rank(frame, pin))
 }
 

@@ -1,16 +1,104 @@
-// What it means for a landing to be out of reach. Only claims use these.
+// Which routes the rules allow, and what it means for a landing to be out of reach. Only claims use
+// these.
 part of route
 
-// A route reaches each landing before the one that's missed, and the reason for missing it is true.
+// The hops go from the start through the first `hops.size` landings, by arcs that the ball may
+// take, and keep those landings' pins.
+pub spec fn is_allowed(scene: Scene, start: Vector, hops: [Hop]) -> Bool {
+  last = hops.last() else return true
+  earlier = hops[..hops.size - 1]
+  if earlier.size >= scene.landings.size { return false }
+
+  landing = scene.landings[earlier.size]
+  (from, push) = setting_off(scene, start, earlier)
+  is_allowed(scene, start, earlier)
+    and follows_leg(last, Leg(scene, from, landing))
+    and may_fly(scene, from, push, landing, last.frames)
+    and is_on_time(landing, 1 + frames_in(hops))
+}
+
+pub spec fn frames_in(hops: [Hop]) -> Int { hops.sum(hop => Int(hop.frames)) }
+
+pub spec fn is_on_time(landing: Landing, frame: Int) -> Bool {
+  if landing.pin is some(pin) { frame == pin } else { true }
+}
+
+spec fn follows_leg(hop: Hop, leg: Leg) -> Bool {
+  identical(hop.arc, leg.arc(hop.frames)) and identical(hop.normal, leg.normal)
+}
+
+// The arc is clear and within the ball's speed. Unless it's pinned, it's the natural one or higher.
+spec fn may_fly(
+  scene: Scene,
+  from: Vector,
+  push: Push,
+  landing: Landing,
+  frames: HopFrames,
+) -> Bool {
+  leg = Leg(scene, from, landing)
+  is_possible(leg, push, frames)
+    and has_room(scene, leg.to)
+    and is_clear(scene, leg.arc(frames))
+    and (landing.pin is not none or is_high_enough(leg, push, frames))
+}
+
+spec fn is_high_enough(leg: Leg, push: Push, frames: HopFrames) -> Bool {
+  any natural: HopFrames { is_natural(leg, push, natural) and natural <= frames }
+}
+
+spec fn has_room(scene: Scene, center: Vector) -> Bool {
+  every surface in scene.surfaces {
+    not (surface.segment.distance(center) < scene.ball.clearance())
+  }
+}
+
+// No route that's allowed reaches the landing, though one reaches all that come before it, and the
+// reason is true of that one. A frame is offered if any would work, and none that works is better.
 pub spec fn is_out_of_reach(scene: Scene, start: Vector, miss: OutOfReach) -> Bool {
-  any reached: List<Hop> { is_stuck_after(scene, start, reached, miss) }
+  offer = if miss.reason is :wrong_frame(nearest) { some(nearest) } else { none }
+  (every hops: List<Hop> {
+    if is_allowed(scene, start, hops) { hops.size <= miss.landing }
+  })
+    and (any reached: List<Hop> { is_stuck_after(scene, start, reached, miss) })
+    and is_best_offer(scene, start, miss.landing, offer)
 }
 
 spec fn is_stuck_after(scene: Scene, start: Vector, hops: [Hop], miss: OutOfReach) -> Bool {
   if hops.size != miss.landing or hops.size >= scene.landings.size { return false }
   landing = scene.landings[miss.landing]
   (from, push) = setting_off(scene, start, hops)
-  is_route(scene, start, hops) and is_true(miss.reason, scene, from, push, landing)
+  is_route(scene, start, hops)
+    and is_allowed(scene, start, hops)
+    and is_true(miss.reason, scene, from, push, landing)
+}
+
+// Whichever way the ball gets to the landing, it's off its pin, and no nearer to it than the offer.
+spec fn is_best_offer(scene: Scene, start: Vector, index: Int, offer: Int?) -> Bool {
+  landing = scene.landings.get(index) else return true
+  every hops: List<Hop> {
+    if hops.size == index and is_allowed(scene, start, hops) {
+      (from, push) = setting_off(scene, start, hops)
+      every frames: HopFrames {
+        if may_fly(scene, from, push, landing, frames) {
+          misses_pin(landing, 1 + frames_in(hops) + frames, offer)
+        }
+      }
+    }
+  }
+}
+
+spec fn misses_pin(landing: Landing, frame: Int, offer: Int?) -> Bool {
+  landing.pin is some(pin)
+    and frame != pin
+    and offer is some(offered)
+    and is_no_worse(offered, frame, pin)
+}
+
+// It's nearer to the pin, or as near and no later. But any frame that can be pinned comes first.
+spec fn is_no_worse(offered: Int, frame: Int, pin: Int) -> Bool {
+  if (offered > 1_000_000) != (frame > 1_000_000) { return frame > 1_000_000 }
+  (gap, other_gap) = (max(offered - pin, pin - offered), max(frame - pin, pin - frame))
+  gap < other_gap or (gap == other_gap and offered <= frame)
 }
 
 spec fn is_true(reason: Reason, scene: Scene, from: Vector, push: Push, landing: Landing) -> Bool {

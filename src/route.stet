@@ -1,5 +1,5 @@
 // Solves the arcs from the start through each marked landing.
-part leg, plan, race, refusal
+part leg, plan, race, refusal, route_proofs
 
 import vectors { vec2 }
 import ./arc { Arc, gravity, longest_flight }
@@ -44,6 +44,10 @@ pub fn solve(scene: Scene, start: Vector) -> List<Hop> {
     result.size == scene.landings.size and is_route(scene, start, result)
   }
 
+  claim if succeeds {
+    is_allowed(scene, start, result) and keeps_pins(scene, result)
+  }
+
   claim if fails OutOfReach(miss) { is_out_of_reach(scene, start, miss) }
 
   // Most scenes need no planning, and no route is earlier than the direct one.
@@ -55,11 +59,17 @@ pub fn solve(scene: Scene, start: Vector) -> List<Hop> {
   if hops.size != plan.reached { panic("the ball gets as far as its plan says") }
   landing = scene.landings.get(hops.size) else return hops
   if plan.nearest_frame is some(nearest) {
+    prove is_stuck_after(scene, start, hops, OutOfReach {
+      landing: hops.size,
+      reason: :wrong_frame(nearest),
+    })
+
     fail OutOfReach { landing: hops.size, reason: :wrong_frame(nearest) }
   }
 
   (from, push) = setting_off(scene, start, hops)
   _ = solve_hop(scene, from, push, landing) catch reason {
+    prove is_stuck_after(scene, start, hops, OutOfReach { landing: hops.size, reason })
     fail OutOfReach { landing: hops.size, reason }
   }
 
@@ -72,32 +82,39 @@ pub fn direct_route(scene: Scene, start: Vector) -> List<Hop> { follow(scene, st
 // Takes the lowest arcs that keep to the plan, if there is one, until the ball is stuck.
 fn follow(scene: Scene, start: Vector, plan: Plan?) -> List<Hop> {
   claim is_route(scene, start, result)
+  claim is_allowed(scene, start, result) and keeps_pins(scene, result)
 
   var hops = List<Hop>(), frame = 1
-  for index, landing in scene.landings {
-    invariant hops.size == index and never_speeds_up(hops)
-
-    // Each hop sets off from where the one before it ended.
-    invariant joins_up(start, hops)
+  for index in 0..scene.landings.size {
+    invariant hops.size == index and frame == 1 + frames_in(hops)
+    invariant is_route(scene, start, hops)
+    invariant is_allowed(scene, start, hops) and keeps_pins(scene, hops)
 
     (from, push) = setting_off(scene, start, hops)
-    leg = Leg(scene, from, landing)
-    hop = if landing.pin is some(pin) {
-      pinned_hop(scene, leg, push, pin - frame) else break
-    } else {
-      lowest = solve_hop(scene, from, push, landing) catch _ { break }
-      if plan is some(ahead) {
-        raise_for_later(scene, leg, push, lowest, ahead.outlook(index, frame), ahead.reached)
-      } else {
-        lowest
-      }
-    }
-
+    hop = next_hop(scene, from, push, index, frame, plan) else break
+    proof one_more_hop(scene, start, hops, hop)
     hops.push(hop)
     frame += hop.frames
   }
 
   hops
+}
+
+// The hop to the landing at `index`, for a ball that sets off on `frame`.
+fn next_hop(scene: Scene, from: Vector, push: Push, index: Int, frame: Int, plan: Plan?) -> Hop? {
+  claim if result is some(found) {
+    follows_leg(found, Leg(scene, from, scene.landings[index]))
+      and may_fly(scene, from, push, scene.landings[index], found.frames)
+      and is_on_time(scene.landings[index], frame + found.frames)
+  }
+
+  landing = scene.landings[index]
+  leg = Leg(scene, from, landing)
+  if landing.pin is some(pin) { return pinned_hop(scene, leg, push, pin - frame) }
+
+  lowest = solve_hop(scene, from, push, landing) catch _ { return none }
+  ahead = plan else return lowest
+  raise_for_later(scene, leg, push, lowest, ahead.outlook(index, frame), ahead.reached)
 }
 
 // Where the ball is after these hops, and how it would go on.
@@ -130,6 +147,12 @@ pub spec fn touches(scene: Scene, center: Vector, normal: Vector, landing: Landi
 pub spec fn lands_on(scene: Scene, hop: Hop, landing: Landing) -> Bool {
   touches(scene, hop.arc.to, hop.normal, landing)
     and is_right_side(landing, hop.normal, hop.arc.from)
+}
+
+pub spec fn keeps_pins(scene: Scene, hops: [Hop]) -> Bool {
+  hops.size <= scene.landings.size and every at in 0..hops.size {
+    is_on_time(scene.landings[at], 1 + frames_in(hops[..at + 1]))
+  }
 }
 
 pub spec fn joins_up(start: Vector, hops: [Hop]) -> Bool {
@@ -184,7 +207,14 @@ fn solve_hop(scene: Scene, from: Vector, push: Push, landing: Landing) -> Hop {
     identical(result.arc.from, from) and lasts_its_frames(scene, result)
   }
 
-  claim if fails Reason(reason) { is_true(reason, scene, from, push, landing) }
+  claim if succeeds {
+    follows_leg(result, Leg(scene, from, landing))
+      and may_fly(scene, from, push, landing, result.frames)
+  }
+
+  claim if fails Reason(reason) {
+    is_true(reason, scene, from, push, landing) and reason is not :wrong_frame(_)
+  }
 
   leg = Leg(scene, from, landing)
   if scene.obstacle_at(leg.to) is some(surface) { fail Reason.no_room(surface.line) }
@@ -195,11 +225,18 @@ fn solve_hop(scene: Scene, from: Vector, push: Push, landing: Landing) -> Hop {
   in_the_way = obstacle(scene, natural.arc) else return natural
 
   for frames in choices.natural + 1..choices.longest + 1 {
+    invariant every lower: HopFrames {
+      if choices.natural <= lower < frames and is_possible(leg, push, lower) {
+        not is_clear(scene, leg.arc(lower))
+      }
+    }
+
     hop = clear_hop(scene, leg, push, frames) else continue
     raised = Raise { frames: frames - natural.frames, purpose: :to_clear(in_the_way.line) }
     return Hop { ..hop, raised }
   }
 
+  prove is_blocked(scene, leg, push, choices.natural, in_the_way.line)
   fail Reason.blocked(in_the_way.line)
 }
 
@@ -230,6 +267,10 @@ fn pinned_hop(scene: Scene, leg: Leg, push: Push, frames: Int) -> Hop? {
 
 // The flight that takes this many frames, if it's within the ball's speed and hits nothing.
 fn clear_hop(scene: Scene, leg: Leg, push: Push, frames: HopFrames) -> Hop? {
+  claim (result is not none)
+    == (is_possible(leg, push, frames) and is_clear(scene, leg.arc(frames)))
+  claim if result is some(found) { identical(found, leg.hop(frames)) }
+
   hop = leg.hop(frames)
   is_within_speed =
     frames <= (try leg.most_frames(push)) and hop.arc.launch().length() <= push.top_speed

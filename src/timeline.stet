@@ -10,18 +10,46 @@ data Step { until: Int, value: Size }
 // The positions in a list from `first` up to, but not including, `end`.
 pub data Span { first: Int, end: Int }
 
+// One of the steps puts something on the frame.
+pub spec fn Timeline.has(self, frame: Int) -> Bool { is_set(@steps, frame) }
+
+spec fn is_set(steps: [Step], frame: Int) -> Bool {
+  any at, step in steps {
+    step.value > 0 and frame <= step.until and is_after(steps[..at], frame)
+  }
+}
+
+spec fn is_after(steps: [Step], frame: Int) -> Bool {
+  every step in steps { step.until < frame }
+}
+
+// It has every frame that the other has.
+pub spec fn Timeline.includes(self, other: Timeline) -> Bool {
+  every frame: Int {
+    if other.has(frame) { @has(frame) }
+  }
+}
+
 pub fn Timeline.always(value: Size) -> Timeline { Timeline { steps: [], rest: value } }
 
 pub fn Timeline.only(frame: Int, value: Size) -> Timeline {
+  claim if value > 0 { result.has(frame) }
+
   if value == 0 { return Timeline.always(0) }
   Timeline { steps: [Step { until: frame - 1, value: 0 }, Step { until: frame, value }], rest: 0 }
 }
 
 pub fn Timeline.at(self, frame: Int) -> Size {
+  claim if @has(frame) { result > 0 }
+
   @steps.first_where(step => frame <= step.until)?.value else @rest
 }
 
 pub fn Timeline.highest(self) -> Size {
+  claim every frame: Int {
+    if @has(frame) { result > 0 }
+  }
+
   var highest = @rest
   for step in @steps { highest = max(highest, step.value) }
   highest
@@ -29,8 +57,21 @@ pub fn Timeline.highest(self) -> Size {
 
 // For each run of frames that has something on it, the one that's nearest to `goal`.
 pub fn Timeline.frames_nearest(self, goal: Int) -> List<Int> {
+  claim every frame: Int {
+    if @has(frame) {
+      any near in result { min(goal, frame) <= near <= max(goal, frame) }
+    }
+  }
+
   var frames = List<Int>(), first = Int.min_value()
-  for step in @steps {
+  for at, step in @steps {
+    invariant every frame: Int { is_after(@steps[..at], frame) == (first <= frame) }
+    invariant every frame: Int {
+      if @has(frame) and frame < first {
+        any near in frames { min(goal, frame) <= near <= max(goal, frame) }
+      }
+    }
+
     if step.until < first { continue }
     if step.value > 0 { frames.push(goal.clamp(first, step.until)) }
     first = step.until + 1
@@ -42,13 +83,30 @@ pub fn Timeline.frames_nearest(self, goal: Int) -> List<Int> {
 
 // The same, but that many frames later.
 pub fn Timeline.delayed(self, frames: Int) -> Timeline {
+  claim every frame: Int {
+    if @has(frame) { result.has(frame + frames) }
+  }
+
   Timeline { steps: @steps.map(step => Step { ..step, until: step.until + frames }), rest: @rest }
 }
 
 // The higher of the two numbers on each frame.
 pub fn Timeline.merged(self, other: Timeline) -> Timeline {
+  claim result.includes(self) and result.includes(other)
+
   var steps = List<Step>(), mine = 0, theirs = 0
   while mine < @steps.size or theirs < other.steps.size {
+    invariant 0 <= mine <= @steps.size and 0 <= theirs <= other.steps.size
+    invariant every frame: Int {
+      if is_after(steps, frame) {
+        is_after(@steps[..mine], frame) and is_after(other.steps[..theirs], frame)
+      } else if @has(frame) or other.has(frame) {
+        is_set(steps, frame)
+      } else {
+        true
+      }
+    }
+
     (left, right) = (@step(mine), other.step(theirs))
     until = min(left.until, right.until)
     add_step(edit steps, Step { until, value: max(left.value, right.value) })
@@ -65,6 +123,20 @@ fn Timeline.step(self, position: Size) -> Step {
 }
 
 fn add_step(edit steps: List<Step>, step: Step) {
+  claim every frame: Int {
+    is_after(steps, frame) == (is_after(old steps, frame) and step.until < frame)
+  }
+
+  claim every frame: Int {
+    if is_set(old steps, frame) { is_set(steps, frame) }
+  }
+
+  claim every frame: Int {
+    if is_after(old steps, frame) and frame <= step.until and step.value > 0 {
+      is_set(steps, frame)
+    }
+  }
+
   if steps.last() is some(last) and last.value == step.value and last.until <= step.until {
     steps[steps.size - 1] = step
   } else {
@@ -76,6 +148,13 @@ fn add_step(edit steps: List<Step>, step: Step) {
 // the first `size` positions.
 pub fn spread(lines: [Timeline], spans: [Span], size: Size) -> List<Timeline> {
   require spans.size == lines.size
+
+  claim result.size == size
+  claim every source, span in spans {
+    every position, line in result {
+      if span.first <= position < span.end { line.includes(lines[source]) }
+    }
+  }
 
   var merged = List<Timeline>()
   if size > 0 {
@@ -96,9 +175,31 @@ fn spread_to(
   sources: [Int],
   take shared: Timeline,
 ) {
+  proved require merged.size < end and spans.size == lines.size
+  proved require every source in sources { 0 <= source < lines.size }
+
+  claim merged.size == end
+  claim every position, line in old merged { identical(merged[position], line) }
+  claim every position in (old merged).size..end { merged[position].includes(old shared) }
+  claim every position in (old merged).size..end {
+    every source in sources {
+      if spans[source].first <= position < spans[source].end {
+        merged[position].includes(lines[source])
+      }
+    }
+  }
+
   first = merged.size
   var partial = List<Int>()
-  for source in sources {
+  for at, source in sources {
+    invariant shared.includes(old shared)
+    invariant every other in partial { 0 <= other < lines.size }
+    invariant every done in sources[..at] {
+      if spans[done].first < end and first < spans[done].end {
+        shared.includes(lines[done]) or (end > first + 1 and partial.has(done))
+      }
+    }
+
     span = spans[source]
     if span.first <= first and end <= span.end {
       shared = shared.merged(lines[source])
