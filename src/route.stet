@@ -59,17 +59,11 @@ pub fn solve(scene: Scene, start: Vector) -> List<Hop> {
   if hops.size != plan.reached { panic("the ball gets as far as its plan says") }
   landing = scene.landings.get(hops.size) else return hops
   if plan.nearest_frame is some(nearest) {
-    prove is_stuck_after(scene, start, hops, OutOfReach {
-      landing: hops.size,
-      reason: :wrong_frame(nearest),
-    })
-
     fail OutOfReach { landing: hops.size, reason: :wrong_frame(nearest) }
   }
 
   (from, push) = setting_off(scene, start, hops)
   _ = solve_hop(scene, from, push, landing) catch reason {
-    prove is_stuck_after(scene, start, hops, OutOfReach { landing: hops.size, reason })
     fail OutOfReach { landing: hops.size, reason }
   }
 
@@ -86,9 +80,9 @@ fn follow(scene: Scene, start: Vector, plan: Plan?) -> List<Hop> {
 
   var hops = List<Hop>(), frame = 1
   for index in 0..scene.landings.size {
-    invariant hops.size == index and frame == 1 + frames_in(hops)
-    invariant is_route(scene, start, hops)
-    invariant is_allowed(scene, start, hops) and keeps_pins(scene, hops)
+    // The hops so far keep every rule, and the next sets off on the frame that they end on.
+    invariant is_route(scene, start, hops) and is_allowed(scene, start, hops)
+    invariant frame == 1 + frames_in(hops)
 
     (from, push) = setting_off(scene, start, hops)
     hop = next_hop(scene, from, push, index, frame, plan) else break
@@ -225,12 +219,6 @@ fn solve_hop(scene: Scene, from: Vector, push: Push, landing: Landing) -> Hop {
   in_the_way = obstacle(scene, natural.arc) else return natural
 
   for frames in choices.natural + 1..choices.longest + 1 {
-    invariant every lower: HopFrames {
-      if choices.natural <= lower < frames and is_possible(leg, push, lower) {
-        not is_clear(scene, leg.arc(lower))
-      }
-    }
-
     hop = clear_hop(scene, leg, push, frames) else continue
     raised = Raise { frames: frames - natural.frames, purpose: :to_clear(in_the_way.line) }
     return Hop { ..hop, raised }

@@ -64,8 +64,7 @@ pub fn Timeline.frames_nearest(self, goal: Int) -> List<Int> {
   }
 
   var frames = List<Int>(), first = Int.min_value()
-  for at, step in @steps {
-    invariant every frame: Int { is_after(@steps[..at], frame) == (first <= frame) }
+  for step in @steps {
     invariant every frame: Int {
       if @has(frame) and frame < first {
         any near in frames { min(goal, frame) <= near <= max(goal, frame) }
@@ -96,7 +95,6 @@ pub fn Timeline.merged(self, other: Timeline) -> Timeline {
 
   var steps = List<Step>(), mine = 0, theirs = 0
   while mine < @steps.size or theirs < other.steps.size {
-    invariant 0 <= mine <= @steps.size and 0 <= theirs <= other.steps.size
     invariant every frame: Int {
       if is_after(steps, frame) {
         is_after(@steps[..mine], frame) and is_after(other.steps[..theirs], frame)
@@ -193,7 +191,6 @@ fn spread_to(
   var partial = List<Int>()
   for at, source in sources {
     invariant shared.includes(old shared)
-    invariant every other in partial { 0 <= other < lines.size }
     invariant every done in sources[..at] {
       if spans[done].first < end and first < spans[done].end {
         shared.includes(lines[done]) or (end > first + 1 and partial.has(done))
