@@ -78,3 +78,27 @@ test "the ball can turn back from a ceiling" {
   hop = solved("ball superball\nwall 80 70 400 70\nland 60\nland 130 70\nland 75 0")[2]
   expect hop.arc.to == vec2(75.0, 12.0) and hop.arc.launch().y < 0.0
 }
+
+test "a pin in a gap between the frames that work is offered the nearer side, or the earlier" {
+  // An arc of 12 frames passes under the beam, and one of 18 over it.
+  marks = "ball 0.64\nwall 150 56 150 66\nland 100 frame 13\nland 200 frame"
+  expect frame_counts("{marks} 25") == [12, 12] and frame_counts("{marks} 31") == [12, 18]
+  (pin, nearest) = each((26, 25), (28, 25), (29, 31), (30, 31))
+  expect solved("{marks} {pin}") fails OutOfReach { landing: 1, reason: :wrong_frame(nearest) }
+}
+
+test "a frame that's too late to pin is offered only if there's no other" {
+  too_late = Timeline.only(1_000_001, 1)
+  expect frame_to_offer(too_late.merged(Timeline.only(9, 1)), 1_000_000) == 9
+  expect frame_to_offer(too_late, 1_000_000) == 1_000_001
+}
+
+test "a pinned arc is lower than the natural one if it has to be, but never too fast" {
+  expect frame_counts("land 60\nland 70 frame 15") == [12, 2]
+
+  // The ball has 457 cm a second, and would need over 480 to go 100 cm in 5 frames.
+  expect solved("land 60\nland 160 frame 15") fails OutOfReach {
+    landing: 1,
+    reason: :wrong_frame(19),
+  }
+}
