@@ -1,6 +1,7 @@
 # Notes
 
 ## Open questions
+- Can the 10 seconds for 100 landings leave out the bounces after the last mark? A ball of 0.99 that bounces on against a wall for two hours of animation took just over 10 seconds, and a smaller ball takes longer. Following it in longer steps would change animations that are drawn today, so rule 11 wins.
 - The frame that a refusal offers takes no account of later pins. If moving the pin there leaves a later pin too few frames, that later pin is then a mistake (exit 2), and has to move too. Should the refusal warn of that?
 - If a pinned landing can only be reached after frame 1000000, there's no frame to offer, and none of the other reasons is true. The refusal gives the first frame that works, and says that it's too late to pin. Is that the wording you want?
 
@@ -42,4 +43,4 @@
 - After the last mark, a hop onto the same slope is nudged in height to fit whole frames. Other moves, such as one into a wall, keep their path and are retimed.
 - On level ground, a ball with no sideways speed stops where it is. A ball that has stopped is held for up to half a second. One that's still rolling at over 1 cm a second hasn't stopped, unless it's only rattling in a gap.
 - A landing's number moves along its surface to keep clear of the others. If the page has no room left that way, its mark gets a pin with no number.
-- On the sheet, a contact's frame number goes behind the surface, and no number covers another. A marked contact's is left out only if there's no room behind the surface within 100 pixels of its mark. Any other frame number is left out if its own place is taken. The charts number every key.
+- On the sheet, a contact's frame number goes behind the surface, and no number covers another. A marked contact's goes behind its landing's number if it can, and is left out only if there's no room behind the surface within 100 pixels of its mark. Any other frame number is left out if its own place is taken. The charts number every key.

@@ -8,7 +8,7 @@ Draw some floors and walls, mark where a ball must land, and `bounce` works out 
 It prints the frame of each landing, and saves two pictures in the folder, to open in a browser:
 
 - **animation.svg** plays in a loop, with a frame counter.
-- **sheet.svg** has all the poses overlaid, with numbered keys, and a spacing chart for each arc and roll.
+- **sheet.svg** has all the poses overlaid, with numbered keys, and a spacing chart for each arc and roll. A contact's frame number is behind the surface, where it hides none of that bounce's poses.
 
 It exits with 1 if a landing is out of reach, and says which and why. A mistake in the scene or the command exits with 2, and a picture that can't be saved with 3.
 
@@ -35,6 +35,7 @@ Lengths are in centimeters, and y points up. There are more samples in scenes/.
 | `wall X,Y X,Y ...` | Draws a wall or a ceiling. Landings are on the side that the ball comes from. |
 | `land X` | Marks the next landing, on the highest floor at X. |
 | `land X,Y` | Marks the next landing, on the floor or wall at that point. |
+| `land X frame N`, `land X,Y frame N` | Marks the next landing, and pins its contact to frame N. |
 | `ball KIND` | How lively it is: the share of its height that a bounce gives back, from 0 to 0.99, or `bowling` (0.15), `tennis` (0.55), `rubber` (0.65, the default), `pingpong` (0.75) or `superball` (0.85). A livelier ball also squashes more. |
 | `radius R` | The ball's size, from 0.5 to 10000. The default is 12. |
 | `start X,Y` | The ball's center on frame 1. Without it, a place above the first landing is chosen. If the first mark is on a piece of `wall` that's flatter than 45 degrees, such as a ceiling, you have to give one, on the side that the ball comes from. |
@@ -43,6 +44,35 @@ Lengths are in centimeters, and y points up. There are more samples in scenes/.
 
 Marks look most natural when the gaps between them shrink. If one is out of reach, move it closer, start higher or pick a livelier ball.
 
+## Planning
+
+The whole route is planned. Each arc is the natural one, given how the ball arrived, or a higher one. It's raised to clear scenery, or to leave the ball enough bounce or time for a later landing:
+
+    landing 2: frame 40, arc raised by 2 frames to reach landing 3
+    landing 3: frame 62, arc raised by 2 frames to clear the scenery on line 2
+
+The frames are counted from the natural arc. The landing that's named is the first that couldn't be reached if this arc were any lower. Of all the routes that work, you get the one whose landing 1 is earliest, then whose landing 2 is earliest, and so on.
+
+A refusal names the first landing that no route reaches. Without a `start`, that means from a few dozen likely places, so a start of your own may still reach it.
+
+## Pins
+
+To make a contact fall on a beat, pin it to a frame, as scenes/beat.scene does:
+
+    land 100 frame 13
+    land 235
+    land 360 frame 61
+
+The summary says `landing 3: frame 61, pinned`, and that arc's chart says so too. Earlier arcs are raised if the pin needs it. A pinned arc may also be lower than the natural one, so it can pass under scenery, but it still has to be clear and within the ball's speed.
+
+N is a whole number up to 1000000, and has to leave two frames for each arc since the previous pin, or since frame 1. Anything else is a mistake in the scene. If a pin can't be kept and another frame would work, you're given the nearest, or the earlier of two:
+
+    landing 3 is out of reach on frame 30: the nearest frame that works is 46
+
+That frame takes no account of the landings and pins after it, which may have to move too.
+
+A scene of 100 landings at 24 fps is drawn or refused within 10 seconds, and usually within one. The exception is a ball of about 0.99 that goes on bouncing against a wall for hours of animation after its last mark, which can take longer to follow.
+
 ## What's proved and what's tested
 
 The proofs begin with the scene as it was read and the start that was chosen. They end at the frames, before anything is drawn.
@@ -50,30 +80,36 @@ The proofs begin with the scene as it was read and the start that was chosen. Th
 Proved, for every scene that gets an animation:
 
 - Each marked landing has exactly one contact frame, which no other landing shares, in the order given.
-- On that frame the ball is against its mark, on top of the floor or on the side of the wall that it came from, and any squash is straight onto it.
+- A pinned landing's contact is on exactly its frame.
+- On its contact frame the ball is against its mark, on top of the floor or on the side of the wall that it came from, and any squash is straight onto it.
 - On every frame, the ball's shape has the round ball's area, to 12 digits.
 - The first arc begins at the start, and each other begins where the last one ended. Each lasts its number of frames, and every frame up to the last mark lies on its arc, at its time.
 - An arc is a free flight under Earth's gravity between its two ends, to a micron. That covers flights of up to 1000 seconds.
 - The ball never leaves one mark for the next faster than it arrived.
+- Every arc to a mark is within the ball's top speed, and only a pinned one is lower than the natural one.
 - Every arc to a mark, and every pose that isn't round, has passed a clearance check against all of the scenery. The geometry of those checks is only tested.
 
 Proved, for every landing that's refused as out of reach:
 
-- The landings before it can be reached by those rules, and the reason is true of some such route. The scenery that's named leaves no room, or the ball is too slow to get that high, or no flight on whole frames is within its speed, or the natural arc hits the scenery that's named and every higher one hits something.
-- That takes as given which arc is the natural one, the ball's top speed, its longest time in the air and the clearance checks. Those are only tested.
-- It doesn't say that there's no way to get there. A lower arc, another start or a higher bounce earlier on might do it.
+- No route from that start reaches it while keeping its own pin and the earlier ones. That covers every choice of arcs that are clear, within the ball's speed and, unless pinned, no lower than the natural one.
+- It's the first such landing: some route reaches all of those before it, on their pins.
+- If it's pinned and any other frame would work, a frame is offered. None that works is nearer, or as near and earlier, apart from frames that are too late to pin. That the offered frame itself works is only tested.
+- Otherwise the reason is true of some route up to that landing. The scenery that's named leaves no room, or the ball is too slow to get that high, or no flight on whole frames is within its speed, or the natural arc hits the scenery that's named and every higher one hits something.
+- That takes as given how near an arc is to the ball's own bounce, the ball's top speed, its longest time in the air and the clearance checks. Those are only tested.
+- It says nothing about other starts. Choosing one for you is only tested.
 
-Checked as the program runs: each surface is long enough to have a direction, and friction is never negative.
+Checked as the program runs: each surface is long enough to have a direction, and friction is never negative. A planned route is also checked on every run, for its speed, its clearance and how far it gets, so it isn't proved that the planner always hands over a good one. If it didn't, the command would stop with 101.
 
 Only tested, on examples and on random scenes, which include steps, ceilings, funnels, marks on edges and frame rates from 1 to 60:
 
-- Each arc is the lowest that's clear, from the natural one upward, and each refusal is right. A separate, plain version of the rules judges 2,000 scenes.
+- The route is the earliest that works, a raised arc names the right landing or scenery, and the frame that a refusal offers does work. A separate, plain version of the rules judges 2,900 scenes, of which 600 are given random pins.
 - A mark on a ceiling or a leaning wall is reached, if the ball has the speed and nothing else is in the way. So is the next mark on the same side.
-- When the start is chosen for you, a landing isn't refused because of the marks that follow it.
+- When the start is chosen for you, a landing isn't refused because of the marks or pins that follow it, and it's reached if you pin it to the frame that's offered.
 - The ball does squash and stretch, and no pose cuts into scenery.
 - After the last mark, the ball gains no speed from a bounce and passes through nothing, even between two frames. It ends resting on a slope of 1 in 20 or less, caught between pieces of scenery, or falling below all of it. Each bounce costs it some height, even in a tight shaft, but nothing proves that it always ends.
-- The pictures, which are read back from their SVG. Each ball has its frame's place, shape, tilt and spin, and shows at the right time. As drawn, it touches its mark and stays out of the scenery. The numbers, ticks and captions belong to the frames that they're beside, and no number in the scene covers another.
+- The pictures, which are read back from their SVG. Each ball has its frame's place, shape, tilt and spin, and shows at the right time. As drawn, it touches its mark and stays out of the scenery. The numbers, ticks and captions belong to the frames that they're beside, a contact's number is behind its surface, and no number covers another.
 - A failed run leaves the folder's files as they were, whichever one call to the disk fails. Two runs at once leave the pictures of one scene, on a disk that has locks.
+- A few scenes of 100 landings are drawn or refused within 10 seconds.
 - The scene file is read as described, a mark is put on its surface, and the messages name the right landing, frame and line.
 
 No test opens the pictures in a browser, so their colors and fonts aren't checked.
