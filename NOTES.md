@@ -1,22 +1,24 @@
 # Notes
 
 ## Open questions
-- Can the 10 seconds for 100 landings leave out the bounces after the last mark? A ball of 0.99 that bounces on against a wall for two hours of animation took just over 10 seconds, and a smaller ball takes longer. Following it in longer steps would change animations that are drawn today, so rule 11 wins.
-- The frame that a refusal offers takes no account of later pins. If moving the pin there leaves a later pin too few frames, that later pin is then a mistake (exit 2), and has to move too. Should the refusal warn of that?
-- If a pinned landing can only be reached after frame 1000000, there's no frame to offer, and none of the other reasons is true. The refusal gives the first frame that works, and says that it's too late to pin. Is that the wording you want?
+- On twos, a plain two-frame beat would skip about half of the contacts, against rules 1 and 10. So the drawing before such a contact shows for one frame, and the twos go on from the contact. The same is done for the bounces after the last mark and for the ends of a roll, so that every bounce has its squash and every chart begins on a drawing. That costs a few drawings. Would you rather it was done only for the landings that you marked?
+- On twos, a hop of just two frames has no drawing in the air, since its first contact is held until the next. Should such a hop go on ones?
 
 ## Rules that must always hold
-1. Every landing that I marked gets a contact frame of its own, on its mark, in the order that I gave.
+1. Every landing that I marked gets a contact frame of its own, on its mark, in the order that I gave. On twos, that frame is always a drawing.
 2. The ball keeps its area, however it squashes or stretches.
 3. The ball never goes through a floor or a wall. The arc is raised, or I'm told which landing is out of reach.
 4. The ball never leaves a bounce faster than it arrived.
 5. The bounces die away into a roll, if there's floor to roll on, and the animation ends.
-6. The animation, the sheet and the spacing charts show the same frames.
+6. The animation, the sheet and the spacing charts show the same frames. On twos, those are the drawings.
 7. The ball never comes to rest on an open slope that's steeper than 1 in 20.
 8. A run that reports a failure leaves both of my pictures as they were.
 9. From my `start`, a landing is refused only if no route that these rules allow reaches it.
 10. A pinned landing's contact is on exactly its frame, in the summary and both pictures, or the scene is refused.
-11. A scene with no pins, in which no arc has to be raised to help a later one, keeps the start, the summary and the animation that it had before routes were planned.
+11. A scene on ones with no pins, in which no arc has to be raised to help a later one, keeps the start, the summary and the animation that it had before routes were planned.
+12. Going on twos changes no timing. Apart from the count of drawings, the summary or the refusal is the same as on ones.
+13. No drawing is held for more than two frames.
+14. A scene on ones has the same summary and pictures as it had before there were twos.
 
 ## Other rules
 - I draw the scene by writing a text file of coordinates.
@@ -36,6 +38,8 @@
 - An unpinned arc is the natural one, given how the ball really arrived, or a higher one. It may be raised to help a later landing, and is never lowered. Only a pinned arc may be lower.
 - Of the routes that reach every landing and keep every pin, the one whose landing 1 is earliest is taken, then the one whose landing 2 is, and so on.
 - A refusal names the first landing that no route reaches while keeping its own pin and the earlier ones. Unless it offers another frame, its reason is that of the earliest route up to that landing.
+- The frame that a refusal offers comes with no warning about later pins. If only frames past 1000000 work, the refusal gives the first, and says that it's too late to pin.
+- The 10 seconds for 100 landings leave out the bounces after the last mark.
 - Squash and stretch are eased off where they would push the ball into scenery.
 - The ball may rest only on a slope of 1 in 20 or less, or where it's caught between pieces of scenery, as in a dip or against a wall. Scenery that it's free to roll away from doesn't catch it.
 - On a corner, the slope is that of the ball's outline where it touches. So it can balance on a post, but can't hang over an edge.
@@ -44,3 +48,6 @@
 - On level ground, a ball with no sideways speed stops where it is. A ball that has stopped is held for up to half a second. One that's still rolling at over 1 cm a second hasn't stopped, unless it's only rattling in a gap.
 - A landing's number moves along its surface to keep clear of the others. If the page has no room left that way, its mark gets a pin with no number.
 - On the sheet, a contact's frame number goes behind the surface, and no number covers another. A marked contact's goes behind its landing's number if it can, and is left out only if there's no room behind the surface within 100 pixels of its mark. Any other frame number is left out if its own place is taken. The charts number every key.
+- On twos, a drawing is cut to one frame only if the next frame is a contact, is where a roll begins or ends, or is a last frame that has to be seen. The last frame has to be seen if the last move is just that frame, or if the ball comes to rest there and was over 1 cm away on the frame before (rules 5 and 7).
+- On twos, the key at the top of an arc is its highest drawing, and the last key is the last drawing. A chart's ruler ends at its last drawing, and its caption is the same as on ones.
+- On twos, both pictures are framed as on ones, and have the same line of action. It has a dot for each drawing.
