@@ -446,3 +446,27 @@ test "a pin that leaves too few frames is a mistake" with scenarios {
     expect run_command("a.scene out") == refusal(2, "a.scene:5: this frame is too early: {why}")
   })
 }
+
+test "a wrong `on` line, or a second one, is a mistake" with scenarios {
+  (scene, message) = each(
+    ("floor 0,0 800,0\non threes\nland 100\n", "a.scene:2: `on` takes ones or twos"),
+    (
+      "on twos\nfloor 0,0 800,0\nland 100\non ones\n",
+      "a.scene:4: this was already set on an earlier line",
+    ),
+  )
+
+  with_scene(scene, () => { expect run_command("a.scene out") == refusal(2, message) })
+}
+
+test "a scene on ones doesn't count its drawings" with scenarios {
+  expect_summary(
+    "on ones\nfloor 0,0 800,0\nstart 0,150\nland 100\nland 220\n",
+    """
+      169 frames at 24 fps (7.0 s)
+      landing 1: frame 14
+      landing 2: frame 34
+      the ball comes to rest at x = 675
+      """,
+  )
+}

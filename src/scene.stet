@@ -11,6 +11,9 @@ pub type Liveliness = F64 where 0.0 <= it <= 0.99
 
 pub type FrameRate = Int where 1 <= it <= 240
 
+// Whether every frame has a drawing of its own, or a drawing is normally held for two.
+pub type Pace = ones | twos
+
 pub data Ball { radius: Radius = 12.0, liveliness: Liveliness = 0.65 }
 
 pub type Kind = floor | wall
@@ -29,6 +32,7 @@ pub data Scene {
   title: Text = "Bouncing ball",
   ball: Ball = Ball {},
   fps: FrameRate = 24,
+  pace: Pace = :ones,
   start: Vector? = none,
   surfaces: List<Surface> = [],
   landings: List<Landing> = [],

@@ -1,13 +1,15 @@
 // Reads a scene file. README.md describes the format.
 import vectors { vec2 }
 import ./geometry { Segment, Vector }
-import ./scene { Coordinate, FrameRate, Kind, Landing, Liveliness, Pin, Radius, Scene, Surface }
+import ./scene {
+  Coordinate, FrameRate, Kind, Landing, Liveliness, Pace, Pin, Radius, Scene, Surface,
+}
 
 // `line` is none for a mistake in the file as a whole.
 pub data Mistake { problem: Problem, line: Int? }
 
 pub table Problem  | message: Str {
-  unknown_word     | "a line begins with floor, wall, land, start, ball, radius, fps or title"
+  unknown_word     | "a line begins with floor, wall, land, start, ball, radius, fps, on or title"
   repeated         | "this was already set on an earlier line"
   bad_coordinate   | "a coordinate is a number from -100000 to 100000"
   bad_outline      | "a floor or a wall takes two or more points, as in `floor 0 0 400 0`"
@@ -19,6 +21,7 @@ pub table Problem  | message: Str {
   bad_ball         | "`ball` takes bowling, tennis, rubber, pingpong, superball or a number from 0 to 0.99"
   bad_radius       | "`radius` takes a number from 0.5 to 10000"
   bad_fps          | "`fps` takes a whole number from 1 to 240"
+  bad_pace         | "`on` takes ones or twos"
   mark_in_air      | "this mark isn't on a floor or a wall"
   side_unknown     | "this first mark could be hit from above or below: add a `start` line on the side that the ball comes from"
   start_in_scenery | "the ball would start inside a floor or a wall"
@@ -115,6 +118,7 @@ fn Draft.set(edit self, name: Str, value: Str, line: Int) {
     "ball" => @scene.ball.liveliness = parse_liveliness(value) else fail Problem.bad_ball
     "radius" => @scene.ball.radius = parse_radius(value) else fail Problem.bad_radius
     "fps" => @scene.fps = parse_fps(value) else fail Problem.bad_fps
+    "on" => @scene.pace = Pace.from_name(value) else fail Problem.bad_pace
     "start" => {
       [x, y] = coordinates(value) else fail Problem.bad_start
       @scene.start = vec2(x, y)

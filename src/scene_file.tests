@@ -24,6 +24,16 @@ test "reads every kind of line" {
   expect scene.landings.map(landing => landing.pin) == [none, some(30)]
 }
 
+test "a scene is on ones, unless a line anywhere in it says twos" {
+  (line, pace) = each(("", Pace.ones), ("on ones", Pace.ones), ("on\ttwos  # less work", Pace.twos))
+  expect parse(each("{line}\n{every_word}", "{every_word}\n{line}")).pace == pace
+}
+
+test "a second `on` line is a mistake, even if it agrees with the first" {
+  expect mistake_in("on {each("ones", "twos")}\nfloor 0 0 9 0\non {each("ones", "twos")}\nland 4")
+    == Mistake { problem: :repeated, line: 3 }
+}
+
 test "a mark with no height goes on the highest floor" {
   scene = parse("floor 0 0 100 0\nfloor 40 50 60 50\nwall 0 90 100 90\nland 50\nland 50 0")
   expect scene.landings.map(landing => landing.point.y) == [50.0, 0.0]
@@ -81,6 +91,10 @@ test "names each mistake and its line" {
     ("start 5", Problem.bad_start),
     ("ball 1", Problem.bad_ball),
     ("radius 0", Problem.bad_radius),
+    ("on", Problem.bad_pace),
+    ("on threes", Problem.bad_pace),
+    ("on 2", Problem.bad_pace),
+    ("on twos twos", Problem.bad_pace),
     ("land 101", Problem.mark_in_air),
     ("land 50 13", Problem.mark_in_air),
     ("start 50 5", Problem.start_in_scenery),
