@@ -1,4 +1,5 @@
 // Lays the ball's journey out frame by frame. Every picture and report is made from these frames.
+import ./exposure
 import ./geometry { Vector }
 import ./pose { Motion, Pose, depicts }
 import ./route { Hop, frames_in }
@@ -9,7 +10,18 @@ import ./settle
 // far the ball has spun counterclockwise, in radians, and `spin` is how much that grows a second.
 pub data Frame { motion: Motion, pose: Pose, landing: Int?, turn: F64, spin: F64 }
 
-pub data Lesson { hops: List<Hop>, frames: List<Frame>, comes_to_rest: Bool }
+// For each frame, `shown` has the position of the frame whose pose is on screen.
+pub data Lesson { hops: List<Hop>, frames: List<Frame>, shown: List<Int>, comes_to_rest: Bool }
+
+// The positions of the frames that get a drawing of their own, in order.
+pub fn Lesson.drawings(self) -> List<Int> {
+  var drawings = List<Int>()
+  for at, drawing in @shown {
+    if drawing == at { drawings.push(at) }
+  }
+
+  drawings
+}
 
 pub fn work_out(scene: Scene, start: Vector) -> Lesson {
   // Every marked landing gets one contact frame of its own, in the order given.
@@ -72,7 +84,8 @@ pub fn work_out(scene: Scene, start: Vector) -> Lesson {
   last = hops[hops.size - 1]
   tail = settle.settle(scene, last.arc.to, last.impact())
   add_unmarked(edit frames, scene, tail.motions)
-  Lesson { hops, frames, comes_to_rest: tail.comes_to_rest }
+  shown = exposure.expose(scene.pace, frames, tail.comes_to_rest)
+  Lesson { hops, frames, shown, comes_to_rest: tail.comes_to_rest }
 }
 
 pub spec fn landings_in(frames: [Frame]) -> [Int] { frames.filter_map(frame => frame.landing) }

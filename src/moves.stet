@@ -8,12 +8,9 @@ pub data Move { first: Int, last: Int, is_roll: Bool, top: Int? }
 pub fn moves_in(frames: [Frame]) -> List<Move> {
   var moves = List<Move>(), first = 0
   for at in 1..frames.size {
-    is_roll = rolls_into(frames, at)
-    is_key = at == frames.size - 1
-      or frames[at].motion.touch is :impact(_)
-      or rolls_into(frames, at + 1) != is_roll
-    if not is_key { continue }
+    if not is_end_of_move(frames, at) { continue }
 
+    is_roll = rolls_into(frames, at)
     top = if is_roll { none } else { top_between(frames, first, at) }
     moves.push(Move { first, last: at, is_roll, top })
     first = at
@@ -31,6 +28,14 @@ pub fn keys_of(moves: [Move]) -> List<Int> {
   }
 
   keys
+}
+
+// Either end of the animation, a contact, or where a roll begins or ends.
+pub fn is_end_of_move(frames: [Frame], at: Int) -> Bool {
+  at == 0
+    or at == frames.size - 1
+    or frames[at].motion.touch is :impact(_)
+    or rolls_into(frames, at) != rolls_into(frames, at + 1)
 }
 
 fn rolls_into(frames: [Frame], at: Int) -> Bool {

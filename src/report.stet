@@ -36,7 +36,8 @@ fn without_controls(text: Str) -> Text {
 
 pub fn timing(scene: Scene, lesson: Lesson) -> Text {
   seconds = F64(lesson.frames.size) / F64(scene.fps)
-  "{lesson.frames.size} frames at {scene.fps} fps ({seconds.to_fixed(1)} s)"
+  drawings = if scene.pace == :twos { ", {lesson.drawings().size} drawings on twos" } else { "" }
+  "{lesson.frames.size} frames at {scene.fps} fps ({seconds.to_fixed(1)} s){drawings}"
 }
 
 pub fn out_of_reach(scene: Scene, miss: OutOfReach) -> Text {

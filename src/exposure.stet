@@ -1,0 +1,32 @@
+// The exposure sheet, which says which drawing is on screen on each frame. A drawing goes by the
+// position of the frame where it first shows. It's chosen after the timing, and can't change that.
+import ./lesson { Frame }
+import ./moves { is_end_of_move }
+import ./scene { Pace }
+
+// A ball that's within this many centimeters of where it rests can be shown as having stopped.
+const near_rest = 1.0
+
+// A drawing that's cut short for a contact leaves the twos to go on from that contact.
+pub fn expose(pace: Pace, frames: [Frame], comes_to_rest: Bool) -> List<Int> {
+  var shown = List<Int>()
+  for at in 0..frames.size {
+    is_held = pace == :twos
+      and at > 0
+      and shown[at - 1] == at - 1
+      and not must_be_seen(frames, comes_to_rest, at)
+    shown.push(if is_held { at - 1 } else { at })
+  }
+
+  shown
+}
+
+// Each move is drawn at both ends. But the very last frame can be left to the drawing before it,
+// unless that would hide the last move, or leave the ball short of where it rests.
+fn must_be_seen(frames: [Frame], comes_to_rest: Bool, at: Int) -> Bool {
+  if at < frames.size - 1 { return is_end_of_move(frames, at) }
+  step = frames[at].motion.center - frames[at - 1].motion.center
+  frames[at].motion.touch is :impact(_)
+    or is_end_of_move(frames, at - 1)
+    or (comes_to_rest and step.length() > near_rest)
+}
