@@ -1,5 +1,6 @@
 // The animated SVG. It's a flip book: each frame is drawn once and shown in its turn, so that the
-// viewer never blends two poses into one that the lesson doesn't have.
+// viewer never blends two poses into one that the lesson doesn't have. A drawing that's held is on
+// two of its pages.
 import markup
 import ./lesson { Lesson }
 import ./scene { Scene }
@@ -7,13 +8,13 @@ import ./stage { Stage, margin, page, page_width, px }
 
 pub fn draw(scene: Scene, lesson: Lesson) -> Text {
   stage = Stage(scene, lesson.frames)
-  var body: Html = "<g class='guide'>{stage.path_of_action(lesson.frames)}</g>"
+  var body: Html = "<g class='guide'>{stage.path_of_action(lesson)}</g>"
   body.add(stage.scenery(scene, lesson))
-  for at, frame in lesson.frames {
+  for at, drawing in lesson.shown {
     body.add("""
       <g display="none">{turn_to_show(at, lesson.frames.size, scene.fps)}
       <text class="counter" x="{px(page_width - margin)}" y="52">frame {at + 1}</text>
-      {stage.ball(frame, "ball")}</g>
+      {stage.ball(lesson.frames[drawing], "ball")}</g>
 
       """)
   }

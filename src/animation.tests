@@ -26,7 +26,7 @@ fn check_animation(picture: Picture) {
     expect (shown * fps - F64(at)).abs() < 1e-3 and (hidden * fps - F64(at + 1)).abs() < 1e-3
     expect (length * fps - F64(frames.size)).abs() < 1e-3
     expect group.only("counter").text == "frame {at + 1}"
-    expect picture.shows_frame(group.only("ball"), frames[at])
+    expect picture.shows_frame(group.only("ball"), frames[picture.lesson.shown[at]])
   }
 
   picture.check_rules(groups.map(group => group.only("ball")))
@@ -36,9 +36,22 @@ fn check_animation(picture: Picture) {
 
 test "the animation shows each frame at its time, and keeps the rules as it's drawn" {
   set_time_limit(120s)
-  for (scene, lesson) in solved_scenes(each(0..8)) {
+  for (scene, lesson) in solved_scenes(each(0..8), each(:ones, :twos)) {
     check_animation(Picture(scene, lesson, draw(scene, lesson)))
   }
+}
+
+test "on twos, the counter counts every frame, and a contact comes up on its even pin" {
+  scene = scene_file.parse("on twos\nfloor 0 0 900 0\nland 40 frame 8")
+  root = read_svg(draw(scene, lesson.work_out(scene, vec2(0.0, 60.0))))
+  pages = root.children.filter(child => child.get("display") == "none")
+  balls = pages.map(page => page.only("ball"))
+  expect pages[6..9].map(page => page.only("counter").text) == ["frame 7", "frame 8", "frame 9"]
+  expect List.filled_by(9, at => at + 2).filter(frame => balls[frame - 1] != balls[frame - 2])
+    == [3, 5, 7, 8, 10]
+
+  squashed = pages[7].only("ball").only("ellipse")
+  expect squashed.number("rx") < 0.6 * squashed.number("ry")
 }
 
 fn landing_numbers(marks: Str) -> List<Vector> {

@@ -23,7 +23,7 @@ pub fn draw(scene: Scene, lesson: Lesson) -> Text {
   moves = moves_in(frames)
   keys = Set.of(keys_of(moves))
 
-  var body: Html = "{legend}{stage.path_of_action(frames)}"
+  var body: Html = "{legend}{stage.path_of_action(lesson)}"
   for at, frame in frames {
     if not keys.has(at) { body.add(stage.ball(frame, "inbetween")) }
   }

@@ -269,7 +269,7 @@ test "the sheet and its charts show each frame, with the right numbers on the ke
   set_time_limit(120s)
 
   // Batch 114 has two contact frames that look alike.
-  for (scene, lesson) in solved_scenes(each(0, 1, 2, 3, 4, 5, 6, 7, 114)) {
+  for (scene, lesson) in solved_scenes(each(0, 1, 2, 3, 4, 5, 6, 7, 114), :ones) {
     picture = Picture(scene, lesson, draw(scene, lesson))
     keys = check_charts(picture)
     balls = drawing_of_each_frame(picture, keys)

@@ -135,10 +135,12 @@ fn Stage.surface(self, surface: Surface) -> Html {
   "<path class='hatch' d='{hatching}'/><path class='scenery' d='M{xy(from)} L{xy(to)}'/>\n"
 }
 
-// A thin line through the ball's centers, with a dot for each frame.
-pub fn Stage.path_of_action(self, frames: [Frame]) -> Html {
-  points = frames.map(frame => xy(@place(frame.pose.center)))
-  "<path class='action' d='M{points.join("L")}'/><path class='dots' d='M{points.join("h0M")}h0'/>\n"
+// A thin line through the ball's centers, with a dot for each drawing. The line goes through every
+// frame, since one between the drawings could cut a corner of the scenery.
+pub fn Stage.path_of_action(self, lesson: Lesson) -> Html {
+  points = lesson.frames.map(frame => xy(@place(frame.pose.center)))
+  dots = lesson.drawings().map(at => points[at][..])
+  "<path class='action' d='M{points.join("L")}'/><path class='dots' d='M{dots.join("h0M")}h0'/>\n"
 }
 
 pub fn key_class(frame: Frame) -> Text {

@@ -4,6 +4,7 @@ import ./lesson
 import ./opening
 import ./ruler { distance }
 import ./samples { awkward_scene, crowded_scene, pinned_scene, random_scene, sample_scenes }
+import ./scene { Pace }
 import ./scene_file
 import ./svg { Element, Placement, numbers_in, read_svg }
 
@@ -19,14 +20,14 @@ pub fn Picture.new(take scene: Scene, take lesson: Lesson, source: Str) -> Pictu
 }
 
 // The sample scenes in batch 0, and random ones in each other batch.
-pub fn solved_scenes(batch: Int) -> List<(Scene, Lesson)> {
+pub fn solved_scenes(batch: Int, pace: Pace) -> List<(Scene, Lesson)> {
   var texts = if batch == 0 { sample_scenes() } else { List<Text>() }
   for seed in max(batch - 1, 0) * 10..batch * 10 {
     texts.append([random_scene(seed), awkward_scene(seed), crowded_scene(seed), pinned_scene(seed)])
   }
 
   texts.filter_map(text => {
-    scene = scene_file.parse(text)
+    scene = Scene { ..scene_file.parse(text), pace }
     worked = lesson.work_out(scene, try opening.choose_start(scene)) catch _ { return none }
     some((scene, worked))
   })
@@ -60,18 +61,22 @@ pub fn Picture.shows_frame(self, ball: Element, frame: Frame) -> Bool {
 
 pub fn Picture.check_heading(self) {
   (count, fps) = (@lesson.frames.size, @scene.fps)
-  timing = "{count} frames at {fps} fps ({(F64(count) / F64(fps)).to_fixed(1)} s)"
+  var timing = "{count} frames at {fps} fps ({(F64(count) / F64(fps)).to_fixed(1)} s)"
+  if @scene.pace == :twos {
+    timing.add(", {Set.of(@lesson.shown).size} drawings on twos")
+  }
+
   share = (@scene.ball.liveliness * 100.0).round()
   expect @root.children.any(child => child.text == "{timing} · liveliness {share}%")
   expect @root.children.any(child => child.has_class("title") and child.text == @scene.title)
 }
 
-// The line of action and its dots go through each frame's center, in order.
+// The line of action goes through each frame's center, in order, and each drawing has a dot.
 pub fn Picture.check_path_of_action(self, group: Element) {
-  for points in [group.only("action").points(), group.only("dots").points()] {
-    expect points.size == @lesson.frames.size
-    for at, frame in @lesson.frames { expect @shows_at(points[at], frame.pose.center) }
-  }
+  (line, dots) = (group.only("action").points(), group.only("dots").points())
+  expect line.size == @lesson.frames.size
+  for at, frame in @lesson.frames { expect @shows_at(line[at], frame.pose.center) }
+  expect dots == @lesson.drawings().map(at => line[at])
 }
 
 fn Picture.drawn_scenery(self) -> List<Segment> {
@@ -98,7 +103,7 @@ fn Picture.drawn_marks(self) -> List<Vector> {
   pins.map(ends => ends[0])
 }
 
-// Rules 1 to 3, measured on the page. `balls` has the drawing of each frame, in order.
+// Rules 1 to 3, measured on the page. `balls` has the drawing that shows on each frame, in order.
 pub fn Picture.check_rules(self, balls: [Element]) {
   (scenery, marks) = (@drawn_scenery(), @drawn_marks())
   [left, top, width, height] = numbers_in(@root.get("viewBox")) else panic("the page has a size")
