@@ -1,5 +1,5 @@
-// Spacing charts: a ruler for each move, with a tick for each frame. Ticks bunch where the ball is
-// slow. A flight is measured up and down, since its sideways spacing is even.
+// Spacing charts: a ruler for each move, with a tick for each drawing. Ticks bunch where the ball
+// is slow. A flight is measured up and down, since its sideways spacing is even.
 import markup
 import vectors { vec2 }
 import ./geometry { Vector }
@@ -26,15 +26,17 @@ pub fn draw_all(scene: Scene, frames: [Frame], moves: [Move], top: F64) -> Html 
     charts.push(draw(scene, frames, move, corner))
   }
 
+  unit = if scene.pace == :twos { "drawing" } else { "frame" }
   """
     <text class="heading" x="{px(margin)}" y="{px(top + 24.0)}">Spacing charts</text>
-    <text x="{px(margin + 170.0)}" y="{px(top + 24.0)}">One tick for each frame, by the distance up and down, or along a roll. Close ticks are slow, and keys are ringed.</text>
+    <text x="{px(margin + 170.0)}" y="{px(top + 24.0)}">One tick for each {unit}, by the distance up and down, or along a roll. Close ticks are slow, and keys are ringed.</text>
     {charts}
     """
 }
 
 fn draw(scene: Scene, frames: [Frame], move: Move, corner: Vector) -> Html {
-  stops = shares(travel(frames, move)).map(share => share * ruler_width)
+  progress = shares(travel(frames, move)[..move.last_drawing() - move.first + 1])
+  stops = move.drawings.map(at => progress[at - move.first] * ruler_width)
   var ticks = "", steps = "M0 0"
   for index, x in stops {
     ticks.add("M{px(x)} -5v10")
@@ -52,21 +54,22 @@ fn draw(scene: Scene, frames: [Frame], move: Move, corner: Vector) -> Html {
     """
 }
 
-// Every key is numbered, and so is each in-between that there's room for.
+// Every key is numbered, and so is each in-between that there's room for. `stops` has the place of
+// each drawing's tick.
 fn numbers(frames: [Frame], move: Move, stops: [F64]) -> Html {
-  keys = [move.first, move.top else move.first, move.last]
+  keys = [move.first, move.top_drawing else move.first, move.last_drawing()]
   (ring_room, tick_room) = (ring_half_width(move.last + 1), number_half_width(move.last + 1))
 
   // The top of a lopsided arc may be almost at one end, so its ring is moved clear.
   inset = 2.0 * ring_room + 1.0
   rings = keys.map(key => {
-    x = stops[key - move.first]
-    if key == move.top { x.clamp(inset, ruler_width - inset) } else { x }
+    x = stops[move.drawings.find(key) else panic("a key is a drawing")]
+    if key == move.top_drawing { x.clamp(inset, ruler_width - inset) } else { x }
   })
 
   var parts = List<Html>(), previous = 0.0
   for index, x in stops {
-    at = move.first + index
+    at = move.drawings[index]
     if keys.find(at) is some(key) {
       parts.push(ringed(at + 1, vec2(rings[key], 19.0), key_class(frames[at])))
     } else if x - previous >= max(19.0, 2.0 * tick_room + 2.0)

@@ -3,15 +3,14 @@ import ./moves { moves_in }
 import ./scene_file
 import ./svg { read_svg }
 
-fn worked_out(marks: Str) -> (Scene, List<Frame>) {
+fn worked_out(marks: Str) -> (Scene, List<Frame>, List<Move>) {
   scene = scene_file.parse("floor -99 0 900 0\nball 0.25\n{marks}")
-  frames = lesson.work_out(scene, vec2(0.0, 134.625)).frames
-  (scene, frames)
+  worked = lesson.work_out(scene, vec2(0.0, 134.625))
+  (scene, worked.frames, moves_in(worked))
 }
 
 test "a fall's ticks go by the squares, and a bounce's bunch evenly around its top" {
-  (scene, frames) = worked_out("land 60\nland 120")
-  moves = moves_in(frames)
+  (scene, frames, moves) = worked_out("land 60\nland 120")
   (fall, bounce) = (shares(travel(frames, moves[0])), shares(travel(frames, moves[1])))
   for at in 0..=12 {
     expect (fall[at] - F64(at * at) / 144.0).abs() < 1e-9
@@ -23,21 +22,30 @@ test "a fall's ticks go by the squares, and a bounce's bunch evenly around its t
 }
 
 test "only the caption of a pinned arc says so" {
-  (scene, frames) = worked_out("land 60\nland 120 frame 25")
-  captions = moves_in(frames).map(move => caption(scene, frames, move))
+  (scene, frames, moves) = worked_out("land 60\nland 120 frame 25")
+  captions = moves.map(move => caption(scene, frames, move))
   expect captions.filter(text => text.contains("pinned"))
     == ["Up 31 cm, down 31 cm to landing 2 · 12 frames · pinned"]
 }
 
 test "every frame has a tick, and a key between two moves has one on each" {
-  (scene, frames) = worked_out("land 60\nland 120")
-  moves = moves_in(frames)
+  (scene, frames, moves) = worked_out("land 60\nland 120")
   expect draw_all(scene, frames, moves, 0.0).text().count("v10") == frames.size + moves.size - 1
 }
 
+test "on twos, the captions are the same as on ones" {
+  marks = each("land 0", "land 60\nland 120 frame 26", "land 850", "fps 2\nland 60")
+  [ones, twos] = ["ones", "twos"].map(pace => {
+    (scene, frames, moves) = worked_out("on {pace}\n{marks}")
+    moves.map(move => caption(scene, frames, move))
+  }) else panic("there are two")
+
+  expect twos == ones
+}
+
 test "a ball that's dropped straight down ends on a hold" {
-  (scene, frames) = worked_out("land 0")
-  charts = draw_all(scene, frames, moves_in(frames), 0.0)
+  (scene, frames, moves) = worked_out("land 0")
+  charts = draw_all(scene, frames, moves, 0.0)
   expect charts.text().contains("Hold · ") and not charts.text().lower_ascii().contains("nan")
 }
 
@@ -56,8 +64,9 @@ fn number_extents(chart: Html) -> List<(F64, F64)> {
 }
 
 test "no number on a chart covers another, however lopsided its arc or long its numbers" {
-  (scene, frames) = worked_out("land {each(60, 280, 300, 320, 360, 600)}")
-  move = moves_in(frames)[0]
+  (scene, frames, moves) =
+    worked_out("land {each(60, 280, 300, 320, 360, 600)}\non {each("ones", "twos")}")
+  move = moves[0]
   earlier = each(0, 1000, 10_000)
   padded = List.filled(earlier, frames[0]) + frames
   later = Move {
@@ -65,6 +74,8 @@ test "no number on a chart covers another, however lopsided its arc or long its 
     first: earlier,
     last: earlier + move.last,
     top: move.top.map(top => earlier + top),
+    drawings: move.drawings.map(at => earlier + at),
+    top_drawing: move.top_drawing.map(top => earlier + top),
   }
 
   extents = number_extents(draw(scene, padded, later, vec2(0.0, 0.0))).sorted()

@@ -1,18 +1,33 @@
 // Divides the frames into the moves that an animator would plan, from one key drawing to the next.
-import ./lesson { Frame }
+import ./lesson { Frame, Lesson }
 
 // The numbers are positions in the frames. Each move begins on the frame that ends the one before.
-// `top` is the highest frame of a flight that goes up and comes down.
-pub data Move { first: Int, last: Int, is_roll: Bool, top: Int? }
+// `top` is the highest frame of a flight that goes up and comes down, and `top_drawing` is the
+// highest of its drawings. Those include both ends, unless the animation's last frame is a held
+// one.
+pub data Move {
+  first: Int,
+  last: Int,
+  is_roll: Bool,
+  top: Int?,
+  drawings: List<Int>,
+  top_drawing: Int?,
+}
 
-pub fn moves_in(frames: [Frame]) -> List<Move> {
+pub fn Move.last_drawing(self) -> Int { @drawings[@drawings.size - 1] }
+
+pub fn moves_in(lesson: Lesson) -> List<Move> {
+  frames = lesson.frames
   var moves = List<Move>(), first = 0
   for at in 1..frames.size {
     if not is_end_of_move(frames, at) { continue }
 
     is_roll = rolls_into(frames, at)
-    top = if is_roll { none } else { top_between(frames, first, at) }
-    moves.push(Move { first, last: at, is_roll, top })
+    span = List.filled_by(at - first + 1, step => first + step)
+    drawings = span.filter(frame => lesson.shown[frame] == frame)
+    top = if is_roll { none } else { top_among(frames, span) }
+    top_drawing = if is_roll { none } else { top_among(frames, drawings) }
+    moves.push(Move { first, last: at, is_roll, top, drawings, top_drawing })
     first = at
   }
 
@@ -23,8 +38,8 @@ pub fn moves_in(frames: [Frame]) -> List<Move> {
 pub fn keys_of(moves: [Move]) -> List<Int> {
   var keys: List<Int> = [0]
   for move in moves {
-    if move.top is some(top) { keys.push(top) }
-    keys.push(move.last)
+    if move.top_drawing is some(top) { keys.push(top) }
+    keys.push(move.last_drawing())
   }
 
   keys
@@ -45,7 +60,8 @@ fn rolls_into(frames: [Frame], at: Int) -> Bool {
   }
 }
 
-fn top_between(frames: [Frame], first: Int, last: Int) -> Int? {
-  top = first + try frames[first..last + 1].find_max_by(frame => frame.motion.center.y)
-  if first < top < last { top } else { none }
+// The position whose frame is highest, unless that's the first or the last.
+fn top_among(frames: [Frame], positions: [Int]) -> Int? {
+  index = try positions.find_max_by(at => frames[at].motion.center.y)
+  if 0 < index < positions.size - 1 { positions[index] } else { none }
 }

@@ -1,4 +1,4 @@
-// The sheet of all poses overlaid, with the key drawings numbered and the spacing charts below.
+// The sheet of all drawings overlaid, with the keys numbered and the spacing charts below.
 import markup
 import ./chart
 import ./lesson { Lesson }
@@ -20,19 +20,20 @@ const legend: Html = """
 pub fn draw(scene: Scene, lesson: Lesson) -> Text {
   frames = lesson.frames
   stage = Stage(scene, frames)
-  moves = moves_in(frames)
+  moves = moves_in(lesson)
   keys = Set.of(keys_of(moves))
 
   var body: Html = "{legend}{stage.path_of_action(lesson)}"
-  for at, frame in frames {
-    if not keys.has(at) { body.add(stage.ball(frame, "inbetween")) }
+  for at in lesson.drawings() {
+    if not keys.has(at) { body.add(stage.ball(frames[at], "inbetween")) }
   }
 
   // The dying hops pile up, so they're drawn faintly, and under the keys that come before them.
   last_landing =
     frames.find_last_where(frame => frame.landing is not none) else panic("a lesson has a landing")
+  last_drawing = lesson.shown[frames.size - 1]
   for at in reverse keys.keys() {
-    weight = if last_landing < at < frames.size - 1 { " faint" } else { "" }
+    weight = if last_landing < at < last_drawing { " faint" } else { "" }
     body.add(stage.ball(frames[at], key_class(frames[at]) + weight))
   }
 

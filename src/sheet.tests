@@ -14,11 +14,15 @@ fn ringed_frame(ring: Element, frames: [Frame]) -> Int {
 }
 
 // Checks the chart that begins on frame `first`, and returns its keys.
-fn check_chart(chart: Element, scene: Scene, frames: [Frame], first: Int) -> List<Int> {
+fn check_chart(chart: Element, scene: Scene, lesson: Lesson, first: Int) -> List<Int> {
   // The ruler's first point begins its line, and the others are its ticks.
   ruler = chart.only("ruler")
   ticks = ruler.points()[1..].map(tick => tick.x - ruler.placement.origin.x)
-  last = first + ticks.size - 1
+  drawings = lesson.drawings().filter(at => at >= first)[..ticks.size]
+  (frames, last_drawing) = (lesson.frames, drawings[ticks.size - 1])
+
+  // The last move goes on for as long as its last drawing is held.
+  last = if last_drawing == lesson.shown[frames.size - 1] { frames.size - 1 } else { last_drawing }
   inbetweens = frames[first + 1..last]
   expect inbetweens.all(frame => frame.motion.touch is not :impact(_))
 
@@ -39,44 +43,54 @@ fn check_chart(chart: Element, scene: Scene, frames: [Frame], first: Int) -> Lis
   }
 
   // A ball that doesn't move gets evenly spaced ticks.
-  (total, width) = (travel[last - first], ticks[last - first])
+  (total, width) = (travel[last_drawing - first], ticks[ticks.size - 1])
   expect ruler.get("d").starts_with("M0 0H{width.to_fixed(1)}M")
   for index, tick in ticks {
-    share = if total < 1e-3 { F64(index) / F64(last - first) } else { travel[index] / total }
+    step = drawings[index] - first
+    share = if total < 1e-3 { F64(step) / F64(last_drawing - first) } else { travel[step] / total }
     expect (tick - share * width).abs() < rounding
   }
 
-  var top = first
-  for at in first..=last {
-    if frames[at].motion.center.y > frames[top].motion.center.y { top = at }
-  }
+  keys = ends_and_top(frames, drawings, is_roll)
+  check_numbers(
+    chart,
+    frames,
+    keys,
+    Map.of_pairs(List.filled_by(ticks.size, index => (drawings[index], ticks[index]))),
+  )
 
-  keys: List<Int> = if not is_roll and first < top < last {
-    [first, top, last]
-  } else {
-    [first, last]
-  }
-
-  check_numbers(chart, frames, keys, ticks)
+  // A caption tells of the whole move, whichever frames are drawn.
+  turns = ends_and_top(frames, List.filled_by(last - first + 1, step => first + step), is_roll)
   is_pinned = scene.landings.any(landing => landing.pin == last + 1)
   expect caption.ends_with(" · pinned") == is_pinned
-  check_caption(caption.trim_suffix(" · pinned"), frames, keys, travel)
+  check_caption(caption.trim_suffix(" · pinned"), frames, turns, travel)
   keys
 }
 
+// The first and the last of the positions, with the highest between them if a flight has one.
+fn ends_and_top(frames: [Frame], positions: [Int], is_roll: Bool) -> List<Int> {
+  (first, last) = (positions[0], positions[positions.size - 1])
+  var top = first
+  for at in positions {
+    if frames[at].motion.center.y > frames[top].motion.center.y { top = at }
+  }
+
+  if not is_roll and first < top < last { [first, top, last] } else { [first, last] }
+}
+
 // Each number is under its own frame's tick. A top's ring may be moved clear of an end's.
-fn check_numbers(chart: Element, frames: [Frame], keys: [Int], ticks: [F64]) {
+fn check_numbers(chart: Element, frames: [Frame], keys: [Int], ticks: Map<Int, F64>) {
   rings = chart.with_class("ring")
   expect rings.map(ring => ringed_frame(ring, frames)) == keys
   for index, ring in rings {
     slack = if 0 < index < rings.size - 1 { 24.0 + rounding } else { rounding }
     x = ring.placement.origin.x - chart.placement.origin.x
-    expect (x - ticks[keys[index] - keys[0]]).abs() < slack
+    expect ticks.get(keys[index]) is some(tick) and (x - tick).abs() < slack
   }
 
   for label in chart.with_class("tick") {
     at = (label.text.to_int() else panic("a tick has a number")) - 1
-    expect (label.number("x") - ticks[at - keys[0]]).abs() < rounding
+    expect ticks.get(at) is some(tick) and (label.number("x") - tick).abs() < rounding
   }
 }
 
@@ -105,29 +119,39 @@ fn check_caption(caption: Str, frames: [Frame], keys: [Int], travel: [F64]) {
   }
 }
 
-// The charts follow on from each other, from the first frame to the last. Returns all their keys.
+// The charts follow on from each other, from the first frame to the last drawing. Returns all their
+// keys.
 fn check_charts(picture: Picture) -> List<Int> {
   frames = picture.lesson.frames
   charts = picture.root.children.filter(child => not child.with_class("ruler").is_empty())
   var keys: List<Int> = [0]
   for index, chart in charts {
-    keys.extend(check_chart(chart, picture.scene, frames, keys[keys.size - 1])[1..])
+    keys.extend(check_chart(chart, picture.scene, picture.lesson, keys[keys.size - 1])[1..])
 
     corner = chart.placement.origin
     expect corner.y + 30.0 < picture.root.number("height")
     expect charts[..index].all(other => (other.placement.origin - corner).length() > 60.0)
   }
 
-  expect keys[keys.size - 1] == frames.size - 1
+  expect keys[keys.size - 1] == picture.lesson.shown[frames.size - 1]
+
+  unit = if picture.scene.pace == :twos { "drawing" } else { "frame" }
+  expect picture.root.children.any(child => child.text.starts_with("One tick for each {unit}, "))
   keys
 }
 
-// Finds a drawing of its own for each frame, in the color for its kind, with none left over.
+// Finds a drawing of its own for each frame that isn't held, in the color for its kind, with
+// none left over.
 fn drawing_of_each_frame(picture: Picture, keys: [Int]) -> List<Element> {
   var unclaimed =
     picture.root.children.filter(child => child.children.any(part => part.name == "ellipse"))
   var balls = List<Element>()
   for at, frame in picture.lesson.frames {
+    if picture.lesson.shown[at] != at {
+      balls.push(balls[at - 1])
+      continue
+    }
+
     is_contact = frame.motion.touch is :impact(_)
     class = if is_contact { "contact" } else if keys.has(at) { "key" } else { "inbetween" }
 
@@ -265,11 +289,11 @@ test "a spot that's marked again and again has its contacts numbered until there
   expect 12 < numbered_contacts(scenery + "land 550\n".repeat(30)).size < 30
 }
 
-test "the sheet and its charts show each frame, with the right numbers on the keys" {
+test "the sheet and its charts show each drawing, with the right numbers on the keys" {
   set_time_limit(120s)
 
   // Batch 114 has two contact frames that look alike.
-  for (scene, lesson) in solved_scenes(each(0, 1, 2, 3, 4, 5, 6, 7, 114), :ones) {
+  for (scene, lesson) in solved_scenes(each(0, 1, 2, 3, 4, 5, 6, 7, 114), each(:ones, :twos)) {
     picture = Picture(scene, lesson, draw(scene, lesson))
     keys = check_charts(picture)
     balls = drawing_of_each_frame(picture, keys)
