@@ -9,6 +9,15 @@ const near_rest = 1.0
 
 // A drawing that's cut short for a contact leaves the twos to go on from that contact.
 pub fn expose(pace: Pace, frames: [Frame], comes_to_rest: Bool) -> List<Int> {
+  claim is_exposure(pace, frames, result)
+
+  // On twos, a drawing is held unless the next frame has to be seen.
+  claim every at in 1..frames.size {
+    if pace == :twos and result[at - 1] == at - 1 {
+      (result[at] == at) == must_be_seen(frames, comes_to_rest, at)
+    }
+  }
+
   var shown = List<Int>()
   for at in 0..frames.size {
     is_held = pace == :twos
@@ -19,6 +28,15 @@ pub fn expose(pace: Pace, frames: [Frame], comes_to_rest: Bool) -> List<Int> {
   }
 
   shown
+}
+
+// A frame shows its own pose, or on twos a drawing that was new on the frame before. So no drawing
+// lasts for more than two frames. A contact is never hidden.
+pub spec fn is_exposure(pace: Pace, frames: [Frame], shown: [Int]) -> Bool {
+  shown.size == frames.size and every at, drawing in shown {
+    may_hold = pace == :twos and at > 0 and frames[at].motion.touch is not :impact(_)
+    drawing == at or (may_hold and drawing == at - 1 and shown[at - 1] == drawing)
+  }
 }
 
 // Each move is drawn at both ends. But the very last frame can be left to the drawing before it,

@@ -44,6 +44,17 @@ pub fn work_out(scene: Scene, start: Vector) -> Lesson {
     every frame in result.frames { is_faithful(scene, frame) }
   }
 
+  // No drawing is held for more than two frames, and no landing's contact is hidden by a held one.
+  claim if succeeds {
+    exposure.is_exposure(scene.pace, result.frames, result.shown)
+  }
+
+  claim if succeeds {
+    every at, frame in result.frames {
+      if frame.landing is not none { result.shown[at] == at }
+    }
+  }
+
   // Up to the last mark, the frames are the arcs that were solved and checked, played in real time.
   claim if succeeds { route.is_route(scene, start, result.hops) }
   claim if succeeds { route.is_allowed(scene, start, result.hops) }
