@@ -8,7 +8,7 @@ Draw some floors and walls, mark where a ball must land, and `bounce` works out 
 It prints the frame of each landing, and saves two pictures in the folder, to open in a browser:
 
 - **animation.svg** plays in a loop, with a frame counter.
-- **sheet.svg** has all the poses overlaid, with numbered keys, and a spacing chart for each arc and roll. A contact's frame number is behind the surface, where it hides none of that bounce's poses.
+- **sheet.svg** has all the drawings overlaid, with numbered keys, and a spacing chart for each arc and roll. A contact's frame number is behind the surface, where it hides none of that bounce's poses.
 
 It exits with 1 if a landing is out of reach, and says which and why. A mistake in the scene or the command exits with 2, and a picture that can't be saved with 3.
 
@@ -40,6 +40,7 @@ Lengths are in centimeters, and y points up. There are more samples in scenes/.
 | `radius R` | The ball's size, from 0.5 to 10000. The default is 12. |
 | `start X,Y` | The ball's center on frame 1. Without it, a place above the first landing is chosen. If the first mark is on a piece of `wall` that's flatter than 45 degrees, such as a ceiling, you have to give one, on the side that the ball comes from. |
 | `fps N` | Frames a second, from 1 to 240. The default is 24. |
+| `on twos`, `on ones` | Whether a drawing is held for two frames, or every frame has its own. The default is `on ones`. |
 | `title TEXT` | The heading of both pictures. |
 
 Marks look most natural when the gaps between them shrink. If one is out of reach, move it closer, start higher or pick a livelier ball.
@@ -71,16 +72,28 @@ N is a whole number up to 1000000, and has to leave two frames for each arc sinc
 
 That frame takes no account of the landings and pins after it, which may have to move too.
 
-A scene of 100 landings at 24 fps is drawn or refused within 10 seconds, and usually within one. The exception is a ball of about 0.99 that goes on bouncing against a wall for hours of animation after its last mark, which can take longer to follow.
+A scene of 100 landings at 24 fps is drawn or refused within 10 seconds, and usually within one. That leaves out the bounces after the last mark, which can take longer to follow if a ball of about 0.99 goes on bouncing against a wall for hours of animation.
+
+## On twos
+
+With `on twos`, as in scenes/twos.scene, each drawing normally stays on screen for two frames, which about halves the work. The timing is the same as on ones, and the summary and both pictures count the drawings:
+
+    On twos: 160 frames at 24 fps (6.7 s), 83 drawings on twos
+
+The first drawing comes on frame 1. A drawing is the ball's pose on the frame where it first shows, and has that frame's number. The animation's counter still counts every frame. The sheet overlays only the drawings, and its charts have a tick for each, while their captions give lengths in frames. The key at the top of an arc is its highest drawing.
+
+A contact is never skipped, whether you marked it or not. If it would fall on a held frame, the drawing before it shows for just one, and the twos go on from the contact. So with a contact on frame 16, the drawings are 1, 3 … 13, 15, 16, 18, 20. The same goes for the frame where a roll begins or ends, and for the very last frame if the ball wouldn't otherwise be seen to finish. No drawing is held for more than two frames.
 
 ## What's proved and what's tested
 
-The proofs begin with the scene as it was read and the start that was chosen. They end at the frames, before anything is drawn.
+The proofs begin with the scene as it was read and the start that was chosen. They end at the frames and the choice of drawings, before any picture is made.
 
 Proved, for every scene that gets an animation:
 
 - Each marked landing has exactly one contact frame, which no other landing shares, in the order given.
 - A pinned landing's contact is on exactly its frame.
+- Every contact, marked or not, has a drawing of its own on its frame. On ones, so does every other frame.
+- On twos, a frame shows its own pose or the one from the frame before, and no drawing is held for more than two frames.
 - On its contact frame the ball is against its mark, on top of the floor or on the side of the wall that it came from, and any squash is straight onto it.
 - On every frame, the ball's shape has the round ball's area, to 12 digits.
 - The first arc begins at the start, and each other begins where the last one ended. Each lasts its number of frames, and every frame up to the last mark lies on its arc, at its time.
@@ -107,7 +120,8 @@ Only tested, on examples and on random scenes, which include steps, ceilings, fu
 - When the start is chosen for you, a landing isn't refused because of the marks or pins that follow it, and it's reached if you pin it to the frame that's offered.
 - The ball does squash and stretch, and no pose cuts into scenery.
 - After the last mark, the ball gains no speed from a bounce and passes through nothing, even between two frames. It ends resting on a slope of 1 in 20 or less, caught between pieces of scenery, or falling below all of it. Each bounce costs it some height, even in a tight shaft, but nothing proves that it always ends.
-- The pictures, which are read back from their SVG. Each ball has its frame's place, shape, tilt and spin, and shows at the right time. As drawn, it touches its mark and stays out of the scenery. The numbers, ticks and captions belong to the frames that they're beside, a contact's number is behind its surface, and no number covers another.
+- Going on twos changes neither the frames nor the refusal, and adds only the count to the summary. No drawing is cut short in the middle of a flight or a roll, and a ball that comes to rest is last drawn within 1 cm of there.
+- The pictures on ones and on twos, which are read back from their SVG. Each ball has its drawing's place, shape, tilt and spin, and shows at the right time. As drawn, it touches its mark and stays out of the scenery. The numbers, ticks and captions belong to the frames that they're beside, a contact's number is behind its surface, and no number covers another.
 - A failed run leaves the folder's files as they were, whichever one call to the disk fails. Two runs at once leave the pictures of one scene, on a disk that has locks.
 - A few scenes of 100 landings are drawn or refused within 10 seconds.
 - The scene file is read as described, a mark is put on its surface, and the messages name the right landing, frame and line.

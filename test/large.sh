@@ -25,6 +25,12 @@ END
 grep -q 'comes to rest' out
 test "$(grep -c '<ellipse' drop/animation.svg)" = "$(grep -c '<ellipse' drop/sheet.svg)"
 
+# On twos it has the same timing, and its sheet has the drawings that the summary counts.
+echo 'on twos' >> drop.scene
+"$PROGRAM" drop.scene twos > twos.out
+sed "s/, $(grep -c '<ellipse' twos/sheet.svg) drawings on twos//" twos.out | cmp - out
+grep -q 'drawings on twos' twos.out
+
 # Each of these scenes has 100 landings at 24 fps, and has to be drawn or refused within 10 seconds.
 expect_in_time() {
   code=0
