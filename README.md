@@ -86,7 +86,12 @@ A contact is never skipped, whether you marked it or not. If it would fall on a 
 
 ## What's proved and what's tested
 
-The proofs begin with the scene as it was read and the start that was chosen. They end at the frames and the choice of drawings, before any picture is made.
+The proofs are about the frames and the choice of drawings. They all have these limits:
+
+- Reading the scene, printing the summary and making the pictures are only tested.
+- The proofs take the start as given, and say nothing about other starts. Choosing one for you is only tested, and can put the ball under a step (REVIEWS.md).
+- Working out the natural arc, the ball's top speed, its longest time in the air and whether it clears the scenery is only tested. The proofs take those answers as right.
+- The ball's path and speed after the last mark are only tested.
 
 Proved, for every scene that gets an animation:
 
@@ -94,24 +99,22 @@ Proved, for every scene that gets an animation:
 - A pinned landing's contact is on exactly its frame.
 - Every contact, marked or not, has a drawing of its own on its frame. On ones, so does every other frame.
 - On twos, a frame shows its own pose or the one from the frame before, and no drawing is held for more than two frames.
-- On its contact frame the ball is against its mark, on top of the floor or on the side of the wall that it came from, and any squash is straight onto it.
+- On its contact frame the ball is against its mark, and any squash is straight onto it. On a level or sloping floor, it's on top. On a wall or the upright part of a step, it's on the side where its arc began.
 - On every frame, the ball's shape has the round ball's area, to 12 digits.
 - The first arc begins at the start, and each other begins where the last one ended. Each lasts its number of frames, and every frame up to the last mark lies on its arc, at its time.
 - An arc is a free flight under Earth's gravity between its two ends, to a micron. That covers flights of up to 1000 seconds.
 - The ball never leaves one mark for the next faster than it arrived.
 - Every arc to a mark is within the ball's top speed, and only a pinned one is lower than the natural one.
-- Every arc to a mark, and every pose that isn't round, has passed a clearance check against all of the scenery. The geometry of those checks is only tested.
+- Every arc to a mark, and every pose that isn't round, has passed a clearance check against all of the scenery.
 
 Proved, for every landing that's refused as out of reach:
 
-- No route from that start reaches it while keeping its own pin and the earlier ones. That covers every choice of arcs that are clear, within the ball's speed and, unless pinned, no lower than the natural one.
+- No route from that start reaches it while keeping its own pin and the earlier ones. That covers every choice of arcs of two or more whole frames that are clear, within the ball's speed and, unless pinned, no lower than the natural one. It leaves out an arc that goes over a wall to hit a mark on its far side.
 - It's the first such landing: some route reaches all of those before it, on their pins.
 - If it's pinned and any other frame would work, a frame is offered. None that works is nearer, or as near and earlier, apart from frames that are too late to pin. That the offered frame itself works is only tested.
-- Otherwise the reason is true of some route up to that landing. The scenery that's named leaves no room, or the ball is too slow to get that high, or no flight on whole frames is within its speed, or the natural arc hits the scenery that's named and every higher one hits something.
-- That takes as given how near an arc is to the ball's own bounce, the ball's top speed, its longest time in the air and the clearance checks. Those are only tested.
-- It says nothing about other starts. Choosing one for you is only tested.
+- If no frame is offered, the reason that you're given is true of at least one route up to that landing. Another route may fail for a different reason.
 
-Checked as the program runs: each surface is long enough to have a direction, and friction is never negative. A planned route is also checked on every run, for its speed, its clearance and how far it gets, so it isn't proved that the planner always hands over a good one. If it didn't, the command would stop with 101.
+Checked as the program runs: each surface is long enough to have a direction, and friction is never negative. It isn't proved that planning always gives a good route, so each planned route is checked for its speed, its clearance and how far it gets. If a check failed, the command would stop with 101.
 
 Only tested, on examples and on random scenes, which include steps, ceilings, funnels, marks on edges and frame rates from 1 to 60:
 
@@ -119,7 +122,8 @@ Only tested, on examples and on random scenes, which include steps, ceilings, fu
 - A mark on a ceiling or a leaning wall is reached, if the ball has the speed and nothing else is in the way. So is the next mark on the same side.
 - When the start is chosen for you, a landing isn't refused because of the marks or pins that follow it, and it's reached if you pin it to the frame that's offered.
 - The ball does squash and stretch, and no pose cuts into scenery.
-- After the last mark, the ball gains no speed from a bounce and passes through nothing, even between two frames. It ends resting on a slope of 1 in 20 or less, caught between pieces of scenery, or falling below all of it. Each bounce costs it some height, even in a tight shaft, but nothing proves that it always ends.
+- After the last mark, the ball gains no speed from a bounce, before its moves are fitted to whole frames. That fitting slows short moves, so as drawn it can leave a bounce faster than it arrived (REVIEWS.md).
+- After the last mark, the ball passes through nothing, even between two frames. It ends resting on a slope of 1 in 20 or less, caught between pieces of scenery, or falling below all of it. Each bounce costs it some height, even in a tight shaft, but nothing proves that it always ends.
 - Going on twos changes neither the frames nor the refusal, and adds only the count to the summary. No drawing is cut short in the middle of a flight or a roll, and a ball that comes to rest is last drawn within 1 cm of there.
 - The pictures on ones and on twos, which are read back from their SVG. Each ball has its drawing's place, shape, tilt and spin, and shows at the right time. As drawn, it touches its mark and stays out of the scenery. The numbers, ticks and captions belong to the frames that they're beside, a contact's number is behind its surface, and no number covers another.
 - A failed run leaves the folder's files as they were, whichever one call to the disk fails. Two runs at once leave the pictures of one scene, on a disk that has locks.
