@@ -535,3 +535,47 @@ test "on twos, a landing is refused as it is on ones" with scenarios {
     expect run_command("a.scene out") == refusal(1, "a.scene:6: landing 2 is out of reach: {why}")
   })
 }
+
+test "without a start, a step is hit from the open air" with scenarios {
+  start = each("", "start 228,196")
+  expect_summary(
+    "floor 0,0 300,0 300,100 800,100\nland 300,40\n{start}",
+    """
+      157 frames at 24 fps (6.5 s)
+      landing 1: frame 15
+      the ball comes to rest at x = 20
+      """,
+  )
+}
+
+test "without a start, a box is hit from outside" with scenarios {
+  expect_summary(
+    "floor 0,0 800,0\nfloor 200,0 200,250 400,250 400,0\nland 200,60\n",
+    """
+      150 frames at 24 fps (6.3 s)
+      landing 1: frame 15
+      the ball comes to rest at x = 0
+      """,
+  )
+}
+
+const shelter = "floor 0,0 800,0\nfloor 300,250 600,250\nwall 300,0 300,250\nland 300,60\n"
+
+test "a wall is hit from under a roof, if only that side leads to the next mark" with scenarios {
+  expect_summary(shelter + "land 420,0\n", """
+    101 frames at 24 fps (4.2 s)
+    landing 1: frame 15
+    landing 2: frame 20
+    the ball comes to rest at x = 800
+    """)
+}
+
+const tall_room = "floor 0,0 800,0\nwall 0,0 0,300 800,300 800,0\n"
+
+test "a start outside a room is obeyed" with scenarios {
+  expect_summary(tall_room + "start -72,426\nland 0,270\n", """
+    26 frames at 24 fps (1.1 s)
+    landing 1: frame 15
+    the ball falls out of the scene at x = -48
+    """)
+}
