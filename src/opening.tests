@@ -1,4 +1,5 @@
-import ./samples { awkward_scene, course_scene, pinned_scene, random_scene }
+import ./ruler { crosses }
+import ./samples { awkward_scene, course_scene, pinned_scene, random_scene, walled_scene }
 import ./scene_file
 
 fn hops_of(lines: Str) -> List<route.Hop> {
@@ -132,4 +133,54 @@ test "a landing is reached on the frame that its refusal offers, and on none tha
   }
 
   expect offers > 5
+}
+
+// For the side of the first mark that `start` is on: whether the ball has floor below it there, and
+// whether it has none above. Keep this apart from opening.stet, even where they look alike.
+fn surroundings(scene: Scene, start: Vector) -> (Bool, Bool) {
+  mark = scene.landings[0]
+  center = mark.point + mark.normal(start) * scene.ball.radius
+  floors = scene.surfaces.filter(surface => surface.kind == :floor)
+  (
+    floors.any(floor => crosses(floor.segment, center, center - vec2(0.0, 4096.0))),
+    not floors.any(floor => crosses(floor.segment, center, center + vec2(0.0, 4096.0))),
+  )
+}
+
+fn is_on_closed_side(scene: Scene, start: Vector) -> Bool {
+  mark = scene.landings[0]
+  surroundings(scene, start) < surroundings(scene, mark.point - mark.normal(start))
+}
+
+fn is_offered_a_frame(scene: Scene, start: Vector) -> Bool {
+  _ = route.solve(scene, start) catch miss { return miss.reason is :wrong_frame(_) }
+  false
+}
+
+test "a wall is hit from its closed side only if that gets past it, and further than the open side" {
+  set_time_limit(120s)
+  batch = each(0..5)
+  var from_open_side = 0, from_closed_side = 0
+  for seed in batch * 200..batch * 200 + 200 {
+    scene = scene_file.parse(walled_scene(seed))
+    start = choose_start(scene) else panic("these scenes have room to start")
+    reached = landings_reached(scene, start)
+    if not is_on_closed_side(scene, start) {
+      if reached == scene.landings.size { from_open_side += 1 }
+      continue
+    }
+
+    // A refusal draws nothing, so it may offer a frame on which the closed side would get further.
+    has_offer = is_offered_a_frame(scene, start)
+    expect reached >= if has_offer { 1 } else { 2 }
+    for rival in likely_starts(scene) {
+      if is_on_closed_side(scene, rival) or scene.obstacle_at(rival) is not none { continue }
+      expect (landings_reached(scene, rival), is_offered_a_frame(scene, rival))
+        < (reached, has_offer)
+    }
+
+    from_closed_side += 1
+  }
+
+  expect from_open_side > 50 and from_closed_side > 5
 }

@@ -177,3 +177,37 @@ pub fn pinned_scene(seed: Int) -> Text {
 
   text
 }
+
+// A step, a box, a room, a shelter or a fence, whose side has the first mark. That side may lean,
+// the floor may end at it, and a few marks and pins may follow on either side. There's no start.
+pub fn walled_scene(seed: Int) -> Text {
+  var rng = random.new(seed)
+  (way, tall) = ([1, -1][rng.below(2)], 80 + 10 * rng.below(25))
+  lean = [0, 0, 0, 3, -3][rng.below(5)]
+  (top, far) = ("{way * lean * tall / 10} {tall}", way * (150 + 50 * rng.below(12)))
+  back = -way * [0, 300, 900][rng.below(3)]
+  var text = "ball 0.{30 + rng.below(60)}\nradius {[4, 12, 12, 20][rng.below(4)]}\n"
+  text.add("fps {[12, 24, 24, 30][rng.below(4)]}\n")
+  text.add(match rng.below(5) {
+    0 => "floor {far} {tall} {top} 0 0 {back - way * 200} 0\n"
+    1 => "floor {back} 0 {far} 0\nfloor 0 0 {top} {far} {tall} {far} 0\n"
+    2 => "floor {back} 0 {far} 0\nwall 0 0 {top} {far} {tall} {far} 0\n"
+    3 => "floor {back} 0 {far} 0\nfloor {top} {far} {tall}\nwall {top} 0 0\n"
+    else => "floor {back} 0 {far} 0\nwall 0 0 {top}\n"
+  })
+
+  var frame = 1
+  for index in 0..1 + rng.below(3) {
+    height = 5 + rng.below(tall - 10)
+    if index == 0 or rng.below(4) == 0 {
+      text.add("land {F64(way * lean * height) / 10.0} {height}")
+    } else {
+      text.add("land {way * rng.below(150) * if back == 0 { 1 } else { [1, -1][rng.below(2)] }}")
+    }
+
+    frame += 2 + rng.below(30)
+    text.add(if rng.below(4) == 0 { " frame {frame}\n" } else { "\n" })
+  }
+
+  text
+}
