@@ -161,7 +161,7 @@ test "a wall is hit from its closed side only if that gets past it, and further 
   set_time_limit(120s)
   batch = each(0..5)
   var from_open_side = 0, from_closed_side = 0
-  for seed in batch * 200..batch * 200 + 200 {
+  for seed in batch * 500..batch * 500 + 500 {
     scene = scene_file.parse(walled_scene(seed))
     start = choose_start(scene) else panic("these scenes have room to start")
     reached = landings_reached(scene, start)

@@ -188,7 +188,8 @@ pub fn walled_scene(seed: Int) -> Text {
   back = -way * [0, 300, 900][rng.below(3)]
   var text = "ball 0.{30 + rng.below(60)}\nradius {[4, 12, 12, 20][rng.below(4)]}\n"
   text.add("fps {[12, 24, 24, 30][rng.below(4)]}\n")
-  text.add(match rng.below(5) {
+  kind = rng.below(5)
+  text.add(match kind {
     0 => "floor {far} {tall} {top} 0 0 {back - way * 200} 0\n"
     1 => "floor {back} 0 {far} 0\nfloor 0 0 {top} {far} {tall} {far} 0\n"
     2 => "floor {back} 0 {far} 0\nwall 0 0 {top} {far} {tall} {far} 0\n"
@@ -203,6 +204,7 @@ pub fn walled_scene(seed: Int) -> Text {
       text.add("land {F64(way * lean * height) / 10.0} {height}")
     } else {
       text.add("land {way * rng.below(150) * if back == 0 { 1 } else { [1, -1][rng.below(2)] }}")
+      if kind > 0 { text.add(" 0") }  // It's under the roof, if there is one.
     }
 
     frame += 2 + rng.below(30)
