@@ -579,3 +579,30 @@ test "a start outside a room is obeyed" with scenarios {
     the ball falls out of the scene at x = -48
     """)
 }
+
+// The ball stays in the room from its first frame to its last.
+fn expect_inside_room(marks: Str) {
+  scene = scene_file.parse(tall_room + marks)
+  worked = lesson.work_out(scene, opening.choose_start(scene) else panic("there's room to start"))
+  expect worked.comes_to_rest
+  for frame in worked.frames {
+    expect 0.0 < frame.motion.center.x < 800.0 and 0.0 < frame.motion.center.y < 300.0
+  }
+}
+
+test "without a start, a mark just under a room's ceiling is hit from inside" {
+  expect_inside_room("land {each(0, 800)},{300 - each(15..=38)}")
+}
+
+test "a mark just under a room's ceiling leads on to the floor" {
+  expect_inside_room("land 0,270\nland 150")
+}
+
+test "a pin that works only outside a room is refused, with a frame that works inside"
+    with scenarios {
+  with_scene(tall_room + "land 0,100 frame 30\n", () => {
+    why = "landing 1 is out of reach on frame 30: the nearest frame that works is 29"
+    expect run_command("a.scene out") == refusal(1, "a.scene:3: {why}")
+    expect_inside_room("land 0,100 frame 29")
+  })
+}
