@@ -1,3 +1,4 @@
+import random
 import ./ruler { crosses }
 import ./samples { awkward_scene, course_scene, pinned_scene, random_scene, walled_scene }
 import ./scene_file
@@ -183,4 +184,28 @@ test "a wall is hit from its closed side only if that gets past it, and further 
   }
 
   expect from_open_side > 50 and from_closed_side > 5
+}
+
+// A closed room of any size, with the only floor. One mark is anywhere on a wall that leaves the
+// ball a quarter of its radius to spare, and often just under the ceiling.
+test "a mark on the wall of a room is hit from inside, however little room there is above it" {
+  set_time_limit(120s)
+  batch = each(0..5)
+  for seed in batch * 400..batch * 400 + 400 {
+    var rng = random.new(seed)
+    radius = [0.5, 4.0, 12.0, 20.0, 150.0][rng.below(5)]
+    (width, height) = (radius * F64(4 + rng.below(80)), 30.0 + radius * F64(5 + rng.below(30)))
+    spare = (height - 2.5 * radius) * rng.float().powi(4)
+    scene = scene_file.parse("""
+      radius {radius}
+      fps {[12, 24, 60][rng.below(3)]}
+      floor 0 0 {width} 0
+      wall 0 0 0 {height} {width} {height} {width} 0
+      land {width * F64(rng.below(2))} {height - 1.25 * radius - spare}
+      """)
+
+    start = choose_start(scene) else panic("these scenes have room to start")
+    expect 0.0 < start.x < width and 0.0 < start.y < height
+    expect landings_reached(scene, start) == 1
+  }
 }
