@@ -1,6 +1,8 @@
 # Notes
 
 ## Open questions
+- Without a `start`, both sides of a first mark on a wall can be refused at the same later landing. You then get the open side's refusal. But if that has no frame to offer for a pin and the other side has, I offer the other side's, since the scene works on that frame. Should only frames that work from the open side be offered?
+- Without a `start`, a first mark just under a ceiling is refused if the ball can't hit the outside of the wall either, as under a roof with eaves. That isn't one of the faults that rules 11 and 14 give way to, so it needs a `start`. Should the places below the mark be tried there too?
 - On twos, a plain two-frame beat would skip about half of the contacts, against rules 1 and 10. So the drawing before such a contact shows for one frame, and the twos go on from the contact. The same is done for the bounces after the last mark and for the ends of a roll, so that every bounce has its squash and every chart begins on a drawing. That costs a few drawings. Would you rather it was done only for the landings that you marked?
 - On twos, a hop of just two frames has no drawing in the air, since its first contact is held until the next. Should such a hop go on ones?
 
@@ -19,6 +21,9 @@
 12. Going on twos changes no timing. Apart from the count of drawings, the summary or the refusal is the same as on ones.
 13. No drawing is held for more than two frames.
 14. A scene on ones has the same summary and pictures as it had before there were twos.
+15. A `start` of my own is always obeyed.
+
+Rules 11 and 14 give way only where the ball would hit its first mark from the wrong side.
 
 ## Other rules
 - I draw the scene by writing a text file of coordinates.
@@ -31,8 +36,10 @@
 - A marked bounce leaves no faster than a ball whose liveliness was the square root of this one's. So a raised bounce must still lose energy, or the landing is out of reach.
 - A refusal draws nothing, and never removes an earlier run's pictures.
 - Without a `start`, only a few dozen places are tried, so a landing that's refused may still be reached from a start that I give. It's never refused only because of the marks or pins that follow it.
+- Without a `start`, a first mark's other side "gets past landing 1" only if it reaches landing 2.
+- Without a `start`, the places that are tried are above the first mark. Places beside and below it are tried too, if those above it get to it only from the wrong side.
 - Without a `start`, a scene with no pins takes a place that needs no planning, if there is one. Otherwise it takes the first place that gets furthest, and prefers one whose first arc isn't raised. A pinned first arc doesn't count as raised.
-- Without a `start`, the frame that a refusal offers is the nearest from any of the places that are tried. Pinned to that frame, the landing is reached.
+- Without a `start`, the frame that a refusal offers is the nearest from any of the places that are tried on the side that's used. Pinned to that frame, the landing is reached.
 - The first arc begins at its top, unless it's lobbed to a far mark, raised or pinned. The thrower has enough to spare to lift the ball by the scene's height.
 - The natural arc is the nearest to the ball's own bounce of those that don't go through a ceiling or an overhang that it leaves or lands on. So a ceiling is hit on the way up.
 - An unpinned arc is the natural one, given how the ball really arrived, or a higher one. It may be raised to help a later landing, and is never lowered. Only a pinned arc may be lower.

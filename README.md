@@ -38,12 +38,22 @@ Lengths are in centimeters, and y points up. There are more samples in scenes/.
 | `land X frame N`, `land X,Y frame N` | Marks the next landing, and pins its contact to frame N. |
 | `ball KIND` | How lively it is: the share of its height that a bounce gives back, from 0 to 0.99, or `bowling` (0.15), `tennis` (0.55), `rubber` (0.65, the default), `pingpong` (0.75) or `superball` (0.85). A livelier ball also squashes more. |
 | `radius R` | The ball's size, from 0.5 to 10000. The default is 12. |
-| `start X,Y` | The ball's center on frame 1. Without it, a place above the first landing is chosen. If the first mark is on a piece of `wall` that's flatter than 45 degrees, such as a ceiling, you have to give one, on the side that the ball comes from. |
+| `start X,Y` | The ball's center on frame 1. Without it, a place near the first landing is chosen, and usually above it. If the first mark is on a piece of `wall` that's flatter than 45 degrees, such as a ceiling, you have to give one, on the side that the ball comes from. |
 | `fps N` | Frames a second, from 1 to 240. The default is 24. |
 | `on twos`, `on ones` | Whether a drawing is held for two frames, or every frame has its own. The default is `on ones`. |
 | `title TEXT` | The heading of both pictures. |
 
 Marks look most natural when the gaps between them shrink. If one is out of reach, move it closer, start higher or pick a livelier ball.
+
+## Which side of a wall is hit
+
+A `start` picks the side: the ball hits a wall, or an upright piece of floor, on the side that it comes from. Without one, a first mark there is hit from its open side. Picture the ball against the mark on each side:
+
+1. A side with floor somewhere straight below the ball's center beats one with none.
+2. If that's a tie, a side with no floor straight above beats one with some.
+3. If that's a tie too, either side will do.
+
+So a step or a box is hit from the open air, and a room's wall from inside, if that's where the floor is. The other side is used only if it gets past landing 1, and further than the open side does.
 
 ## Planning
 
@@ -89,12 +99,13 @@ A contact is never skipped, whether you marked it or not. If it would fall on a 
 The proofs are about the frames and the choice of drawings. They all have these limits:
 
 - Reading the scene, printing the summary and making the pictures are only tested.
-- The proofs take the start as given, and say nothing about other starts. Choosing one for you is only tested, and can put the ball under a step (REVIEWS.md).
+- The proofs take the start as given, and say nothing about other starts. Choosing one for you is only tested.
 - Working out the natural arc, the ball's top speed, its longest time in the air and whether it clears the scenery is only tested. The proofs take those answers as right.
 - The ball's path and speed after the last mark are only tested.
 
 Proved, for every scene that gets an animation:
 
+- A `start` of your own is the one that's used.
 - Each marked landing has exactly one contact frame, which no other landing shares, in the order given.
 - A pinned landing's contact is on exactly its frame.
 - Every contact, marked or not, has a drawing of its own on its frame. On ones, so does every other frame.
@@ -120,6 +131,7 @@ Only tested, on examples and on random scenes, which include steps, ceilings, fu
 
 - The route is the earliest that works, a raised arc names the right landing or scenery, and the frame that a refusal offers does work. A separate, plain version of the rules judges 2,900 scenes, of which 600 are given random pins.
 - A mark on a ceiling or a leaning wall is reached, if the ball has the speed and nothing else is in the way. So is the next mark on the same side.
+- When the start is chosen for you, a first mark on a wall is hit from its open side, unless only the other leads further. In a closed room, that's from inside, even just under the ceiling.
 - When the start is chosen for you, a landing isn't refused because of the marks or pins that follow it, and it's reached if you pin it to the frame that's offered.
 - The ball does squash and stretch, and no pose cuts into scenery.
 - After the last mark, the ball gains no speed from a bounce, before its moves are fitted to whole frames. That fitting slows short moves, so as drawn it can leave a bounce faster than it arrived (REVIEWS.md).

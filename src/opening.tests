@@ -59,7 +59,7 @@ test "the landing that's refused would be refused without the marks and pins tha
   set_time_limit(120s)
   batch = each(0..5)
   for seed in batch * 100..batch * 100 + 100 {
-    for text in [random_scene(seed), awkward_scene(seed), pinned_scene(seed)] {
+    for text in [random_scene(seed), awkward_scene(seed), pinned_scene(seed), walled_scene(seed)] {
       scene = scene_file.parse(text)
       reached = reached_unaided(scene)
       if reached == scene.landings.size { continue }
@@ -172,8 +172,9 @@ test "a wall is hit from its closed side only if that gets past it, and further 
     }
 
     // A refusal draws nothing, so it may offer a frame on which the closed side would get further.
+    // It may also be of a mark that no place gets to, if the open side has no room for a rival.
     has_offer = is_offered_a_frame(scene, start)
-    expect reached >= if has_offer { 1 } else { 2 }
+    expect if has_offer { reached >= 1 } else { reached != 1 }
     for rival in likely_starts(scene) {
       if is_on_closed_side(scene, rival) or scene.obstacle_at(rival) is not none { continue }
       expect (landings_reached(scene, rival), is_offered_a_frame(scene, rival))
@@ -208,4 +209,22 @@ test "a mark on the wall of a room is hit from inside, however little room there
     expect 0.0 < start.x < width and 0.0 < start.y < height
     expect landings_reached(scene, start) == 1
   }
+}
+
+test "whichever side a refusal's frame comes from, the landing is reached on it" {
+  set_time_limit(120s)
+  batch = each(0..5)
+  var offers = 0
+  for seed in batch * 200..batch * 200 + 200 {
+    scene = scene_file.parse(walled_scene(seed))
+    start = choose_start(scene) else panic("these scenes have room to start")
+    _ = route.solve(scene, start) catch miss {
+      :wrong_frame(offer) = miss.reason else continue
+      expect reaches_on_frame(scene, miss.landing, offer)
+      offers += 1
+      continue
+    }
+  }
+
+  expect offers > 5
 }
