@@ -606,3 +606,24 @@ test "a pin that works only outside a room is refused, with a frame that works i
     expect_inside_room("land 0,100 frame 29")
   })
 }
+
+const ramp = """
+  start 13,300
+  floor 0,300 0,60 0.5,52.2 2,44.5 4.6,37 8,30 12.4,23.5 17.6,17.6 23.5,12.4 30,8 37,4.6 44.5,2 52.2,0.5 60,0 900,0
+  land 0,80
+  """
+
+test "the ball sweeps round a curved ramp in 4 frames" with scenarios {
+  expect_summary(ramp, """
+    71 frames at 24 fps (3.0 s)
+    landing 1: frame 17
+    the ball comes to rest at x = 440
+    """)
+}
+
+test "a lively ball doesn't hang in a narrow dip for hundreds of one-frame moves" with scenarios {
+  with_scene("ball 0.99\nfloor 0,300 50,0 100,300\nland 20\n", () => {
+    expect run_command("a.scene out").stdout.ends_with("the ball comes to rest at x = 50\n")
+    expect picture("sheet.svg").count("· 1 frame<") < 30
+  })
+}
