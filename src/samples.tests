@@ -213,3 +213,22 @@ pub fn walled_scene(seed: Int) -> Text {
 
   text
 }
+
+// A quarter pipe of several straight pieces, with a mark on the wall above it. The floor beyond may
+// end in a second pipe.
+pub fn ramp_scene(seed: Int) -> Text {
+  var rng = random.new(seed)
+  (size, pieces, length) = (F64(40 + rng.below(200)), 3 + rng.below(20), F64(rng.below(600)))
+  curve = List.filled_by(pieces + 1, at => {
+    angle = (90.0 * F64(at) / F64(pieces)).to_radians()
+    (size * (1.0 - angle.cos()), size * (1.0 - angle.sin()))
+  })
+
+  var text = "ball 0.{rng.below(90).zero_pad(2)}\nfps {[4, 12, 24, 24, 60][rng.below(5)]}\n"
+  text.add("start 13 {size + F64(60 + rng.below(300))}\nland 0 {size + 20.0}\nfloor 0 700")
+  for (x, y) in curve { text.add(" {x} {y}") }
+  far = 2.0 * size + length + 1.0
+  if rng.below(2) == 0 { return "{text} {far} 0" }
+  for (x, y) in reverse curve { text.add(" {far - x} {y}") }
+  "{text} {far} 700"
+}

@@ -2,7 +2,7 @@ import vectors { vec2 }
 import ./opening
 import ./route
 import ./ruler { crosses, distance, earth_gravity }
-import ./samples { awkward_scene, random_scene, trap_scene }
+import ./samples { awkward_scene, ramp_scene, random_scene, trap_scene }
 import ./scene_file
 
 // The ball comes down at x = 0 from a bounce that lasted one second.
@@ -146,4 +146,51 @@ test "each bounce after the last mark costs the ball at least a hundredth of a m
   }
 
   expect bounces > 500
+}
+
+// Lays the frames beside the ball's real touches. Returns how many of those have no contact frame.
+fn check_timing(scene: Scene, hop: route.Hop, grip: Grip) -> Int {
+  // How each coast ends, and how long it really takes, in frames.
+  var coasts = List<(Motion, F64)>(), coast = bounce(scene, hop.arc.to, hop.impact(), grip)
+  loop {
+    coasts.push((coast.end(), coast.seconds() * F64(scene.fps)))
+    :hits(impact) = coast.ending else break
+    coast = bounce(scene, coast.end().center, impact, grip)
+  }
+
+  // A touch is seen unless the ones before and after it are both under a frame away.
+  frames = settle_with(scene, hop.arc.to, hop.impact(), grip).motions
+  var rest = frames[..], real = 0.0, unseen = 0
+  for at, (end, time) in coasts {
+    real += time
+    if at + 2 < coasts.size and time < 1.0 and coasts[at + 1].1 < 1.0 {
+      unseen += 1
+      continue
+    }
+
+    // The move takes its real time, to within a frame.
+    count = 1 + (rest.find_where(frame => frame.touch is :impact(_)) else rest.size - 1)
+    expect rest[count - 1] == end and real - 0.250001 <= F64(count) < max(real + 0.750001, 1.5)
+    rest = rest[count..]
+    real = 0.0
+  }
+
+  expect rest.is_empty()
+  unseen
+}
+
+test "after the last mark, touches that come quickly take their real time" {
+  set_time_limit(120s)
+  batch = each(0..10)
+  var unseen = 0
+  for seed in batch * 15..batch * 15 + 15 {
+    for text in [ramp_scene(seed), trap_scene(seed), awkward_scene(seed)] {
+      scene = scene_file.parse(text)
+      start = opening.choose_start(scene) else continue
+      hops = route.solve(scene, start) catch _ { continue }
+      unseen += check_timing(scene, hops[hops.size - 1], Grip.all[seed % Grip.all.size])
+    }
+  }
+
+  expect unseen > 100
 }
