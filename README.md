@@ -8,7 +8,7 @@ Draw some floors and walls, mark where a ball must land, and `bounce` works out 
 It prints the frame of each landing, and saves two pictures in the folder, to open in a browser:
 
 - **animation.svg** plays in a loop, with a frame counter.
-- **sheet.svg** has all the drawings overlaid, with numbered keys, and a spacing chart for each arc and roll. A contact's frame number is behind the surface, where it hides none of that bounce's poses.
+- **sheet.svg** has all the drawings overlaid, with numbered keys, and a spacing chart for each arc, roll and run of quick touches. A contact's frame number is behind the surface, where it hides none of that bounce's poses.
 
 It exits with 1 if a landing is out of reach, and says which and why. A mistake in the scene or the command exits with 2, and a picture that can't be saved with 3.
 
@@ -84,6 +84,12 @@ That frame takes no account of the landings and pins after it, which may have to
 
 A scene of 100 landings at 24 fps is drawn or refused within 10 seconds, and usually within one. That leaves out the bounces after the last mark, which can take longer to follow if a ball of about 0.99 goes on bouncing against a wall for hours of animation.
 
+## After the last mark
+
+The ball bounces and rolls on by itself, and each move is fitted to whole frames. It never really leaves a bounce faster than it arrived, but fitting may still lengthen or shorten a move by under a frame, so a short move can look slower or faster than it is.
+
+Wherever touches come less than a frame apart, as round a curved ramp or in a narrow dip, that whole run of them is one move. It takes its real time, fitted in the same way, and only its first and last touches get contact frames. Its chart is measured along the ball's path, from frame to frame, and has a caption such as `Quick touches over 92 cm · 4 frames`.
+
 ## On twos
 
 With `on twos`, as in scenes/twos.scene, each drawing normally stays on screen for two frames, which about halves the work. The timing is the same as on ones, and the summary and both pictures count the drawings:
@@ -92,7 +98,7 @@ With `on twos`, as in scenes/twos.scene, each drawing normally stays on screen f
 
 The first drawing comes on frame 1. A drawing is the ball's pose on the frame where it first shows, and has that frame's number. The animation's counter still counts every frame. The sheet overlays only the drawings, and its charts have a tick for each, while their captions give lengths in frames. The key at the top of an arc is its highest drawing.
 
-A contact is never skipped, whether you marked it or not. If it would fall on a held frame, the drawing before it shows for just one, and the twos go on from the contact. So with a contact on frame 16, the drawings are 1, 3 … 13, 15, 16, 18, 20. The same goes for the frame where a roll begins or ends, and for the very last frame if the ball wouldn't otherwise be seen to finish. No drawing is held for more than two frames.
+A contact frame is never skipped, whether you marked it or not. If it would fall on a held frame, the drawing before it shows for just one, and the twos go on from the contact. So with a contact on frame 16, the drawings are 1, 3 … 13, 15, 16, 18, 20. The same goes for the frame where a roll begins or ends, and for the very last frame if the ball wouldn't otherwise be seen to finish. No drawing is held for more than two frames.
 
 ## What's proved and what's tested
 
@@ -108,7 +114,7 @@ Proved, for every scene that gets an animation:
 - A `start` of your own is the one that's used.
 - Each marked landing has exactly one contact frame, which no other landing shares, in the order given.
 - A pinned landing's contact is on exactly its frame.
-- Every contact, marked or not, has a drawing of its own on its frame. On ones, so does every other frame.
+- Every contact frame, marked or not, has a drawing of its own. On ones, so does every other frame.
 - On twos, a frame shows its own pose or the one from the frame before, and no drawing is held for more than two frames.
 - On its contact frame the ball is against its mark, and any squash is straight onto it. On a level or sloping floor, it's on top. On a wall or the upright part of a step, it's on the side where its arc began.
 - On every frame, the ball's shape has the round ball's area, to 12 digits.
@@ -134,7 +140,7 @@ Only tested, on examples and on random scenes, which include steps, ceilings, fu
 - When the start is chosen for you, a first mark on a wall is hit from its open side, unless only the other leads further. In a closed room, that's from inside, even just under the ceiling.
 - When the start is chosen for you, a landing isn't refused because of the marks or pins that follow it, and it's reached if you pin it to the frame that's offered.
 - The ball does squash and stretch, and no pose cuts into scenery.
-- After the last mark, the ball gains no speed from a bounce, before its moves are fitted to whole frames. That fitting slows short moves, so as drawn it can leave a bounce faster than it arrived (REVIEWS.md).
+- After the last mark, the ball gains no speed from a bounce, before its moves are fitted to whole frames. Each move takes its real time to within a frame, and a touch lacks a contact frame only in the middle of a run.
 - After the last mark, the ball passes through nothing, even between two frames. It ends resting on a slope of 1 in 20 or less, caught between pieces of scenery, or falling below all of it. Each bounce costs it some height, even in a tight shaft, but nothing proves that it always ends.
 - Going on twos changes neither the frames nor the refusal, and adds only the count to the summary. No drawing is cut short in the middle of a flight or a roll, and a ball that comes to rest is last drawn within 1 cm of there.
 - The pictures on ones and on twos, which are read back from their SVG. Each ball has its drawing's place, shape, tilt and spin, and shows at the right time. As drawn, it touches its mark and stays out of the scenery. The numbers, ticks and captions belong to the frames that they're beside, a contact's number is behind its surface, and no number covers another.

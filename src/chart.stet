@@ -1,5 +1,6 @@
 // Spacing charts: a ruler for each move, with a tick for each drawing. Ticks bunch where the ball
-// is slow. A flight is measured up and down, since its sideways spacing is even.
+// is slow. A flight is measured up and down, since its sideways spacing is even, and any other move
+// along its path.
 import markup
 import vectors { vec2 }
 import ./geometry { Vector }
@@ -87,7 +88,7 @@ fn travel(frames: [Frame], move: Move) -> List<F64> {
   var distances: List<F64> = [0.0], total = 0.0
   for at in move.first..move.last {
     step = frames[at + 1].motion.center - frames[at].motion.center
-    total += if move.is_roll { step.length() } else { step.y.abs() }
+    total += if move.kind == :flight { step.y.abs() } else { step.length() }
     distances.push(total)
   }
 
@@ -113,7 +114,8 @@ fn caption(scene: Scene, frames: [Frame], move: Move) -> Text {
 fn action(frames: [Frame], move: Move) -> Text {
   distances = travel(frames, move)
   total = distances[distances.size - 1]
-  if move.is_roll {
+  if move.kind == :run { return "Quick touches over {cm(total)}" }
+  if move.kind == :roll {
     return if is_hold(distances) { "Hold" } else { "Roll {cm(total)}" }
   }
 

@@ -66,6 +66,26 @@ fn is_at_rest(seconds_still: F64, speed: F64) -> Bool {
   seconds_still > if is_moving { 3.0 * rest_seconds } else { rest_seconds }
 }
 
+// One coast for a run of touches, given the coast from each to the next. Only the last is an
+// impact.
+pub fn Coast.joined(run: [Coast]) -> Coast {
+  require not run.is_empty()
+
+  var samples = List<Sample>(), elapsed = 0.0
+  for coast in run {
+    for sample in coast.samples[..coast.samples.size - 1] {
+      motion = Motion { ..sample.motion, touch: :in_run }
+      samples.push(Sample { time: elapsed + sample.time, motion })
+    }
+
+    elapsed += coast.seconds()
+  }
+
+  last = run[run.size - 1]
+  samples.push(Sample { time: elapsed, motion: last.end() })
+  Coast { samples, ending: last.ending }
+}
+
 pub fn Coast.seconds(self) -> F64 { @samples[@samples.size - 1].time }
 pub fn Coast.end(self) -> Motion { @samples[@samples.size - 1].motion }
 pub fn Coast.has_roll(self) -> Bool { @samples.any(sample => sample.motion.touch is :roll(_)) }

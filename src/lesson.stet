@@ -177,7 +177,7 @@ fn spun(scene: Scene, last: Frame, motion: Motion) -> (F64, F64) {
   radius = scene.ball.radius
   coasting = last.turn + last.spin / F64(scene.fps)
   match motion.touch {
-    :air => (coasting, last.spin)
+    :air | :in_run => (coasting, last.spin)
     :impact(normal) => (coasting, normal.cross(motion.velocity) / radius)
     :roll(normal) => {
       rolled = normal.cross(motion.center - last.motion.center) / radius

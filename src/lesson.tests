@@ -3,7 +3,9 @@ import vectors { vec2 }
 import ./geometry { Segment }
 import ./opening
 import ./ruler { crosses, earth_gravity, offset_from }
-import ./samples { awkward_scene, hill_scene, pinned_scene, random_scene, sample_scenes }
+import ./samples {
+  awkward_scene, hill_scene, pinned_scene, ramp_scene, random_scene, sample_scenes,
+}
 import ./scene_file
 
 fn frames_of(lines: Str) -> List<Frame> {
@@ -186,6 +188,12 @@ test "the rules hold on hillsides" {
   // A mark can fall in the hollow between the two pieces, where the ball has no room.
   expect List.filled_by(30, at => batch * 30 + at).count(seed => check_rules(hill_scene(seed)))
     >= 29
+}
+
+test "the rules hold on curved ramps" {
+  set_time_limit(120s)
+  batch = each(0..5)
+  for seed in batch * 20..batch * 20 + 20 { expect check_rules(ramp_scene(seed)) }
 }
 
 test "the rules hold in the sample scenes" {

@@ -1,6 +1,9 @@
 // Divides the frames into the moves that an animator would plan, from one key drawing to the next.
 import ./lesson { Frame, Lesson }
 
+// A run is of touches that come less than a frame apart.
+pub type Kind = flight | roll | run
+
 // The numbers are positions in the frames. Each move begins on the frame that ends the one before.
 // `top` is the highest frame of a flight that goes up and comes down, and `top_drawing` is the
 // highest of its drawings. Those include both ends, unless the animation's last frame is a held
@@ -8,7 +11,7 @@ import ./lesson { Frame, Lesson }
 pub data Move {
   first: Int,
   last: Int,
-  is_roll: Bool,
+  kind: Kind,
   top: Int?,
   drawings: List<Int>,
   top_drawing: Int?,
@@ -22,12 +25,12 @@ pub fn moves_in(lesson: Lesson) -> List<Move> {
   for at in 1..frames.size {
     if not is_end_of_move(frames, at) { continue }
 
-    is_roll = rolls_into(frames, at)
+    kind = kind_of(frames, at)
     span = List.filled_by(at - first + 1, step => first + step)
     drawings = span.filter(frame => lesson.shown[frame] == frame)
-    top = if is_roll { none } else { top_among(frames, span) }
-    top_drawing = if is_roll { none } else { top_among(frames, drawings) }
-    moves.push(Move { first, last: at, is_roll, top, drawings, top_drawing })
+    top = if kind == :flight { top_among(frames, span) } else { none }
+    top_drawing = if kind == :flight { top_among(frames, drawings) } else { none }
+    moves.push(Move { first, last: at, kind, top, drawings, top_drawing })
     first = at
   }
 
@@ -51,6 +54,11 @@ pub fn is_end_of_move(frames: [Frame], at: Int) -> Bool {
     or at == frames.size - 1
     or frames[at].motion.touch is :impact(_)
     or rolls_into(frames, at) != rolls_into(frames, at + 1)
+}
+
+fn kind_of(frames: [Frame], last: Int) -> Kind {
+  if frames[last - 1].motion.touch is :in_run { return :run }
+  if rolls_into(frames, last) { :roll } else { :flight }
 }
 
 fn rolls_into(frames: [Frame], at: Int) -> Bool {

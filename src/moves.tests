@@ -9,7 +9,7 @@ fn moves_of(text: Str) -> List<Move> {
 test "the keys are the contacts and the tops of the arcs" {
   moves = moves_of("floor 0 0 900 0\nball 0.25\nland 60\nland 120\nland 150")
   expect keys_of(moves).first_items(6) == [0, 12, 18, 24, 27, 30]
-  expect moves.find_where(move => move.is_roll) == moves.size - 1
+  expect moves.find_where(move => move.kind == :roll) == moves.size - 1
 }
 
 test "on twos, the key at the top of an arc is its highest drawing" {
@@ -20,5 +20,5 @@ test "on twos, the key at the top of an arc is its highest drawing" {
 
 test "rolling off a table begins a new move" {
   moves = moves_of("floor 0 0 80 0\nfloor 0 -70 900 -70\nball 0\nland 60")
-  expect moves.map(move => move.is_roll) == [false, true, false, true]
+  expect moves.map(move => move.kind) == [:flight, :roll, :flight, :roll]
 }

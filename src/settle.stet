@@ -52,13 +52,23 @@ fn may_rest_at(scene: Scene, center: Vector) -> Bool {
 }
 
 fn settle_with(scene: Scene, center: Vector, impact: Impact, grip: Grip) -> Tail {
-  var motions = List<Motion>(), coast = bounce(scene, center, impact, grip)
+  var motions = List<Motion>(), run = List<Coast>(), coast = bounce(scene, center, impact, grip)
   loop {
-    motions.append(coast.frames(frame_count(scene, coast)))
+    // Touches that come less than a frame apart are one move, or the ball would crawl through them.
+    if coast.ending is :hits(_) and coast.seconds() * F64(scene.fps) < 1.0 {
+      run.push(coast)
+    } else {
+      if not run.is_empty() { motions.append(frames_of(scene, Coast.joined(run))) }
+      run.clear()
+      motions.append(frames_of(scene, coast))
+    }
+
     :hits(next) = coast.ending else return Tail { motions, comes_to_rest: coast.ending is :rests }
     coast = bounce(scene, coast.end().center, next, grip)
   }
 }
+
+fn frames_of(scene: Scene, move: Coast) -> List<Motion> { move.frames(frame_count(scene, move)) }
 
 // This mostly rounds up, since a move that's played too fast looks as if it had been pushed.
 fn frame_count(scene: Scene, coast: Coast) -> Int {

@@ -87,18 +87,28 @@ test "the ball doesn't stop while it hangs over the edge of a level floor" {
 // Follows the ball from the last mark in slow motion, and finds each frame on that path, in order.
 fn check_path(scene: Scene, hop: route.Hop, grip: Grip) {
   frames = settle_with(scene, hop.arc.to, hop.impact(), grip).motions
-  var center = hop.arc.to, impact = hop.impact(), found = 0
+  var center = hop.arc.to, impact = hop.impact(), found = 0, unseen = List<Coast>()
   loop {
     coast = bounce(scene, center, impact, grip)
-    count = frame_count(scene, coast)
-    for motion in coast.frames(count * 500.ceil_div(scene.fps)) {
+    for motion in slow_motion(scene, coast) {
       for surface in scene.surfaces {
         expect not crosses(surface.segment, center, motion.center)
         expect distance(surface.segment, motion.center) > 0.998 * scene.ball.radius
       }
 
       center = motion.center
-      if frames.get(found) is some(frame) and (frame.center - center).length() < 1e-6 { found += 1 }
+    }
+
+    // A move's frames are spread over all of its coasts.
+    unseen.push(coast)
+    if frames[found..].has(coast.end()) {
+      for motion in slow_motion(scene, Coast.joined(unseen)) {
+        if frames.get(found) is some(frame) and (frame.center - motion.center).length() < 1e-6 {
+          found += 1
+        }
+      }
+
+      unseen.clear()
     }
 
     :hits(next) = coast.ending else break
@@ -108,11 +118,15 @@ fn check_path(scene: Scene, hop: route.Hop, grip: Grip) {
   expect found == frames.size
 }
 
+fn slow_motion(scene: Scene, coast: Coast) -> List<Motion> {
+  coast.frames(frame_count(scene, coast) * 500.ceil_div(scene.fps))
+}
+
 test "the ball passes through nothing between two frames, whatever the grip" {
   set_time_limit(120s)
   batch = each(0..10)
   for seed in batch * 30..batch * 30 + 30 {
-    for text in [random_scene(seed), awkward_scene(seed)] {
+    for text in [random_scene(seed), awkward_scene(seed), ramp_scene(seed)] {
       scene = scene_file.parse(text)
       start = opening.choose_start(scene) else panic("these scenes have room to start")
       hops = route.solve(scene, start) catch _ { continue }
@@ -193,4 +207,11 @@ test "after the last mark, touches that come quickly take their real time" {
   }
 
   expect unseen > 100
+}
+
+test "a lively ball takes its real time to sink into a narrow dip" {
+  scene = scene_file.parse("ball 0.99\nfloor 0,300 50,0 100,300\nland 20")
+  start = opening.choose_start(scene) else panic("this scene has room to start")
+  hop = route.solve(scene, start)[0]
+  expect Grip.all.map(grip => check_timing(scene, hop, grip)).sum() > 500
 }

@@ -28,8 +28,13 @@ fn check_chart(chart: Element, scene: Scene, lesson: Lesson, first: Int) -> List
 
   caption = chart.only("caption").text
   is_roll = caption.starts_with("Roll") or caption.starts_with("Hold")
+  is_run = caption.starts_with("Quick touches")
+  is_flight = not is_roll and not is_run
+  expect inbetweens.all(frame => (frame.motion.touch is :in_run) == is_run)
   if is_roll {
     expect frames[first..last + 1].all(frame => frame.motion.touch is not :air)
+  } else if is_run {
+    expect [first, last].all(at => frames[at].motion.touch is :impact(_))
   } else {
     expect every at in first + 1..last {
       frames[at].motion.touch is :air or frames[at + 1].motion.touch is :air
@@ -39,7 +44,7 @@ fn check_chart(chart: Element, scene: Scene, lesson: Lesson, first: Int) -> List
   var travel: List<F64> = [0.0]
   for at in first..last {
     step = frames[at + 1].motion.center - frames[at].motion.center
-    travel.push(travel[at - first] + if is_roll { step.length() } else { step.y.abs() })
+    travel.push(travel[at - first] + if is_flight { step.y.abs() } else { step.length() })
   }
 
   // A ball that doesn't move gets evenly spaced ticks.
@@ -51,7 +56,7 @@ fn check_chart(chart: Element, scene: Scene, lesson: Lesson, first: Int) -> List
     expect (tick - share * width).abs() < rounding
   }
 
-  keys = ends_and_top(frames, drawings, is_roll)
+  keys = ends_and_top(frames, drawings, is_flight)
   check_numbers(
     chart,
     frames,
@@ -60,7 +65,7 @@ fn check_chart(chart: Element, scene: Scene, lesson: Lesson, first: Int) -> List
   )
 
   // A caption tells of the whole move, whichever frames are drawn.
-  turns = ends_and_top(frames, List.filled_by(last - first + 1, step => first + step), is_roll)
+  turns = ends_and_top(frames, List.filled_by(last - first + 1, step => first + step), is_flight)
   is_pinned = scene.landings.any(landing => landing.pin == last + 1)
   expect caption.ends_with(" · pinned") == is_pinned
   check_caption(caption.trim_suffix(" · pinned"), frames, turns, travel)
@@ -68,14 +73,14 @@ fn check_chart(chart: Element, scene: Scene, lesson: Lesson, first: Int) -> List
 }
 
 // The first and the last of the positions, with the highest between them if a flight has one.
-fn ends_and_top(frames: [Frame], positions: [Int], is_roll: Bool) -> List<Int> {
+fn ends_and_top(frames: [Frame], positions: [Int], is_flight: Bool) -> List<Int> {
   (first, last) = (positions[0], positions[positions.size - 1])
   var top = first
   for at in positions {
     if frames[at].motion.center.y > frames[top].motion.center.y { top = at }
   }
 
-  if not is_roll and first < top < last { [first, top, last] } else { [first, last] }
+  if is_flight and first < top < last { [first, top, last] } else { [first, last] }
 }
 
 // Each number is under its own frame's tick. A top's ring may be moved clear of an end's.
@@ -105,13 +110,16 @@ fn check_caption(caption: Str, frames: [Frame], keys: [Int], travel: [F64]) {
     return
   }
 
-  parts = action.lower_ascii().split(',').map(part => part.words().map(word => copy word))
+  parts = action.replace("Quick touches over", "run")
+    .lower_ascii()
+    .split(',')
+    .map(part => part.words().map(word => copy word))
   expect parts.size == keys.size - 1
   for index, part in parts {
     [verb, size, "cm"] = part else panic("can't read {caption}")
     (from, to) = (keys[index], keys[index + 1])
     is_rising = frames[to].motion.center.y > frames[from].motion.center.y
-    expect verb == "roll" or verb == if is_rising { "up" } else { "down" }
+    expect verb == "roll" or verb == "run" or verb == if is_rising { "up" } else { "down" }
 
     distance = travel[to - first] - travel[from - first]
     expect size.to_float() is some(shown)

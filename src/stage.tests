@@ -3,7 +3,9 @@ import ./geometry { Segment }
 import ./lesson
 import ./opening
 import ./ruler { distance }
-import ./samples { awkward_scene, crowded_scene, pinned_scene, random_scene, sample_scenes }
+import ./samples {
+  awkward_scene, crowded_scene, pinned_scene, ramp_scene, random_scene, sample_scenes,
+}
 import ./scene { Pace }
 import ./scene_file
 import ./svg { Element, Placement, numbers_in, read_svg }
@@ -24,6 +26,7 @@ pub fn solved_scenes(batch: Int, pace: Pace) -> List<(Scene, Lesson)> {
   var texts = if batch == 0 { sample_scenes() } else { List<Text>() }
   for seed in max(batch - 1, 0) * 10..batch * 10 {
     texts.append([random_scene(seed), awkward_scene(seed), crowded_scene(seed), pinned_scene(seed)])
+    if seed % 5 == 0 { texts.push(ramp_scene(seed)) }
   }
 
   texts.filter_map(text => {
