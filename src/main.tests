@@ -637,3 +637,19 @@ test "a lively ball doesn't hang in a narrow dip for hundreds of one-frame moves
     expect picture("sheet.svg").count("· 1 frame<") < 100
   })
 }
+
+fn box_drawn_as(kind: Str) -> Text {
+  "floor 0,0 800,0\n{kind} 200,0 200,40 300,40 300,0\nstart 20,200\nland 100\nland 250,40\n"
+}
+
+test "the top of a box that's drawn as a wall is refused, with a hint that works" with scenarios {
+  with_scene(box_drawn_as("wall"), () => {
+    why = "the scenery on line 2 is in the way, and no higher bounce gets there"
+    hint = "to land on top of this wall, draw it with `floor`"
+    expect run_command("a.scene out")
+      == refusal(1, "a.scene:5: landing 2 is out of reach: {why}; {hint}")
+
+    write_file("a.scene", box_drawn_as("floor"))
+    expect run_command("a.scene out").stdout.contains("landing 2: frame 38\n")
+  })
+}
