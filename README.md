@@ -66,6 +66,8 @@ The frames are counted from the natural arc. The landing that's named is the fir
 
 A refusal names the first landing that no route reaches. Without a `start`, that means from a few dozen likely places, so a start of your own may still reach it.
 
+A ball that comes from beneath a piece of `wall` can only hit its underside. If that piece is flatter than 45 degrees, and scenery is in the way or leaves no room, the refusal ends with ``; to land on top of this wall, draw it with `floor` ``.
+
 ## Pins
 
 To make a contact fall on a beat, pin it to a frame, as scenes/beat.scene does:
@@ -146,6 +148,6 @@ Only tested, on examples and on random scenes, which include steps, ceilings, fu
 - The pictures on ones and on twos, which are read back from their SVG. Each ball has its drawing's place, shape, tilt and spin, and shows at the right time. As drawn, it touches its mark and stays out of the scenery. The numbers, ticks and captions belong to the frames that they're beside, a contact's number is behind its surface, and no number covers another.
 - A failed run leaves the folder's files as they were, whichever one call to the disk fails. Two runs at once leave the pictures of one scene, on a disk that has locks.
 - A few scenes of 100 landings are drawn or refused within 10 seconds.
-- The scene file is read as described, a mark is put on its surface, and the messages name the right landing, frame and line.
+- The scene file is read as described, a mark is put on its surface, and the messages name the right landing, frame and line. The hint to use `floor` comes just when it should.
 
 No test opens the pictures in a browser, so their colors and fonts aren't checked.

@@ -50,10 +50,19 @@ pub fn out_of_reach(scene: Scene, miss: OutOfReach) -> Text {
     :wrong_frame(first) => "the ball can't get there until frame {first}, which is too late to pin"
   }
 
-  when = match (miss.reason, scene.landings[miss.landing].pin) {
+  landing = scene.landings[miss.landing]
+  when = match (miss.reason, landing.pin) {
     (:wrong_frame(_), some(pin)) => " on frame {pin}"
     else => ""
   }
 
-  "landing {miss.landing + 1} is out of reach{when}: {why}"
+  // A wall is hit on the side that the ball comes from, but the teacher may have meant its top.
+  is_under_lid = landing.surface.is_flat_wall() and miss.is_from_beneath
+  hint = match miss.reason {
+    :blocked(_) | :no_room(_) if is_under_lid =>
+      "; to land on top of this wall, draw it with `floor`"
+    else => ""
+  }
+
+  "landing {miss.landing + 1} is out of reach{when}: {why}{hint}"
 }

@@ -20,8 +20,9 @@ pub type Purpose = to_clear(line: Int) | to_reach(landing: Int)
 // There's always a drawing in the air between two marked contacts.
 pub type HopFrames = Int where it >= 2
 
-// `landing` is a position in the scene's landings.
-pub data OutOfReach { landing: Int, reason: Reason }
+// `landing` is a position in the scene's landings. `is_from_beneath` says that the ball would have
+// hit the underside of that landing's surface.
+pub data OutOfReach { landing: Int, reason: Reason, is_from_beneath: Bool = false }
 
 // A line is where the scene file draws the scenery that's in the way. `nearest` is a frame that
 // the landing could be on, if it weren't pinned to another.
@@ -58,13 +59,14 @@ pub fn solve(scene: Scene, start: Vector) -> List<Hop> {
   hops = follow(scene, start, plan)
   if hops.size != plan.reached { panic("the ball gets as far as its plan says") }
   landing = scene.landings.get(hops.size) else return hops
+  (from, push) = setting_off(scene, start, hops)
+  is_from_beneath = landing.normal(from).y < 0.0
   if plan.nearest_frame is some(nearest) {
-    fail OutOfReach { landing: hops.size, reason: :wrong_frame(nearest) }
+    fail OutOfReach { landing: hops.size, reason: :wrong_frame(nearest), is_from_beneath }
   }
 
-  (from, push) = setting_off(scene, start, hops)
   _ = solve_hop(scene, from, push, landing) catch reason {
-    fail OutOfReach { landing: hops.size, reason }
+    fail OutOfReach { landing: hops.size, reason, is_from_beneath }
   }
 
   panic("the plan would have taken this hop")

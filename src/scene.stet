@@ -41,6 +41,12 @@ pub data Scene {
 // Whether this has a top to land on, unlike a wall or the riser of a step.
 pub fn Surface.is_ground(self) -> Bool { @kind == :floor and @segment.from.x != @segment.to.x }
 
+// Whether it's a wall that's flatter than 45 degrees, by more than rounding.
+pub fn Surface.is_flat_wall(self) -> Bool {
+  span = @segment.to - @segment.from
+  @kind == :wall and span.y.abs() < span.x.abs() - 1e-9
+}
+
 // The side that the ball hits: the top of a floor, or the side of a wall that it comes from.
 pub fn Landing.normal(self, coming_from: Vector) -> Vector {
   claim is_normal(@surface.segment.to - @surface.segment.from, result)

@@ -65,17 +65,11 @@ pub fn parse(text: Str) -> Scene {
     Landing { ..landing, pin: mark.pin }
   })
 
-  if draft.scene.start is none and is_flat_wall(landings[0].surface) {
+  if draft.scene.start is none and landings[0].surface.is_flat_wall() {
     fail Mistake { problem: :side_unknown, line: landings[0].line }
   }
 
   Scene { ..draft.scene, landings }
-}
-
-// Whether it's a wall that's flatter than 45 degrees, by more than rounding.
-fn is_flat_wall(surface: Surface) -> Bool {
-  span = surface.segment.to - surface.segment.from
-  surface.kind == :wall and span.y.abs() < span.x.abs() - 1e-9
 }
 
 fn Draft.read_line(edit self, text: Str, line: Int) {
