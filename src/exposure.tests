@@ -17,9 +17,9 @@ test "a contact on an even frame cuts the drawing before it short, and is held i
   expect numbers(worked).first_items(12) == [1, 3, 5, 7, 8, 10, 12, 14, 16, 17, 19, 21]
 }
 
-test "a hop of two frames is just its two contacts" {
+test "a hop of two frames has a drawing in the air" {
   worked = on_twos("floor 0 0 900 0\nstart 0 30\nland 9 frame 5\nland 12 frame 7")
-  expect numbers(worked).first_items(5) == [1, 3, 5, 7, 9]
+  expect numbers(worked).first_items(5) == [1, 3, 5, 6, 7]
 }
 
 test "the last drawing is held to the end, if the ball has stopped" {

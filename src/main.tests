@@ -653,3 +653,24 @@ test "the top of a box that's drawn as a wall is refused, with a hint that works
     expect run_command("a.scene out").stdout.contains("landing 2: frame 38\n")
   })
 }
+
+test "on twos, a two-frame hop over a fence is drawn" with scenarios {
+  scene = "on twos\nfps 4\nfloor 0,0 900,0\nwall 150,0 150,15\nstart 20,70\nland 100\nland 200\n"
+  expect_summary(scene, """
+    26 frames at 4 fps (6.5 s), 14 drawings on twos
+    landing 1: frame 3
+    landing 2: frame 5
+    the ball comes to rest at x = 643
+    """)
+}
+
+test "on twos, a two-frame hop after the last mark is drawn" with scenarios {
+  top = "on twos\nball tennis\nstart 10,200\nfloor 0,0 640,0\n"
+  expect_summary(top + "land 100 frame 16\nland 220\nland 310\n", """
+    160 frames at 24 fps (6.7 s), 84 drawings on twos
+    landing 1: frame 16, pinned
+    landing 2: frame 38
+    landing 3: frame 54
+    the ball comes to rest at x = 614
+    """)
+}
