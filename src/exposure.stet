@@ -10,6 +10,7 @@ const near_rest = 1.0
 // A drawing that's cut short for a contact leaves the twos to go on from that contact.
 pub fn expose(pace: Pace, frames: [Frame], comes_to_rest: Bool) -> List<Int> {
   claim is_exposure(pace, frames, result)
+  claim shows_every_hop(frames, result)
 
   // On twos, a drawing is held unless the next frame has to be seen.
   claim every at in 1..frames.size {
@@ -36,6 +37,19 @@ pub spec fn is_exposure(pace: Pace, frames: [Frame], shown: [Int]) -> Bool {
   shown.size == frames.size and every at, drawing in shown {
     may_hold = pace == :twos and at > 0 and frames[at].motion.touch is not :impact(_)
     drawing == at or (may_hold and drawing == at - 1 and shown[at - 1] == drawing)
+  }
+}
+
+// A ball that takes off from one contact is drawn again before any later one.
+pub spec fn shows_every_hop(frames: [Frame], shown: [Int]) -> Bool {
+  shown.size == frames.size and every first in 0..frames.size {
+    every last in first + 2..frames.size {
+      if frames[first].motion.touch is :impact(_)
+          and frames[first + 1].motion.touch is :air | :in_run
+          and frames[last].motion.touch is :impact(_) {
+        any at in first + 1..last { shown[at] == at }
+      }
+    }
   }
 }
 

@@ -55,6 +55,9 @@ pub fn work_out(scene: Scene, start: Vector) -> Lesson {
     }
   }
 
+  // No hop is lost between two drawings.
+  claim if succeeds { exposure.shows_every_hop(result.frames, result.shown) }
+
   // Up to the last mark, the frames are the arcs that were solved and checked, played in real time.
   claim if succeeds { route.is_route(scene, start, result.hops) }
   claim if succeeds { route.is_allowed(scene, start, result.hops) }
