@@ -3,8 +3,6 @@
 ## Open questions
 - Without a `start`, both sides of a first mark on a wall can be refused at the same later landing. You then get the open side's refusal. But if that has no frame to offer for a pin and the other side has, I offer the other side's, since the scene works on that frame. Should only frames that work from the open side be offered?
 - Without a `start`, a first mark just under a ceiling is refused if the ball can't hit the outside of the wall either, as under a roof with eaves. That isn't one of the faults that rules 11 and 14 give way to, so it needs a `start`. Should the places below the mark be tried there too?
-- On twos, a plain two-frame beat would skip about half of the contacts, against rules 1 and 10. So the drawing before such a contact shows for one frame, and the twos go on from the contact. The same is done for the bounces after the last mark and for the ends of a roll, so that every bounce has its squash and every chart begins on a drawing. That costs a few drawings. Would you rather it was done only for the landings that you marked?
-- On twos, a hop of just two frames has no drawing in the air, since its first contact is held until the next. Should such a hop go on ones?
 
 ## Rules that must always hold
 1. Every landing that I marked gets a contact frame of its own, on its mark, in the order that I gave. On twos, that frame is always a drawing.
@@ -57,6 +55,7 @@ Rules 11 and 14 give way only where the ball would hit its first mark from the w
 - On level ground, a ball with no sideways speed stops where it is. A ball that has stopped is held for up to half a second. One that's still rolling at over 1 cm a second hasn't stopped, unless it's only rattling in a gap.
 - A landing's number moves along its surface to keep clear of the others. If the page has no room left that way, its mark gets a pin with no number.
 - On the sheet, a contact's frame number goes behind the surface, and no number covers another. A marked contact's goes behind its landing's number if it can, and is left out only if there's no room behind the surface within 100 pixels of its mark. Any other frame number is left out if its own place is taken. The charts number every key.
-- On twos, a drawing is cut to one frame only if the next frame is a contact, is where a roll begins or ends, or is a last frame that has to be seen. The last frame has to be seen if the last move is just that frame, or if the ball comes to rest there and was over 1 cm away on the frame before (rules 5 and 7).
+- On twos, a drawing is cut to one frame only if the next frame is a contact, marked or not, is the only frame in the air between two contacts, is where a roll begins or ends, or is a last frame that has to be seen. The last frame has to be seen if the last move is just that frame, or if the ball comes to rest there and was over 1 cm away on the frame before (rules 5 and 7).
+- On twos, the middle frame of a two-frame run of quick touches counts as being in the air.
 - On twos, the key at the top of an arc is its highest drawing, and the last key is the last drawing. A chart's ruler ends at its last drawing, and its caption is the same as on ones.
 - On twos, both pictures are framed as on ones, and have the same line of action. It has a dot for each drawing.

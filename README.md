@@ -96,11 +96,11 @@ Wherever touches come less than a frame apart, as round a curved ramp or in a na
 
 With `on twos`, as in scenes/twos.scene, each drawing normally stays on screen for two frames, which about halves the work. The timing is the same as on ones, and the summary and both pictures count the drawings:
 
-    On twos: 160 frames at 24 fps (6.7 s), 83 drawings on twos
+    On twos: 160 frames at 24 fps (6.7 s), 84 drawings on twos
 
 The first drawing comes on frame 1. A drawing is the ball's pose on the frame where it first shows, and has that frame's number. The animation's counter still counts every frame. The sheet overlays only the drawings, and its charts have a tick for each, while their captions give lengths in frames. The key at the top of an arc is its highest drawing.
 
-A contact frame is never skipped, whether you marked it or not. If it would fall on a held frame, the drawing before it shows for just one, and the twos go on from the contact. So with a contact on frame 16, the drawings are 1, 3 … 13, 15, 16, 18, 20. The same goes for the frame where a roll begins or ends, and for the very last frame if the ball wouldn't otherwise be seen to finish. No drawing is held for more than two frames.
+A contact frame is never skipped, whether you marked it or not. If it would fall on a held frame, the drawing before it shows for just one, and the twos go on from the contact. So with a contact on frame 16, the drawings are 1, 3 … 13, 15, 16, 18, 20. The same goes for the frame where a roll begins or ends, and for the very last frame if the ball wouldn't otherwise be seen to finish. A hop of just two frames has a drawing in the air, between its two contacts. No drawing is held for more than two frames.
 
 ## What's proved and what's tested
 
@@ -118,6 +118,7 @@ Proved, for every scene that gets an animation:
 - A pinned landing's contact is on exactly its frame.
 - Every contact frame, marked or not, has a drawing of its own. On ones, so does every other frame.
 - On twos, a frame shows its own pose or the one from the frame before, and no drawing is held for more than two frames.
+- A ball that's in the air on the frame after a contact is drawn again before the next contact, so no hop goes unseen.
 - On its contact frame the ball is against its mark, and any squash is straight onto it. On a level or sloping floor, it's on top. On a wall or the upright part of a step, it's on the side where its arc began.
 - On every frame, the ball's shape has the round ball's area, to 12 digits.
 - The first arc begins at the start, and each other begins where the last one ended. Each lasts its number of frames, and every frame up to the last mark lies on its arc, at its time.

@@ -53,12 +53,22 @@ pub spec fn shows_every_hop(frames: [Frame], shown: [Int]) -> Bool {
   }
 }
 
-// Each move is drawn at both ends. But the very last frame can be left to the drawing before it,
-// unless that would hide the last move, or leave the ball short of where it rests.
+// Each move is drawn at both ends, and a hop in the air too. But the very last frame can be left to
+// the drawing before it, unless that would hide the last move, or leave the ball short of its rest.
 fn must_be_seen(frames: [Frame], comes_to_rest: Bool, at: Int) -> Bool {
-  if at < frames.size - 1 { return is_end_of_move(frames, at) }
+  if at < frames.size - 1 {
+    return is_end_of_move(frames, at) or is_whole_hop(frames, at)
+  }
+
   step = frames[at].motion.center - frames[at - 1].motion.center
   frames[at].motion.touch is :impact(_)
     or is_end_of_move(frames, at - 1)
     or (comes_to_rest and step.length() > near_rest)
+}
+
+// It's the only frame between two contacts, and the ball isn't rolling.
+fn is_whole_hop(frames: [Frame], at: Int) -> Bool {
+  frames[at - 1].motion.touch is :impact(_)
+    and frames[at].motion.touch is :air | :in_run
+    and frames[at + 1].motion.touch is :impact(_)
 }

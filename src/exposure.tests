@@ -1,7 +1,7 @@
 import ./lesson { Lesson }
 import ./opening
 import ./report
-import ./samples { awkward_scene, hill_scene, pinned_scene, random_scene }
+import ./samples { awkward_scene, hill_scene, pinned_scene, ramp_scene, random_scene }
 import ./scene_file
 
 fn on_twos(text: Str) -> Lesson {
@@ -41,7 +41,8 @@ fn check_drawings(worked: Lesson) {
     // Nothing is cut short in the middle of a flight or a roll.
     if next - at == 1 and next < frames.size - 1 {
       touches = frames[at..next + 2].map(frame => frame.motion.touch)
-      expect not touches.all(touch => touch is :air) and not touches.all(touch => touch is :roll(_))
+      expect not touches.all(touch => touch is :air | :in_run)
+        and not touches.all(touch => touch is :roll(_))
     }
   }
 
@@ -71,7 +72,8 @@ test "twos keep every contact and the timing, and hold no drawing for long" {
   batch = each(0..10)
   for seed in batch * 15..(batch + 1) * 15 {
     slow_hill = "{hill_scene(seed)}\nfps {1 + seed % 3}"
-    for text in [random_scene(seed), awkward_scene(seed), pinned_scene(seed), slow_hill] {
+    texts = [random_scene(seed), awkward_scene(seed), pinned_scene(seed), ramp_scene(seed)]
+    for text in texts[..] + [slow_hill] {
       (plain_report, plain) = outcome(text)
       (twos_report, worked) = outcome("{text}\non twos")
       (some(ones), some(twos)) = (plain, worked) else {

@@ -135,12 +135,12 @@ test "the sheet has each pose of the animation once" with scenarios {
 
 test "on twos, both pictures have the drawings that the summary counts" with scenarios {
   with_scene(plain + "on twos", () => {
-    timing = "161 frames at 24 fps (6.7 s), 85 drawings on twos"
+    timing = "161 frames at 24 fps (6.7 s), 86 drawings on twos"
     expect run_command("a.scene out").stdout.starts_with("Bouncing ball: {timing}\n")
     expect picture("animation.svg").contains(timing) and picture("sheet.svg").contains(timing)
 
     (overlaid, played) = (balls(picture("sheet.svg")), balls(picture("animation.svg")))
-    expect overlaid.size == 85 and played.size == plain_frames
+    expect overlaid.size == 86 and played.size == plain_frames
     expect Set.of(overlaid) == Set.of(played)
   })
 }
