@@ -51,7 +51,7 @@ Rules 11 and 14 give way only where the ball would hit its first mark from the w
 - On a corner, the slope is that of the ball's outline where it touches. So it can balance on a post, but can't hang over an edge.
 - After the last mark, the floor grips as little as brings the ball to rest where it may. If no grip does, the ball falls out of the scene with the least grip, the command says so, and it still exits with 0.
 - After the last mark, a hop onto the same slope is nudged in height to fit whole frames. Other moves, such as one into a wall, keep their path and are retimed.
-- A touch is a blow that's hard enough to bounce the ball, so a roll isn't part of a run of quick touches unless it's between two that are under a frame apart. In the middle of a run, the ball stretches and spins as it does in the air.
+- A run of quick touches counts only those that are hard enough to bounce the ball, so a roll of a frame or more ends it. In the middle of a run, the ball stretches and spins as it does in the air.
 - On level ground, a ball with no sideways speed stops where it is. A ball that has stopped is held for up to half a second. One that's still rolling at over 1 cm a second hasn't stopped, unless it's only rattling in a gap.
 - A landing's number moves along its surface to keep clear of the others. If the page has no room left that way, its mark gets a pin with no number.
 - On the sheet, a contact's frame number goes behind the surface, and no number covers another. A marked contact's goes behind its landing's number if it can, and is left out only if there's no room behind the surface within 100 pixels of its mark. Any other frame number is left out if its own place is taken. The charts number every key.

@@ -82,9 +82,9 @@ N is a whole number up to 1000000, and has to leave two frames for each arc sinc
 
     landing 3 is out of reach on frame 30: the nearest frame that works is 46
 
-That frame takes no account of the landings and pins after it, which may have to move too.
+That frame takes no account of the landings and pins after it, which may have to move too. Without a `start`, it's the nearest from the side of the first mark that's used.
 
-A scene of 100 landings at 24 fps is drawn or refused within 10 seconds, and usually within one. That leaves out the bounces after the last mark, which can take longer to follow if a ball of about 0.99 goes on bouncing against a wall for hours of animation.
+A scene of 100 landings at 24 fps is drawn or refused within 10 seconds, and usually within one. That leaves out the bounces after the last mark, which can take longer to follow if a ball of about 0.99 goes on bouncing against a wall for hours of animation. One kind of scene is known to miss it: 100 marks down one side of a wall that's hundreds of meters tall, with a late pin, can take over 30 seconds.
 
 ## After the last mark
 

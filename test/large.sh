@@ -64,3 +64,15 @@ awk 'BEGIN {
   for (i = 0; i < 100; i++) print "land", i % 2 * 4000, -50000 - i * 400, (i == 99 ? "frame 999999" : "")
 }' > hundred.scene
 expect_in_time 1 'the nearest frame that works'
+
+# The first mark is just under a roof, so the start is sought a second time, on the open side.
+sheltered_stairs() {
+  stairs 'wall 0 0 0 200 300 200\nland 0 180' "$1"
+  grep -v '^land 25 ' hundred.scene > sheltered.scene
+  mv sheltered.scene hundred.scene
+}
+
+sheltered_stairs ''
+expect_in_time 0 'landing 100: frame'
+sheltered_stairs 'frame 1000000'
+expect_in_time 1 'landing 100 is out of reach on frame 1000000'
