@@ -1,9 +1,5 @@
 # Notes
 
-## Open questions
-- Without a `start`, both sides of a first mark on a wall can be refused at the same later landing. You then get the open side's refusal. But if that has no frame to offer for a pin and the other side has, I offer the other side's, since the scene works on that frame. Should only frames that work from the open side be offered?
-- Without a `start`, a first mark just under a ceiling is refused if the ball can't hit the outside of the wall either, as under a roof with eaves. That isn't one of the faults that rules 11 and 14 give way to, so it needs a `start`. Should the places below the mark be tried there too?
-
 ## Rules that must always hold
 1. Every landing that I marked gets a contact frame of its own, on its mark, in the order that I gave. On twos, that frame is always a drawing.
 2. The ball keeps its area, however it squashes or stretches.
@@ -15,14 +11,10 @@
 8. A run that reports a failure leaves both of my pictures as they were.
 9. From my `start`, a landing is refused only if no route that these rules allow reaches it.
 10. A pinned landing's contact is on exactly its frame, in the summary and both pictures, or the scene is refused.
-11. A scene on ones with no pins, in which no arc has to be raised to help a later one, keeps the start, the summary and the animation that it had before routes were planned.
-12. Going on twos changes no timing. Apart from the count of drawings, the summary or the refusal is the same as on ones.
-13. No drawing is held for more than two frames.
-14. A scene on ones has the same summary and pictures as it had before there were twos.
-15. A `start` of my own is always obeyed.
-16. After the last mark, the ball never crawls where it's really fast.
-
-Rules 11 and 14 give way only where the ball would hit its first mark from the wrong side, or where touches after the last mark come less than a frame apart.
+11. Going on twos changes no timing. Apart from the count of drawings, the summary or the refusal is the same as on ones.
+12. No drawing is held for more than two frames.
+13. A `start` of my own is always obeyed.
+14. After the last mark, the ball never crawls where it's really fast.
 
 ## Other rules
 - I draw the scene by writing a text file of coordinates.
@@ -35,8 +27,8 @@ Rules 11 and 14 give way only where the ball would hit its first mark from the w
 - A marked bounce leaves no faster than a ball whose liveliness was the square root of this one's. So a raised bounce must still lose energy, or the landing is out of reach.
 - A refusal draws nothing, and never removes an earlier run's pictures.
 - Without a `start`, only a few dozen places are tried, so a landing that's refused may still be reached from a start that I give. It's never refused only because of the marks or pins that follow it.
-- Without a `start`, a first mark's other side "gets past landing 1" only if it reaches landing 2.
-- Without a `start`, the places that are tried are above the first mark. Places beside and below it are tried too, if those above it get to it only from the wrong side.
+- Without a `start`, a first mark's other side "gets past landing 1" only if it reaches landing 2. If both sides are refused at the same later pin, and only the other side has a frame to offer, that frame is offered.
+- Without a `start`, the places that are tried are above the first mark. Places beside and below it are tried too, if those above it get to it only from the wrong side. So a mark just under a roof with eaves, which they get to from neither side, is refused.
 - Without a `start`, a scene with no pins takes a place that needs no planning, if there is one. Otherwise it takes the first place that gets furthest, and prefers one whose first arc isn't raised. A pinned first arc doesn't count as raised.
 - Without a `start`, the frame that a refusal offers is the nearest from any of the places that are tried on the side that's used. Pinned to that frame, the landing is reached.
 - The first arc begins at its top, unless it's lobbed to a far mark, raised or pinned. The thrower has enough to spare to lift the ball by the scene's height.
