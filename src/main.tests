@@ -674,3 +674,81 @@ test "on twos, a two-frame hop after the last mark is drawn" with scenarios {
     the ball comes to rest at x = 614
     """)
 }
+
+test "without a start, a place is preferred from which no arc is raised for a later one"
+    with scenarios {
+  expect_summary(
+    "floor 0,0 900,0\nwall 280,0 280,80\nland 100\nland 220\nland 340\n",
+    """
+      206 frames at 24 fps (8.6 s)
+      landing 1: frame 17
+      landing 2: frame 43
+      landing 3: frame 64
+      the ball comes to rest at x = 820
+      """,
+  )
+}
+
+test "without a start, a planned route begins with an arc that isn't raised" with scenarios {
+  scene = "floor 0,0 1000,0\nwall 280,0 280,130\nland 100\nland 220\nland 330 frame 90\n"
+  expect_summary(scene, """
+    269 frames at 24 fps (11.2 s)
+    landing 1: frame 22
+    landing 2: frame 58, arc raised by 3 frames to reach landing 3
+    landing 3: frame 90, pinned
+    the ball comes to rest at x = 806
+    """)
+}
+
+test "without a start, the ball is thrown from below a mark that's just under a ceiling"
+    with scenarios {
+  expect_summary(tall_room + "land 0,270\nland 150\n", """
+    233 frames at 24 fps (9.7 s)
+    landing 1: frame 16
+    landing 2: frame 31
+    the ball comes to rest at x = 406
+    """)
+}
+
+test "if only the other side of a wall has a frame for a later pin, that frame is offered"
+    with scenarios {
+  with_scene(shelter + "land 420,0 frame 90\n", () => {
+    why = "landing 2 is out of reach on frame 90: the nearest frame that works is 57"
+    expect run_command("a.scene out") == refusal(1, "a.scene:5: {why}")
+  })
+}
+
+test "without a start, a mark just under a roof with eaves is refused" with scenarios {
+  with_scene("floor 0,0 800,0\nwall 0,0 0,300\nwall -150,300 800,300\nland 0,275\n", () => {
+    why = "the scenery on line 3 is in the way, and no higher bounce gets there"
+    expect run_command("a.scene out") == refusal(1, "a.scene:4: landing 1 is out of reach: {why}")
+  })
+}
+
+test "if every place that's tried is inside scenery, the scene needs a start" with scenarios {
+  shelves = [30, 50, 100, 150, 230, 370, 590].map(y => "wall 0,{y} 900,{y}\n").join("")
+  with_scene("floor 0,0 900,0\n{shelves}land 100\n", () => {
+    expect run_command("a.scene out")
+      == refusal(2, "a.scene: found no room for the ball to start: add a `start` line")
+    expect read_file("out/animation.svg") is none
+  })
+}
+
+test "the ball goes from a table to a wall, and back to the floor" with scenarios {
+  scenery = "floor -260,0 300,0\nfloor 40,75 150,75\nwall 300,0 300,220\n"
+  ball = "ball superball\nradius 7\nfps 30\nstart 20,200\n"
+  expect_summary(ball + scenery + "land 105\nland 300,120\nland 235\n", """
+    439 frames at 30 fps (14.6 s)
+    landing 1: frame 16
+    landing 2: frame 39
+    landing 3: frame 47
+    the ball comes to rest at x = -139
+    """)
+}
+
+test "the very bottom of a dip has no room for the ball" with scenarios {
+  with_scene("floor 0,60 100,10 200,0 300,10 400,60\nland 200\n", () => {
+    why = "the scenery on line 1 leaves no room for the ball"
+    expect run_command("a.scene out") == refusal(1, "a.scene:2: landing 1 is out of reach: {why}")
+  })
+}
