@@ -1,13 +1,9 @@
 import ./lesson { Lesson }
-import ./opening
 import ./report
 import ./samples { awkward_scene, hill_scene, pinned_scene, ramp_scene, random_scene }
-import ./scene_file
+import ./solving { Setup }
 
-fn on_twos(text: Str) -> Lesson {
-  scene = scene_file.parse("{text}\non twos")
-  lesson.work_out(scene, opening.choose_start(scene) else panic("these scenes have room to start"))
-}
+fn on_twos(text: Str) -> Lesson { Setup("{text}\non twos").lesson() }
 
 // The drawings' numbers, which begin at 1.
 fn numbers(worked: Lesson) -> List<Int> { worked.drawings().map(at => at + 1) }
@@ -58,13 +54,9 @@ fn check_drawings(worked: Lesson) {
 
 // The summary or the refusal, and the lesson if there is one.
 fn outcome(text: Str) -> (Text, Lesson?) {
-  scene = scene_file.parse(text)
-  start = opening.choose_start(scene) else panic("these scenes have room to start")
-  worked = lesson.work_out(scene, start) catch miss {
-    return (report.out_of_reach(scene, miss), none)
-  }
-
-  (report.summary(scene, worked), worked)
+  setup = Setup(text)
+  worked = setup.lesson() catch miss { return (report.out_of_reach(setup.scene, miss), none) }
+  (report.summary(setup.scene, worked), worked)
 }
 
 test "twos keep every contact and the timing, and hold no drawing for long" {

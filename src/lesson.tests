@@ -1,12 +1,12 @@
 import math { tau }
 import vectors { vec2 }
 import ./geometry { Segment }
-import ./opening
 import ./ruler { crosses, earth_gravity, offset_from }
 import ./samples {
   awkward_scene, hill_scene, pinned_scene, ramp_scene, random_scene, sample_scenes,
 }
 import ./scene_file
+import ./solving { Setup }
 
 fn frames_of(lines: Str) -> List<Frame> {
   work_out(scene_file.parse("floor -500 0 2000 0\n{lines}"), vec2(0.0, 134.625)).frames
@@ -137,8 +137,7 @@ fn check_ending(scene: Scene, lesson: Lesson) {
 
 // Returns false if a landing is out of reach.
 fn check_rules(text: Str) -> Bool {
-  scene = scene_file.parse(text)
-  start = opening.choose_start(scene) else panic("these scenes have room to start")
+  Setup { scene, start } = Setup(text)
   lesson = work_out(scene, start) catch _ { return false }
   expect lesson.frames.filter_map(frame => frame.landing)
     == List.filled_by(scene.landings.size, at => at)

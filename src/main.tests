@@ -3,6 +3,7 @@ import vectors { vec2 }
 import server/scenarios {
   CommandResult, check_concurrent, main_host, read_file, write_file, run_command,
 }
+import ./solving { Setup }
 
 const plain = "floor 0 0 600 0\nstart 20 162\nland 100\nland 220\n"
 const plain_frames = 161
@@ -582,8 +583,7 @@ test "a start outside a room is obeyed" with scenarios {
 
 // The ball stays in the room from its first frame to its last.
 fn expect_inside_room(marks: Str) {
-  scene = scene_file.parse(tall_room + marks)
-  worked = lesson.work_out(scene, opening.choose_start(scene) else panic("there's room to start"))
+  worked = Setup(tall_room + marks).lesson()
   expect worked.comes_to_rest
   for frame in worked.frames {
     expect 0.0 < frame.motion.center.x < 800.0 and 0.0 < frame.motion.center.y < 300.0

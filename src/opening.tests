@@ -2,11 +2,9 @@ import random
 import ./ruler { crosses }
 import ./samples { awkward_scene, course_scene, pinned_scene, random_scene, walled_scene }
 import ./scene_file
+import ./solving { Setup }
 
-fn hops_of(lines: Str) -> List<route.Hop> {
-  scene = scene_file.parse("floor 0 0 900 0\n{lines}")
-  route.solve(scene, choose_start(scene) else panic("these scenes have room to start"))
-}
+fn hops_of(lines: Str) -> List<route.Hop> { Setup("floor 0 0 900 0\n{lines}").hops() }
 
 expect hops_of("start 7 80\nland 100")[0].arc.from == vec2(7.0, 80.0)
 
@@ -26,14 +24,12 @@ test "the ball starts inside a room" {
 }
 
 fn landings_reached(scene: Scene, start: Vector) -> Int {
-  hops = route.solve(scene, start) catch miss { return miss.landing }
-  hops.size
+  Setup { scene, start }.landings_reached()
 }
 
 test "no likely start gets further than the one that's chosen" {
   for seed in 0..100 {
-    scene = scene_file.parse(random_scene(seed))
-    chosen = choose_start(scene) else panic("these scenes have room to start")
+    Setup { scene, start: chosen } = Setup(random_scene(seed))
     reached = landings_reached(scene, chosen)
     expect likely_starts(scene).all(start => landings_reached(scene, start) <= reached)
   }
@@ -50,10 +46,7 @@ test "a wall that's marked twice is reached from inside its room" {
   expect hops_of("wall 0 0 0 300 900 300 900 0\nland 900 100\nland 900 50")[0].arc.from.x < 900.0
 }
 
-fn reached_unaided(scene: Scene) -> Int {
-  start = choose_start(scene) else return 0
-  landings_reached(scene, start)
-}
+fn reached_unaided(scene: Scene) -> Int { Setup.of(scene).landings_reached() }
 
 test "the landing that's refused would be refused without the marks and pins that follow it" {
   set_time_limit(120s)
@@ -72,8 +65,7 @@ test "the landing that's refused would be refused without the marks and pins tha
 fn without_start(text: Str) -> Scene { Scene { ..scene_file.parse(text), start: none } }
 
 test "a scene that needs no planning keeps its start, though an earlier place would now do" {
-  scene = scene_file.parse("floor 0 0 900 0\nland 100\nland 220\nland 340\nwall 280 0 280 80")
-  start = choose_start(scene) else panic("this scene has room to start")
+  Setup { scene, start } = Setup("floor 0 0 900 0\nland 100\nland 220\nland 340\nwall 280 0 280 80")
   expect route.direct_route(scene, start).size == 3
   expect route.race(scene, likely_starts(scene)) is some(first) and first.start.y < start.y
 }
@@ -113,27 +105,38 @@ fn reaches_on_frame(scene: Scene, landing: Int, frame: Int) -> Bool {
   reached_unaided(moved) > landing
 }
 
+// If the scene is refused with a frame to offer, its landing has to be reached on that frame.
+// Returns the landing and the frame.
+fn checked_offer(scene: Scene) -> (Int, Int)? {
+  miss = try Setup.of(scene).refusal()
+  :wrong_frame(offer) = miss.reason else return none
+  expect reaches_on_frame(scene, miss.landing, offer)
+  (miss.landing, offer)
+}
+
 test "a landing is reached on the frame that its refusal offers, and on none that's nearer" {
   set_time_limit(120s)
   batch = each(0..5)
   var offers = 0
   for seed in batch * 80..batch * 80 + 80 {
     scene = without_start(pinned_scene(seed))
-    start = choose_start(scene) else panic("these scenes have room to start")
-    _ = route.solve(scene, start) catch miss {
-      :wrong_frame(offer) = miss.reason else continue
-      pin = scene.landings[miss.landing].pin else panic("only a pin gets an offer")
-      expect reaches_on_frame(scene, miss.landing, offer)
-
-      gap = (offer - pin).abs()
-      first = if offer < pin { offer + 1 } else { max(pin - gap, 1) }
-      for frame in first..pin + gap { expect not reaches_on_frame(scene, miss.landing, frame) }
-      offers += 1
-      continue
-    }
+    (landing, offer) = checked_offer(scene) else continue
+    pin = scene.landings[landing].pin else panic("only a pin gets an offer")
+    gap = (offer - pin).abs()
+    first = if offer < pin { offer + 1 } else { max(pin - gap, 1) }
+    for frame in first..pin + gap { expect not reaches_on_frame(scene, landing, frame) }
+    offers += 1
   }
 
   expect offers > 5
+}
+
+// A nearer frame may work here, from the side that isn't used.
+test "whichever side a refusal's frame comes from, the landing is reached on it" {
+  set_time_limit(120s)
+  batch = each(0..5)
+  scenes = List.filled_by(200, at => scene_file.parse(walled_scene(batch * 200 + at)))
+  expect scenes.filter_map(scene => checked_offer(scene)).size > 5
 }
 
 // For the side of the first mark that `start` is on: whether the ball has floor below it there, and
@@ -154,8 +157,7 @@ fn is_on_closed_side(scene: Scene, start: Vector) -> Bool {
 }
 
 fn is_offered_a_frame(scene: Scene, start: Vector) -> Bool {
-  _ = route.solve(scene, start) catch miss { return miss.reason is :wrong_frame(_) }
-  false
+  Setup { scene, start }.refusal()?.reason is some(:wrong_frame(_))
 }
 
 test "a wall is hit from its closed side only if that gets past it, and further than the open side" {
@@ -163,8 +165,7 @@ test "a wall is hit from its closed side only if that gets past it, and further 
   batch = each(0..5)
   var from_open_side = 0, from_closed_side = 0
   for seed in batch * 500..batch * 500 + 500 {
-    scene = scene_file.parse(walled_scene(seed))
-    start = choose_start(scene) else panic("these scenes have room to start")
+    Setup { scene, start } = Setup(walled_scene(seed))
     reached = landings_reached(scene, start)
     if not is_on_closed_side(scene, start) {
       if reached == scene.landings.size { from_open_side += 1 }
@@ -197,7 +198,7 @@ test "a mark on the wall of a room is hit from inside, however little room there
     radius = [0.5, 4.0, 12.0, 20.0, 150.0][rng.below(5)]
     (width, height) = (radius * F64(4 + rng.below(80)), 30.0 + radius * F64(5 + rng.below(30)))
     spare = (height - 2.5 * radius) * rng.float().powi(4)
-    scene = scene_file.parse("""
+    Setup { scene, start } = Setup("""
       radius {radius}
       fps {[12, 24, 60][rng.below(3)]}
       floor 0 0 {width} 0
@@ -205,26 +206,7 @@ test "a mark on the wall of a room is hit from inside, however little room there
       land {width * F64(rng.below(2))} {height - 1.25 * radius - spare}
       """)
 
-    start = choose_start(scene) else panic("these scenes have room to start")
     expect 0.0 < start.x < width and 0.0 < start.y < height
     expect landings_reached(scene, start) == 1
   }
-}
-
-test "whichever side a refusal's frame comes from, the landing is reached on it" {
-  set_time_limit(120s)
-  batch = each(0..5)
-  var offers = 0
-  for seed in batch * 200..batch * 200 + 200 {
-    scene = scene_file.parse(walled_scene(seed))
-    start = choose_start(scene) else panic("these scenes have room to start")
-    _ = route.solve(scene, start) catch miss {
-      :wrong_frame(offer) = miss.reason else continue
-      expect reaches_on_frame(scene, miss.landing, offer)
-      offers += 1
-      continue
-    }
-  }
-
-  expect offers > 5
 }

@@ -4,12 +4,12 @@ import random
 import vectors { vec2 }
 import ./arc { Arc }
 import ./geometry { Vector }
-import ./opening
 import ./route { Hop, Reason }
 import ./ruler { distance, earth_gravity }
 import ./samples { awkward_scene, course_scene, pinned_scene, random_scene, sample_scenes }
 import ./scene { Landing, Scene }
 import ./scene_file
+import ./solving { Setup }
 
 // The ball has to get from one center to another, and from touching `last_mark` to touching `mark`.
 // It would set off at `natural` if left alone.
@@ -282,8 +282,7 @@ fn check_refusal(scene: Scene, leg: Leg, reason: Reason) {
 
 // Returns the reason for the refusal, if there is one.
 fn check_route(text: Str) -> Reason? {
-  scene = scene_file.parse(text)
-  start = opening.choose_start(scene) else panic("these scenes have room to start")
+  Setup { scene, start } = Setup(text)
   var refusal: Reason? = none
   hops = route.solve(scene, start) catch miss {
     refusal = miss.reason
@@ -326,8 +325,7 @@ test "the earliest route over a course of fences is taken, and each raise names 
   for seed in batch * 60..batch * 60 + 60 {
     text = course_scene(seed)
     if check_route(text) is not none { continue }
-    scene = scene_file.parse(text)
-    start = opening.choose_start(scene) else panic("these scenes have room to start")
+    Setup { scene, start } = Setup(text)
     if route.direct_route(scene, start).size < scene.landings.size { helped += 1 }
   }
 
@@ -370,8 +368,7 @@ fn lone_wall_scene(seed: Int) -> Text {
 test "a mark with nothing else in its way is reached, if any flight can reach it" {
   var hit_from_below = 0
   for seed in 0..400 {
-    scene = scene_file.parse(lone_wall_scene(seed))
-    start = scene.start else panic("these scenes have a start")
+    Setup { scene, start } = Setup(lone_wall_scene(seed))
     var leg = first_leg(scene, start)
     if scene.landings.size == 2 {
       drop = route.solve(Scene { ..scene, landings: [scene.landings[0]] }, start)[0]
@@ -394,9 +391,9 @@ test "the wall that the ball leaves never keeps it from a mark on the same side"
   var left_from_below = 0
   for seed in 0..400 {
     text = lone_wall_scene(seed)
-    to_wall = scene_file.parse(text)
-    start = to_wall.start else panic("these scenes have a start")
-    hops = route.solve(to_wall, start) catch _ { continue }
+    to_wall = Setup(text)
+    start = to_wall.start
+    hops = to_wall.hops() catch _ { continue }
     last = hops[hops.size - 1]
 
     // The next mark is on a small shelf, a little below the ball.

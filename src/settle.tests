@@ -1,9 +1,9 @@
 import vectors { vec2 }
-import ./opening
 import ./route
 import ./ruler { crosses, distance, earth_gravity }
 import ./samples { awkward_scene, ramp_scene, random_scene, trap_scene }
 import ./scene_file
+import ./solving { Setup }
 
 // The ball comes down at x = 0 from a bounce that lasted one second.
 fn settled(lines: Str, sideways: F64 = 100.0) -> Tail {
@@ -84,6 +84,13 @@ test "the ball doesn't stop while it hangs over the edge of a level floor" {
   expect 0 < stops < 99
 }
 
+// The scene and its hop to the last mark. It fails if a landing is out of reach.
+fn last_hop(text: Str) -> (Scene, route.Hop) {
+  setup = Setup(text)
+  hops = setup.hops()
+  (setup.scene, hops[hops.size - 1])
+}
+
 // Follows the ball from the last mark in slow motion, and finds each frame on that path, in order.
 fn check_path(scene: Scene, hop: route.Hop, grip: Grip) {
   frames = settle_with(scene, hop.arc.to, hop.impact(), grip).motions
@@ -127,10 +134,8 @@ test "the ball passes through nothing between two frames, whatever the grip" {
   batch = each(0..10)
   for seed in batch * 30..batch * 30 + 30 {
     for text in [random_scene(seed), awkward_scene(seed), ramp_scene(seed)] {
-      scene = scene_file.parse(text)
-      start = opening.choose_start(scene) else panic("these scenes have room to start")
-      hops = route.solve(scene, start) catch _ { continue }
-      check_path(scene, hops[hops.size - 1], Grip.all[seed % Grip.all.size])
+      (scene, hop) = last_hop(text) catch _ { continue }
+      check_path(scene, hop, Grip.all[seed % Grip.all.size])
     }
   }
 }
@@ -146,9 +151,7 @@ test "each bounce after the last mark costs the ball at least a hundredth of a m
   batch = each(0..10)
   var bounces = 0
   for seed in batch * 20..batch * 20 + 20 {
-    scene = scene_file.parse(trap_scene(seed))
-    start = opening.choose_start(scene) else continue
-    hop = (route.solve(scene, start) catch _ { continue })[0]
+    (scene, hop) = last_hop(trap_scene(seed)) catch _ { continue }
     grip = Grip.all[seed % Grip.all.size]
     var coast = bounce(scene, hop.arc.to, hop.impact(), grip)
     while coast.ending is :hits(impact) {
@@ -199,10 +202,8 @@ test "after the last mark, touches that come quickly take their real time" {
   var unseen = 0
   for seed in batch * 15..batch * 15 + 15 {
     for text in [ramp_scene(seed), trap_scene(seed), awkward_scene(seed)] {
-      scene = scene_file.parse(text)
-      start = opening.choose_start(scene) else continue
-      hops = route.solve(scene, start) catch _ { continue }
-      unseen += check_timing(scene, hops[hops.size - 1], Grip.all[seed % Grip.all.size])
+      (scene, hop) = last_hop(text) catch _ { continue }
+      unseen += check_timing(scene, hop, Grip.all[seed % Grip.all.size])
     }
   }
 
@@ -210,8 +211,6 @@ test "after the last mark, touches that come quickly take their real time" {
 }
 
 test "a lively ball takes its real time to sink into a narrow dip" {
-  scene = scene_file.parse("ball 0.99\nfloor 0,300 50,0 100,300\nland 20")
-  start = opening.choose_start(scene) else panic("this scene has room to start")
-  hop = route.solve(scene, start)[0]
+  (scene, hop) = last_hop("ball 0.99\nfloor 0,300 50,0 100,300\nland 20")
   expect Grip.all.map(grip => check_timing(scene, hop, grip)).sum() > 500
 }

@@ -1,8 +1,8 @@
 import vectors { vec2 }
 import ./geometry { Vector }
 import ./lesson { Frame }
-import ./opening
 import ./scene_file
+import ./solving { Setup }
 import ./stage { Picture, outline_of, rounding, solved_scenes }
 import ./svg { Element }
 
@@ -265,9 +265,8 @@ fn check_sheet(take scene: Scene, take lesson: Lesson) -> Picture {
 
 // The frame of each marked contact that has a number in the scene.
 fn numbered_contacts(text: Str) -> List<Int> {
-  scene = scene_file.parse(text)
-  start = opening.choose_start(scene) else panic("these scenes have room to start")
-  picture = check_sheet(scene, lesson.work_out(scene, start))
+  setup = Setup(text)
+  picture = check_sheet(setup.scene, setup.lesson())
   frames = picture.lesson.frames
   rings = picture.root.with_class("ring").filter(ring => ring.has_class("contact"))
   rings.map(ring => ringed_frame(ring, frames)).filter(at => frames[at].landing is not none)

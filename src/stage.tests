@@ -1,13 +1,12 @@
 // Checks of what both pictures draw. animation.tests and sheet.tests run them on the finished SVG.
 import ./geometry { Segment }
-import ./lesson
-import ./opening
 import ./ruler { distance }
 import ./samples {
   awkward_scene, crowded_scene, pinned_scene, ramp_scene, random_scene, sample_scenes,
 }
 import ./scene { Pace }
 import ./scene_file
+import ./solving { Setup }
 import ./svg { Element, Placement, numbers_in, read_svg }
 
 // Each of two points is rounded to a tenth of a pixel.
@@ -30,9 +29,9 @@ pub fn solved_scenes(batch: Int, pace: Pace) -> List<(Scene, Lesson)> {
   }
 
   texts.filter_map(text => {
-    scene = Scene { ..scene_file.parse(text), pace }
-    worked = lesson.work_out(scene, try opening.choose_start(scene)) catch _ { return none }
-    some((scene, worked))
+    setup = Setup.of(Scene { ..scene_file.parse(text), pace })
+    worked = setup.lesson() catch _ { return none }
+    some((setup.scene, worked))
   })
 }
 
