@@ -1,11 +1,12 @@
 import ./lesson
 import ./moves { moves_in }
+import ./samples { half_second_up }
 import ./scene_file
 import ./svg { read_svg }
 
 fn worked_out(marks: Str) -> (Scene, List<Frame>, List<Move>) {
   scene = scene_file.parse("floor -99 0 900 0\nball 0.25\n{marks}")
-  worked = lesson.work_out(scene, vec2(0.0, 134.625))
+  worked = lesson.work_out(scene, half_second_up)
   (scene, worked.frames, moves_in(worked))
 }
 

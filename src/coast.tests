@@ -1,4 +1,4 @@
-import ./samples { awkward_scene, trap_scene }
+import ./samples { awkward_scene, half_second_up, trap_scene }
 import ./scene_file
 
 fn followed(lines: Str, center: Vector, velocity: Vector) -> Coast {
@@ -8,7 +8,7 @@ fn followed(lines: Str, center: Vector, velocity: Vector) -> Coast {
 fn rolled(lines: Str, speed: F64) -> Coast { followed(lines, vec2(0.0, 12.0), vec2(speed, 0.0)) }
 
 test "a dropped ball hits the floor when it should" {
-  coast = followed("", vec2(0.0, 134.625), vec2(0.0, 0.0))
+  coast = followed("", half_second_up, vec2(0.0, 0.0))
   expect (coast.seconds() - 0.5).abs() < 0.0011
   expect coast.ending is :hits(impact) and 489.0 < impact.speed() < 490.501
 

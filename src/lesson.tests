@@ -1,15 +1,16 @@
 import math { tau }
 import vectors { vec2 }
 import ./geometry { Segment }
-import ./ruler { crosses, earth_gravity, offset_from }
+import ./ruler { crosses, earth_gravity, energy, offset_from }
 import ./samples {
-  awkward_scene, hill_scene, pinned_scene, ramp_scene, random_scene, sample_scenes,
+  awkward_scene, half_second_up, hill_scene, is_in_room, pinned_scene, ramp_scene, random_scene,
+  sample_scenes,
 }
 import ./scene_file
 import ./solving { Setup }
 
 fn frames_of(lines: Str) -> List<Frame> {
-  work_out(scene_file.parse("floor -500 0 2000 0\n{lines}"), vec2(0.0, 134.625)).frames
+  work_out(scene_file.parse("floor -500 0 2000 0\n{lines}"), half_second_up).frames
 }
 
 test "the same spot marked three times gets three contact frames" {
@@ -69,15 +70,12 @@ fn check_poses(scene: Scene, frames: [Frame]) {
   }
 }
 
-// Energy is measured as the height that the ball could reach.
 fn check_energy(frames: [Frame]) {
   var last_energy = F64.infinity()
   for frame in frames {
-    motion = frame.motion
-    if motion.touch is not :impact(_) { continue }
-    energy = motion.center.y + motion.velocity.length_squared() / (2.0 * earth_gravity)
-    expect energy <= last_energy
-    last_energy = energy
+    if frame.motion.touch is not :impact(_) { continue }
+    expect energy(frame.motion) <= last_energy
+    last_energy = energy(frame.motion)
   }
 }
 
@@ -152,9 +150,7 @@ fn check_rules(text: Str) -> Bool {
   check_ending(scene, lesson)
 
   // A ball that had gone through the floor or a wall of a closed room would fall out.
-  if text.contains("0 500 600 500") and 0.0 < start.x < 600.0 and start.y < 500.0 {
-    expect lesson.comes_to_rest
-  }
+  if is_in_room(scene, start) { expect lesson.comes_to_rest }
 
   true
 }

@@ -3,6 +3,7 @@ import vectors { vec2 }
 import server/scenarios {
   CommandResult, check_concurrent, main_host, read_file, write_file, run_command,
 }
+import ./samples { half_second_up }
 import ./solving { Setup }
 
 const plain = "floor 0 0 600 0\nstart 20 162\nland 100\nland 220\n"
@@ -53,7 +54,7 @@ test "each other reason for a refusal has its own words, and names its line" wit
 
 test "says which arc was raised, and that the ball falls off a short floor" with scenarios {
   with_scene(
-    "ball 0.25\nfloor 0 0 205 0\nwall 150 0 150 40\nstart 0 134.625\nland 100\nland 200",
+    "ball 0.25\nfloor 0 0 205 0\nwall 150 0 150 40\nstart 0 {half_second_up.y}\nland 100\nland 200",
     () => {
       printed = run_command("a.scene out")
       expect printed.exit_code == 0

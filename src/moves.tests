@@ -1,9 +1,9 @@
-import vectors { vec2 }
 import ./lesson
+import ./samples { half_second_up }
 import ./scene_file
 
 fn moves_of(text: Str) -> List<Move> {
-  moves_in(lesson.work_out(scene_file.parse(text), vec2(0.0, 134.625)))
+  moves_in(lesson.work_out(scene_file.parse(text), half_second_up))
 }
 
 test "the keys are the contacts and the tops of the arcs" {

@@ -1,8 +1,8 @@
+import ./samples { half_second_up }
 import ./scene_file
 
-// The ball's underside starts 122.6 cm up, which is a fall of 12 frames.
 fn solved(lines: Str) -> List<Hop> {
-  solve(scene_file.parse("floor -500 0 2000 0\n{lines}"), vec2(0.0, 134.625))
+  solve(scene_file.parse("floor -500 0 2000 0\n{lines}"), half_second_up)
 }
 
 fn frame_counts(lines: Str) -> List<Int> { solved(lines).map(hop => Int(hop.frames)) }
@@ -81,7 +81,7 @@ test "a mark on a ceiling is hit on the way up" {
 }
 
 test "the ball can be thrown at a ceiling" {
-  hop = solved("wall -500 250 900 250\nland 150 250\nland 300\nstart 0 134.625")[0]
+  hop = solved("wall -500 250 900 250\nland 150 250\nland 300\nstart 0 {half_second_up.y}")[0]
   expect hop.arc.to == vec2(150.0, 238.0) and hop.arc.arrival().y > 0.0
 }
 

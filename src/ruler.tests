@@ -2,8 +2,14 @@
 // slip there can't hide itself.
 import vectors { vec2 }
 import ./geometry { Segment, Vector }
+import ./pose { Motion }
 
 pub const earth_gravity = 981.0
+
+// The ball's energy, as the height that it could reach.
+pub fn energy(motion: Motion) -> F64 {
+  motion.center.y + motion.velocity.length_squared() / (2.0 * earth_gravity)
+}
 
 // The shortest way from the segment to the point.
 pub fn offset_from(segment: Segment, point: Vector) -> Vector {

@@ -1,10 +1,34 @@
 // Scene files for the other tests to try.
 import random
+import vectors { vec2 }
+import ./geometry { Segment, Vector }
+import ./scene { Scene }
 import ./scene_file
 
 const scenes_folder: [(Str, [u8])] = embed "../scenes/"
 
 pub fn sample_scenes() -> List<Text> { scenes_folder.map(((_, bytes)) => bytes.utf8_lossy()) }
+
+// A ball of the default size has its underside 122.625 cm up here, so it takes just half a second,
+// or 12 frames, to fall to a floor at 0.
+pub const half_second_up: Vector = vec2(0.0, 134.625)
+
+// The walls and ceiling that close some random scenes in. The floor runs from one end to the other.
+const room_corners: List<Vector> = [
+  vec2(0.0, 0.0),
+  vec2(0.0, 500.0),
+  vec2(600.0, 500.0),
+  vec2(600.0, 0.0),
+]
+
+// The scene has that room, and the point is between its walls and under its ceiling.
+pub fn is_in_room(scene: Scene, point: Vector) -> Bool {
+  sides = List.filled_by(3, at => Segment { from: room_corners[at], to: room_corners[at + 1] })
+  (low, high) = (room_corners[0], room_corners[2])
+  sides.all(side => scene.surfaces.any(surface => surface.segment == side))
+    and low.x < point.x < high.x
+    and point.y < high.y
+}
 
 // Uneven ground with a few stray walls, in the open or in a room, and marks that wander across it.
 pub fn random_scene(seed: Int) -> Text {
@@ -25,7 +49,8 @@ pub fn random_scene(seed: Int) -> Text {
   }
 
   if rng.below(2) == 0 {
-    text.add("\nwall 0 0 0 500 600 500 600 0")
+    text.add("\nwall")
+    for corner in room_corners { text.add(" {corner.x} {corner.y}") }
     if x > 400 { text.add("\nland 600 {rng.below(200)}") }
   }
 

@@ -1,6 +1,6 @@
 import vectors { vec2 }
 import ./route
-import ./ruler { crosses, distance, earth_gravity }
+import ./ruler { crosses, distance, energy }
 import ./samples { awkward_scene, ramp_scene, random_scene, trap_scene }
 import ./scene_file
 import ./solving { Setup }
@@ -138,11 +138,6 @@ test "the ball passes through nothing between two frames, whatever the grip" {
       check_path(scene, hop, Grip.all[seed % Grip.all.size])
     }
   }
-}
-
-// The height that the ball could reach.
-fn energy(motion: Motion) -> F64 {
-  motion.center.y + motion.velocity.length_squared() / (2.0 * earth_gravity)
 }
 
 // The ball has only so much height to lose, so this is why the bouncing ends.

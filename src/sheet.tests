@@ -259,7 +259,11 @@ fn check_sheet(take scene: Scene, take lesson: Lesson) -> Picture {
   source = draw(scene, lesson)
   picture = Picture(scene, lesson, source)
   keys = check_charts(picture)
-  check_key_numbers(picture, keys, drawing_of_each_frame(picture, keys))
+  balls = drawing_of_each_frame(picture, keys)
+  check_key_numbers(picture, keys, balls)
+  picture.check_rules(balls)
+  picture.check_path_of_action(picture.root)
+  picture.check_heading()
   picture
 }
 
@@ -301,12 +305,6 @@ test "the sheet and its charts show each drawing, with the right numbers on the 
 
   // Batch 114 has two contact frames that look alike.
   for (scene, lesson) in solved_scenes(each(0, 1, 2, 3, 4, 5, 6, 7, 114), each(:ones, :twos)) {
-    picture = Picture(scene, lesson, draw(scene, lesson))
-    keys = check_charts(picture)
-    balls = drawing_of_each_frame(picture, keys)
-    check_key_numbers(picture, keys, balls)
-    picture.check_rules(balls)
-    picture.check_path_of_action(picture.root)
-    picture.check_heading()
+    _ = check_sheet(scene, lesson)
   }
 }
