@@ -3,8 +3,8 @@ import vectors { vec2 }
 import ./geometry { Segment }
 import ./ruler { crosses, earth_gravity, energy, offset_from }
 import ./samples {
-  awkward_scene, half_second_up, hill_scene, is_in_room, pinned_scene, ramp_scene, random_scene,
-  sample_scenes,
+  awkward_scene, half_second_up, hill_scene, is_in_random_room, pinned_scene, ramp_scene,
+  random_scene, sample_scenes,
 }
 import ./scene_file
 import ./solving { Setup }
@@ -150,7 +150,7 @@ fn check_rules(text: Str) -> Bool {
   check_ending(scene, lesson)
 
   // A ball that had gone through the floor or a wall of a closed room would fall out.
-  if is_in_room(scene, start) { expect lesson.comes_to_rest }
+  if is_in_random_room(scene, start) { expect lesson.comes_to_rest }
 
   true
 }

@@ -3,8 +3,9 @@ import vectors { vec2 }
 import server/scenarios {
   CommandResult, check_concurrent, main_host, read_file, write_file, run_command,
 }
-import ./samples { half_second_up }
-import ./solving { Setup }
+import ./opening { expect_inside_room }
+import ./samples { half_second_up, room }
+import ./svg { Element, numbers_in, read_svg }
 
 const plain = "floor 0 0 600 0\nstart 20 162\nland 100\nland 220\n"
 const plain_frames = 161
@@ -17,18 +18,20 @@ fn refusal(exit_code: u8, message: Str) -> CommandResult {
   CommandResult { exit_code, stderr: "bounce: {message}\n" }
 }
 
-test "prints the frame of each landing" with scenarios {
-  with_scene(plain, () => {
-    expect run_command("a.scene out") == CommandResult {
-      stdout: """
-        Bouncing ball: 161 frames at 24 fps (6.7 s)
-        landing 1: frame 14
-        landing 2: frame 35
-        the ball comes to rest at x = 586
-
-        """,
-    }
+// The scene is drawn, with this summary after its title.
+fn expect_summary(scene: Str, summary: Str, title: Str = "Bouncing ball") {
+  with_scene(scene, () => {
+    expect run_command("a.scene out") == CommandResult { stdout: "{title}: {summary}\n" }
   })
+}
+
+test "prints the frame of each landing" with scenarios {
+  expect_summary(plain, """
+    161 frames at 24 fps (6.7 s)
+    landing 1: frame 14
+    landing 2: frame 35
+    the ball comes to rest at x = 586
+    """)
 }
 
 test "a landing that's out of reach exits with 1" with scenarios {
@@ -87,17 +90,15 @@ test "saves each picture of the lesson under its own name" with scenarios {
   })
 }
 
-// Each value of an attribute, in order.
-fn attributes(svg: Str, name: Str) -> List<Text> {
-  svg.split_text(" {name}=\"").list()[1..].map(rest => copy rest.cut('"').0)
+fn elements_named(name: Str, file: Str) -> List<Element> {
+  read_svg(picture(file)).descendants().filter(element => element.name == name)
 }
-
-fn number(text: Str) -> F64 { text.to_float() else panic("{text} isn't a number") }
 
 test "the animation shows one frame at a time, with no gaps" with scenarios {
   with_scene(plain, () => {
     expect run_command("a.scene out").exit_code == 0
-    times = attributes(picture("animation.svg"), "keyTimes").map(all => all.split(';').map(number))
+    times =
+      elements_named("animate", "animation.svg").map(timer => numbers_in(timer.get("keyTimes")))
     expect times.size == plain_frames and times[0][1] == 0.0 and times[plain_frames - 1][2] == 1.0
     for at in 1..times.size { expect times[at - 1][2] == times[at][1] < times[at][2] }
   })
@@ -106,8 +107,9 @@ test "the animation shows one frame at a time, with no gaps" with scenarios {
 test "every ball in the animation has the same area" with scenarios {
   with_scene(plain, () => {
     expect run_command("a.scene out").exit_code == 0
-    svg = picture("animation.svg")
-    (widths, heights) = (attributes(svg, "rx").map(number), attributes(svg, "ry").map(number))
+    outlines = elements_named("ellipse", "animation.svg")
+    widths = outlines.map(outline => outline.number("rx"))
+    heights = outlines.map(outline => outline.number("ry"))
     expect widths.size == plain_frames and widths[13] < 0.4 * heights[13]
     for at, width in widths {
       expect (width * heights[at] / (widths[0] * heights[0]) - 1.0).abs() < 1e-4
@@ -115,23 +117,19 @@ test "every ball in the animation has the same area" with scenarios {
   })
 }
 
-// Each drawing of the ball: the line that places it, and the line that gives its size.
-fn balls(svg: Str) -> List<Text> {
-  lines = svg.lines()
-  var found = List<Text>()
-  for at, line in lines {
-    if line.starts_with("<ellipse") { found.push(attributes(lines[at - 1], "transform")[0] + line) }
-  }
-
-  found
+// The place, tilt and size of each drawing of the ball, just as they're written.
+fn balls(file: Str) -> List<Text> {
+  elements_named("g", file).filter_map(group => {
+    outline = try group.children.first_where(child => child.name == "ellipse")
+    some("{group.get("transform")} {outline.get("rx")} {outline.get("ry")}")
+  })
 }
 
 test "the sheet has each pose of the animation once" with scenarios {
   with_scene(plain, () => {
     expect run_command("a.scene out").exit_code == 0
-    overlaid = balls(picture("sheet.svg"))
-    expect overlaid.size == plain_frames
-      and overlaid.sorted() == balls(picture("animation.svg")).sorted()
+    overlaid = balls("sheet.svg")
+    expect overlaid.size == plain_frames and overlaid.sorted() == balls("animation.svg").sorted()
   })
 }
 
@@ -141,7 +139,7 @@ test "on twos, both pictures have the drawings that the summary counts" with sce
     expect run_command("a.scene out").stdout.starts_with("Bouncing ball: {timing}\n")
     expect picture("animation.svg").contains(timing) and picture("sheet.svg").contains(timing)
 
-    (overlaid, played) = (balls(picture("sheet.svg")), balls(picture("animation.svg")))
+    (overlaid, played) = (balls("sheet.svg"), balls("animation.svg"))
     expect overlaid.size == 86 and played.size == plain_frames
     expect Set.of(overlaid) == Set.of(played)
   })
@@ -185,17 +183,12 @@ test "the ball rolls off a bare hillside, and stops only if a wall catches it" w
     ("wall 1000,0 1000,200", "291 frames at 24 fps (12.1 s)", "comes to rest at x = 988"),
   )
 
-  with_scene("floor 0,100 1000,0\n{wall}\nland 100", () => {
-    expect run_command("a.scene out") == CommandResult {
-      stdout: "Bouncing ball: {timing}\nlanding 1: frame 14\nthe ball {ending}\n",
-    }
-  })
+  summary = "{timing}\nlanding 1: frame 14\nthe ball {ending}"
+  expect_summary("floor 0,100 1000,0\n{wall}\nland 100", summary)
 }
 
-const room = "floor 0,0 900,0\nwall 0,0 0,300 900,300 900,0\n"
-
 test "a first mark on a ceiling is a mistake if there's no start" with scenarios {
-  with_scene(room + "land 300,300\n" + each("", "land 450"), () => {
+  with_scene(room(900) + "land 300,300\n" + each("", "land 450"), () => {
     advice = "add a `start` line on the side that the ball comes from"
     expect run_command("a.scene out")
       == refusal(2, "a.scene:3: this first mark could be hit from above or below: {advice}")
@@ -204,17 +197,12 @@ test "a first mark on a ceiling is a mistake if there's no start" with scenarios
 }
 
 test "a start inside the room says which side of its ceiling is hit" with scenarios {
-  with_scene(room + "start 100,100\nland 300,300\nland 450", () => {
-    expect run_command("a.scene out") == CommandResult {
-      stdout: """
-        Bouncing ball: 230 frames at 24 fps (9.6 s)
-        landing 1: frame 15
-        landing 2: frame 32
-        the ball comes to rest at x = 395
-
-        """,
-    }
-  })
+  expect_summary(room(900) + "start 100,100\nland 300,300\nland 450", """
+    230 frames at 24 fps (9.6 s)
+    landing 1: frame 15
+    landing 2: frame 32
+    the ball comes to rest at x = 395
+    """)
 }
 
 test "a sheet that can't be saved leaves the old animation" with scenarios {
@@ -336,23 +324,15 @@ test "a save leaves just the two pictures, even after a run that was killed" wit
 }
 
 test "a title's control characters are printed as spaces" with scenarios {
-  with_scene("title Week\u{1B}[31m 1\tcafé #2\nfloor 0,0 900,0\nland 100\n", () => {
-    expect run_command("a.scene out") == CommandResult {
-      stdout: """
-        Week [31m 1 café #2: 175 frames at 24 fps (7.3 s)
-        landing 1: frame 14
-        the ball comes to rest at x = 660
-
-        """,
-    }
-  })
-}
-
-// The scene is drawn, with this summary after its title.
-fn expect_summary(scene: Str, summary: Str) {
-  with_scene(scene, () => {
-    expect run_command("a.scene out") == CommandResult { stdout: "Bouncing ball: {summary}\n" }
-  })
+  expect_summary(
+    "title Week\u{1B}[31m 1\tcafé #2\nfloor 0,0 900,0\nland 100\n",
+    """
+      175 frames at 24 fps (7.3 s)
+      landing 1: frame 14
+      the ball comes to rest at x = 660
+      """,
+    title: "Week [31m 1 café #2",
+  )
 }
 
 fn fenced(height: Int) -> Text {
@@ -517,18 +497,17 @@ test "on twos, an even number of frames takes half as many drawings" with scenar
 
 test "a scene can go on twos in its first line" with scenarios {
   top = "on twos  # half the work\ntitle Beanbag\nball 0.05\nfloor 0,0 300,0\n"
-  with_scene(top + "land 110 frame 9\nland 180\nland 280 frame 29\n", () => {
-    expect run_command("a.scene out") == CommandResult {
-      stdout: """
-        Beanbag: 53 frames at 24 fps (2.2 s), 27 drawings on twos
-        landing 1: frame 9, pinned
-        landing 2: frame 13
-        landing 3: frame 29, pinned
-        the ball comes to rest at x = 288
-
-        """,
-    }
-  })
+  expect_summary(
+    top + "land 110 frame 9\nland 180\nland 280 frame 29\n",
+    """
+      53 frames at 24 fps (2.2 s), 27 drawings on twos
+      landing 1: frame 9, pinned
+      landing 2: frame 13
+      landing 3: frame 29, pinned
+      the ball comes to rest at x = 288
+      """,
+    title: "Beanbag",
+  )
 }
 
 test "on twos, a landing is refused as it is on ones" with scenarios {
@@ -572,36 +551,17 @@ test "a wall is hit from under a roof, if only that side leads to the next mark"
     """)
 }
 
-const tall_room = "floor 0,0 800,0\nwall 0,0 0,300 800,300 800,0\n"
-
 test "a start outside a room is obeyed" with scenarios {
-  expect_summary(tall_room + "start -72,426\nland 0,270\n", """
+  expect_summary(room(800) + "start -72,426\nland 0,270\n", """
     26 frames at 24 fps (1.1 s)
     landing 1: frame 15
     the ball falls out of the scene at x = -48
     """)
 }
 
-// The ball stays in the room from its first frame to its last.
-fn expect_inside_room(marks: Str) {
-  worked = Setup(tall_room + marks).lesson()
-  expect worked.comes_to_rest
-  for frame in worked.frames {
-    expect 0.0 < frame.motion.center.x < 800.0 and 0.0 < frame.motion.center.y < 300.0
-  }
-}
-
-test "without a start, a mark just under a room's ceiling is hit from inside" {
-  expect_inside_room("land {each(0, 800)},{300 - each(15..=38)}")
-}
-
-test "a mark just under a room's ceiling leads on to the floor" {
-  expect_inside_room("land 0,270\nland 150")
-}
-
 test "a pin that works only outside a room is refused, with a frame that works inside"
     with scenarios {
-  with_scene(tall_room + "land 0,100 frame 30\n", () => {
+  with_scene(room(800) + "land 0,100 frame 30\n", () => {
     why = "landing 1 is out of reach on frame 30: the nearest frame that works is 29"
     expect run_command("a.scene out") == refusal(1, "a.scene:3: {why}")
     expect_inside_room("land 0,100 frame 29")
@@ -703,7 +663,7 @@ test "without a start, a planned route begins with an arc that isn't raised" wit
 
 test "without a start, the ball is thrown from below a mark that's just under a ceiling"
     with scenarios {
-  expect_summary(tall_room + "land 0,270\nland 150\n", """
+  expect_summary(room(800) + "land 0,270\nland 150\n", """
     233 frames at 24 fps (9.7 s)
     landing 1: frame 16
     landing 2: frame 31

@@ -1,6 +1,6 @@
 import random
 import ./ruler { crosses }
-import ./samples { awkward_scene, course_scene, pinned_scene, random_scene, walled_scene }
+import ./samples { awkward_scene, course_scene, pinned_scene, random_scene, room, walled_scene }
 import ./scene_file
 import ./solving { Setup }
 
@@ -186,6 +186,23 @@ test "a wall is hit from its closed side only if that gets past it, and further 
   }
 
   expect from_open_side > 50 and from_closed_side > 5
+}
+
+// The ball stays in the room from its first frame to its last.
+pub fn expect_inside_room(marks: Str) {
+  worked = Setup(room(800) + marks).lesson()
+  expect worked.comes_to_rest
+  for frame in worked.frames {
+    expect 0.0 < frame.motion.center.x < 800.0 and 0.0 < frame.motion.center.y < 300.0
+  }
+}
+
+test "without a start, a mark just under a room's ceiling is hit from inside" {
+  expect_inside_room("land {each(0, 800)},{300 - each(15..=38)}")
+}
+
+test "a mark just under a room's ceiling leads on to the floor" {
+  expect_inside_room("land 0,270\nland 150")
 }
 
 // A closed room of any size, with the only floor. One mark is anywhere on a wall that leaves the

@@ -13,8 +13,13 @@ pub fn sample_scenes() -> List<Text> { scenes_folder.map(((_, bytes)) => bytes.u
 // or 12 frames, to fall to a floor at 0.
 pub const half_second_up: Vector = vec2(0.0, 134.625)
 
+// The two lines of a closed room that's 300 cm high.
+pub fn room(width: Int) -> Text {
+  "floor 0,0 {width},0\nwall 0,0 0,300 {width},300 {width},0\n"
+}
+
 // The walls and ceiling that close some random scenes in. The floor runs from one end to the other.
-const room_corners: List<Vector> = [
+const random_room_corners: List<Vector> = [
   vec2(0.0, 0.0),
   vec2(0.0, 500.0),
   vec2(600.0, 500.0),
@@ -22,9 +27,13 @@ const room_corners: List<Vector> = [
 ]
 
 // The scene has that room, and the point is between its walls and under its ceiling.
-pub fn is_in_room(scene: Scene, point: Vector) -> Bool {
-  sides = List.filled_by(3, at => Segment { from: room_corners[at], to: room_corners[at + 1] })
-  (low, high) = (room_corners[0], room_corners[2])
+pub fn is_in_random_room(scene: Scene, point: Vector) -> Bool {
+  sides = List.filled_by(3, at => Segment {
+    from: random_room_corners[at],
+    to: random_room_corners[at + 1],
+  })
+
+  (low, high) = (random_room_corners[0], random_room_corners[2])
   sides.all(side => scene.surfaces.any(surface => surface.segment == side))
     and low.x < point.x < high.x
     and point.y < high.y
@@ -50,7 +59,7 @@ pub fn random_scene(seed: Int) -> Text {
 
   if rng.below(2) == 0 {
     text.add("\nwall")
-    for corner in room_corners { text.add(" {corner.x} {corner.y}") }
+    for corner in random_room_corners { text.add(" {corner.x} {corner.y}") }
     if x > 400 { text.add("\nland 600 {rng.below(200)}") }
   }
 

@@ -92,6 +92,11 @@ pub fn Element.with_class(self, class: Str) -> List<Element> {
   @children.filter(child => child.has_class(class))
 }
 
+// All of the elements that are inside it, at any depth, in order.
+pub fn Element.descendants(self) -> List<Element> {
+  @children.flat_map(child => [copy child] + child.descendants())
+}
+
 // The only child that has this name or class.
 pub fn Element.only(self, kind: Str) -> Element {
   found = @children.filter(child => child.name == kind or child.has_class(kind))
