@@ -31,7 +31,7 @@ test "no likely start gets further than the one that's chosen" {
   for seed in 0..100 {
     Setup { scene, start: chosen } = Setup(random_scene(seed))
     reached = landings_reached(scene, chosen)
-    expect likely_starts(scene).all(start => landings_reached(scene, start) <= reached)
+    expect spots_above(scene).all(start => landings_reached(scene, start) <= reached)
   }
 }
 
@@ -56,7 +56,7 @@ test "the landing that's refused would be refused without the marks and pins tha
       scene = scene_file.parse(text)
       reached = reached_unaided(scene)
       if reached == scene.landings.size { continue }
-      shorter = Scene { ..scene, landings: copy scene.landings[..reached + 1] }
+      shorter = scene.cut_short(reached + 1)
       expect reached_unaided(shorter) <= reached
     }
   }
@@ -67,7 +67,7 @@ fn without_start(text: Str) -> Scene { Scene { ..scene_file.parse(text), start: 
 test "a scene that needs no planning keeps its start, though an earlier place would now do" {
   Setup { scene, start } = Setup("floor 0 0 900 0\nland 100\nland 220\nland 340\nwall 280 0 280 80")
   expect route.direct_route(scene, start).size == 3
-  expect route.race(scene, likely_starts(scene)) is some(first) and first.start.y < start.y
+  expect route.race(scene, spots_above(scene)) is some(first) and first.start.y < start.y
 }
 
 // Lower is better: it gets further, or has a nearer frame to offer, or needn't raise its first arc.
@@ -89,7 +89,7 @@ test "racing the starts together picks as trying each in turn does" {
   for seed in batch * 30..batch * 30 + 30 {
     for text in [awkward_scene(seed), course_scene(seed), pinned_scene(seed)] {
       scene = without_start(text)
-      starts = likely_starts(scene).filter(start => scene.obstacle_at(start) is none)
+      starts = places_above(scene)
       winner = route.race(scene, starts) else panic("these scenes have room to start")
       best = starts.min_by(start => rank(scene, start)) else panic("there's a winner")
       expect rank(scene, winner.start) == rank(scene, best)
@@ -176,7 +176,7 @@ test "a wall is hit from its closed side only if that gets past it, and further 
     // It may also be of a mark that no place gets to, if the open side has no room for a rival.
     has_offer = is_offered_a_frame(scene, start)
     expect if has_offer { reached >= 1 } else { reached != 1 }
-    for rival in likely_starts(scene) {
+    for rival in spots_above(scene) {
       if is_on_closed_side(scene, rival) or scene.obstacle_at(rival) is not none { continue }
       expect (landings_reached(scene, rival), is_offered_a_frame(scene, rival))
         < (reached, has_offer)

@@ -6,6 +6,9 @@ part of route
 // `nearest_frame` is the one to offer for that.
 pub data Trial { start: Vector, reached: Int, nearest_frame: Int? = none }
 
+// It does so on some frame, though that needn't be the mark's pin.
+pub fn Trial.gets_to_first_mark(self) -> Bool { @reached > 0 or @nearest_frame is not none }
+
 // It gets further, or has a better frame to offer.
 pub fn Trial.beats(self, other: Trial, scene: Scene) -> Bool {
   if @reached != other.reached { return @reached > other.reached }
@@ -13,6 +16,22 @@ pub fn Trial.beats(self, other: Trial, scene: Scene) -> Bool {
   rival_frame = other.nearest_frame else return true
   pin = scene.landings[@reached].pin else panic("a frame is only offered in place of a pin")
   offer_rank(frame, pin) < offer_rank(rival_frame, pin)
+}
+
+// This races them, but only as far as that mark.
+pub fn any_gets_to_first_mark(scene: Scene, starts: [Vector]) -> Bool {
+  race(scene.cut_short(1), starts) is some(best) and best.gets_to_first_mark()
+}
+
+// The first of the starts that get furthest with no planning. If they reach every landing, one
+// whose first arc isn't raised comes before the others.
+pub fn direct_race(scene: Scene, starts: [Vector]) -> Trial? {
+  routes = starts.map(start => direct_route(scene, start))
+  at = try routes.find_min_by(hops => {
+    (-hops.size, hops.size == scene.landings.size and hops[0].raised is not none)
+  })
+
+  Trial { start: starts[at], reached: routes[at].size }
 }
 
 // Of the starts that no other beats, the first whose first arc needn't be raised, or else the

@@ -74,6 +74,11 @@ pub fn Scene.obstacle_at(self, center: Vector) -> Surface? {
   @surfaces.first_where(surface => surface.segment.distance(center) < @ball.clearance())
 }
 
+// The same scene with just its first `count` landings.
+pub fn Scene.cut_short(self, count: Int) -> Scene {
+  Scene { ..copy self, landings: copy @landings[..count] }
+}
+
 // The box around the scenery.
 pub fn Scene.bounds(self) -> Bounds {
   corner = @surfaces[0].segment.from
