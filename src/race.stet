@@ -1,10 +1,32 @@
 // Finds the best of several starts. Their routes soon share arcs, so they're all followed at once.
-// Each route carries a score that says where it began, and timelines keep the highest.
+// Each route carries the rank of the throw that it began with, and timelines keep the highest.
 part of route
 
 // From `start`, the ball gets to `reached` landings. If only its pin keeps it from the next,
 // `nearest_frame` is the one to offer for that.
 pub data Trial { start: Vector, reached: Int, nearest_frame: Int? = none }
+
+// How a route begins: the position of its start, and whether its first arc is raised.
+data Throw { start: Int, is_raised: Bool }
+
+// Every throw, from the least preferred to the most.
+data Ranking { throws: List<Throw> }
+
+// A throw that isn't raised is preferred to all that are, and then one from an earlier start.
+fn Ranking.new(start_count: Int) -> Ranking {
+  var throws = List<Throw>()
+  for is_raised in [true, false] {
+    for start in reverse 0..start_count { throws.push(Throw { start, is_raised }) }
+  }
+
+  Ranking { throws }
+}
+
+fn Ranking.rank_of(self, throw: Throw) -> Size {
+  1 + (@throws.find(throw) else panic("every throw is ranked"))
+}
+
+fn Ranking.throw_at(self, rank: Size) -> Throw { @throws[rank - 1] }
 
 // It does so on some frame, though that needn't be the mark's pin.
 pub fn Trial.gets_to_first_mark(self) -> Bool { @reached > 0 or @nearest_frame is not none }
@@ -38,22 +60,23 @@ pub fn direct_race(scene: Scene, starts: [Vector]) -> Trial? {
 // first.
 pub fn race(scene: Scene, starts: [Vector]) -> Trial? {
   var best = Trial { start: try starts.first(), reached: 0 }
-  var arrived = List.filled_by(starts.size, at => first_arcs(scene, starts, at))
+  ranking = Ranking(starts.size)
+  var arrived = List.filled_by(starts.size, at => first_arcs(scene, starts, at, ranking))
   for index, landing in scene.landings {
     fronts = joined(arrived.map(front => front.keeping(landing.pin)))
-    score = fronts.flat_map(front => front.ways.map(way => way.times.highest())).max() else {
+    rank = fronts.flat_map(front => front.ways.map(way => way.times.highest())).max() else {
       pin = landing.pin else return best
       var times = Timeline.always(0)
       for front in arrived { times = times.merged(front.times()) }
       frame = frame_to_offer(times, pin) else return best
       return Trial {
-        start: scored_start(starts, times.at(frame)),
+        start: starts[ranking.throw_at(times.at(frame)).start],
         reached: index,
         nearest_frame: frame,
       }
     }
 
-    best = Trial { start: scored_start(starts, score), reached: index + 1 }
+    best = Trial { start: starts[ranking.throw_at(rank).start], reached: index + 1 }
     next = scene.landings.get(index + 1) else break
     arrived = fronts.map(front => front.fly(scene, next, front.spans(scene, index + 1)))
   }
@@ -61,20 +84,23 @@ pub fn race(scene: Scene, starts: [Vector]) -> Trial? {
   best
 }
 
-// An earlier start scores higher, and an arc that isn't raised outscores all that are.
-fn first_arcs(scene: Scene, starts: [Vector], at: Int) -> Front {
-  (landing, front) = (scene.landings[0], Front.at_start(scene, starts[at]))
+// The ways in which the ball can arrive at the first landing from one start, each with its rank.
+fn first_arcs(scene: Scene, starts: [Vector], start: Int, ranking: Ranking) -> Front {
+  (landing, front) = (scene.landings[0], Front.at_start(scene, starts[start]))
+  (plain, raised) = (
+    ranking.rank_of(Throw { start, is_raised: false }),
+    ranking.rank_of(Throw { start, is_raised: true }),
+  )
+
   spans = front.spans(scene, 0)
   var arrived = front.fly(scene, landing, spans)
   for edit way in arrived.ways {
     is_raised = landing.pin is none and way.frames > spans[0].first
-    way.times = Timeline.only(1 + way.frames, starts.size * (if is_raised { 1 } else { 2 }) - at)
+    way.times = Timeline.only(1 + way.frames, if is_raised { raised } else { plain })
   }
 
   arrived
 }
-
-fn scored_start(starts: [Vector], score: Int) -> Vector { starts[(-score).floor_mod(starts.size)] }
 
 // One front for each point. There can be two, since a wall can be hit from either side.
 fn joined(take fronts: List<Front>) -> List<Front> {
