@@ -2,19 +2,26 @@
 // on its last arc and on the frame, so the routes that share that arc are followed together.
 part of route
 
+// Which of the routes that share an arc is preferred. Higher is better, and the lowest is 1. Only a
+// race between starts has more than one rank.
+type Rank = distinct Int
+
+// How many landings a route reaches in all.
+type Reach = distinct Int
+
 // `reached` is the most landings that any route reaches. If only its pin keeps the ball from the
 // next, `nearest_frame` is the one to offer for it.
 //
 // `outlooks[landing][frames]` is for an arc of that many frames to that landing. It has the most
 // landings that are reached by setting off along it on each frame, or 0 if that isn't allowed.
-data Plan { reached: Int, nearest_frame: Int?, outlooks: List<List<Timeline>> }
+data Plan { reached: Int, nearest_frame: Int?, outlooks: List<List<Timeline<Reach>>> }
 
 // Every way in which the ball can come to be at one point.
 data Front { point: Vector, ways: List<Way> }
 
-// The ball arrives by an arc of `frames`, and so sets off with `push`. `times` is over 0 on each
-// frame on which it can do that.
-data Way { frames: Int, push: Push, times: Timeline }
+// The ball arrives by an arc of `frames`, and so sets off with `push`. `times` has the best rank
+// of the routes that do that on each frame.
+data Way { frames: Int, push: Push, times: Timeline<Rank> }
 
 // The frames of each arc that some route takes to a landing, and of the arcs that may follow it.
 data Links { frames: List<Int>, next: List<Span> }
@@ -60,7 +67,7 @@ fn Plan.outlook(self, index: Int, frame: Int) -> List<Int> {
 
 fn Front.at_start(scene: Scene, start: Vector) -> Front {
   push = first_push(scene, start, scene.landings[0])
-  Front { point: start, ways: [Way { frames: 0, push, times: Timeline.only(1, 1) }] }
+  Front { point: start, ways: [Way { frames: 0, push, times: Timeline.only(1, Rank(1)) }] }
 }
 
 // For each way, the frames of the arcs that it may take to a landing. There are none after the
@@ -119,16 +126,16 @@ fn Front.keeping(self, pin: Pin?) -> Front {
 }
 
 // The frames on which the ball can be here.
-fn Front.times(self) -> Timeline {
+fn Front.times(self) -> Timeline<Rank> {
   claim every way in @ways { result.includes(way.times) }
 
-  var times = Timeline.always(0)
+  var times = Timeline.always(Rank(0))
   for way in @ways { times = times.merged(way.times) }
   times
 }
 
 // Of the frames on which a landing can be, the one to offer in place of its pin.
-fn frame_to_offer(times: Timeline, pin: Pin) -> Int? {
+fn frame_to_offer(times: Timeline<Rank>, pin: Pin) -> Int? {
   claim every frame: Int {
     if times.has(frame) { result is some(offered) and is_no_worse(offered, frame, pin) }
   }
@@ -142,13 +149,13 @@ fn offer_rank(frame: Int, pin: Pin) -> (Bool, Int, Int) {
 }
 
 // Works out each landing's outlooks from those of the next.
-fn look_back(scene: Scene, links: [Links]) -> List<List<Timeline>> {
-  var outlooks = List.filled(links.size + 1, List<Timeline>())
+fn look_back(scene: Scene, links: [Links]) -> List<List<Timeline<Reach>>> {
+  var outlooks = List.filled(links.size + 1, List<Timeline<Reach>>())
   for index, arcs in reverse links {
     var later = copy outlooks[index + 1]
     later.grow_to(end_of(arcs.next), Timeline.always(0))
     for at, onward in timeline.gather(later, arcs.next) {
-      var line = onward.merged(Timeline.always(index + 1))
+      var line = onward.merged(Timeline.always(Reach(index + 1)))
       if scene.landings[index].pin is some(pin) { line = Timeline.only(pin, line.at(pin)) }
 
       frames = arcs.frames[at]

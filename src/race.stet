@@ -22,11 +22,11 @@ fn Ranking.new(start_count: Int) -> Ranking {
   Ranking { throws }
 }
 
-fn Ranking.rank_of(self, throw: Throw) -> Size {
-  1 + (@throws.find(throw) else panic("every throw is ranked"))
+fn Ranking.rank_of(self, throw: Throw) -> Rank {
+  Rank(1 + (@throws.find(throw) else panic("every throw is ranked")))
 }
 
-fn Ranking.throw_at(self, rank: Size) -> Throw { @throws[rank - 1] }
+fn Ranking.throw_at(self, rank: Rank) -> Throw { @throws[Int(rank) - 1] }
 
 // It does so on some frame, though that needn't be the mark's pin.
 pub fn Trial.gets_to_first_mark(self) -> Bool { @reached > 0 or @nearest_frame is not none }
@@ -66,7 +66,7 @@ pub fn race(scene: Scene, starts: [Vector]) -> Trial? {
     fronts = joined(arrived.map(front => front.keeping(landing.pin)))
     rank = fronts.flat_map(front => front.ways.map(way => way.times.highest())).max() else {
       pin = landing.pin else return best
-      var times = Timeline.always(0)
+      var times = Timeline.always(Rank(0))
       for front in arrived { times = times.merged(front.times()) }
       frame = frame_to_offer(times, pin) else return best
       return Trial {

@@ -103,8 +103,8 @@ test "a pin in a gap between the frames that work is offered the nearer side, or
 }
 
 test "a frame that's too late to pin is offered only if there's no other" {
-  too_late = Timeline.only(1_000_001, 1)
-  expect frame_to_offer(too_late.merged(Timeline.only(9, 1)), 1_000_000) == 9
+  too_late = Timeline.only(1_000_001, Rank(1))
+  expect frame_to_offer(too_late.merged(Timeline.only(9, Rank(1))), 1_000_000) == 9
   expect frame_to_offer(too_late, 1_000_000) == 1_000_001
 }
 

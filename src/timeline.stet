@@ -1,11 +1,12 @@
 // A number for every frame, which changes at only a few of them. The planner has one for each arc,
 // so that it needn't try the arc on each frame in turn. A 0 means that there's nothing on a frame.
+// The number's type says what it counts: plan.stet has timelines of `Rank` and of `Reach`.
 
 // The steps are in order, and `rest` is the number on every frame after the last.
-pub type Timeline { steps: List<Step>, rest: Size }
+pub type Timeline<N: Number> { steps: List<Step<N>>, rest: N }
 
 // `value` is the number on the frames after the step before, up to and including `until`.
-data Step { until: Int, value: Size }
+data Step<N> { until: Int, value: N }
 
 // The positions in a list from `first` up to, but not including, `end`.
 pub data Span { first: Int, end: Int }
@@ -13,39 +14,39 @@ pub data Span { first: Int, end: Int }
 // One of the steps puts something on the frame.
 pub spec fn Timeline.has(self, frame: Int) -> Bool { is_set(@steps, frame) }
 
-spec fn is_set(steps: [Step], frame: Int) -> Bool {
+spec fn is_set<N: Number>(steps: [Step<N>], frame: Int) -> Bool {
   any at, step in steps {
     step.value > 0 and frame <= step.until and is_after(steps[..at], frame)
   }
 }
 
-spec fn is_after(steps: [Step], frame: Int) -> Bool {
+spec fn is_after<N>(steps: [Step<N>], frame: Int) -> Bool {
   every step in steps { step.until < frame }
 }
 
 // It has every frame that the other has.
-pub spec fn Timeline.includes(self, other: Timeline) -> Bool {
+pub spec fn Timeline.includes(self, other: Timeline<N>) -> Bool {
   every frame: Int {
     if other.has(frame) { @has(frame) }
   }
 }
 
-pub fn Timeline.always(value: Size) -> Timeline { Timeline { steps: [], rest: value } }
+pub fn Timeline.always(value: N) -> Timeline<N> { Timeline { steps: [], rest: value } }
 
-pub fn Timeline.only(frame: Int, value: Size) -> Timeline {
+pub fn Timeline.only(frame: Int, value: N) -> Timeline<N> {
   claim if value > 0 { result.has(frame) }
 
   if value == 0 { return Timeline.always(0) }
   Timeline { steps: [Step { until: frame - 1, value: 0 }, Step { until: frame, value }], rest: 0 }
 }
 
-pub fn Timeline.at(self, frame: Int) -> Size {
+pub fn Timeline.at(self, frame: Int) -> N {
   claim if @has(frame) { result > 0 }
 
   @steps.first_where(step => frame <= step.until)?.value else @rest
 }
 
-pub fn Timeline.highest(self) -> Size {
+pub fn Timeline.highest(self) -> N {
   claim every frame: Int {
     if @has(frame) { result > 0 }
   }
@@ -81,7 +82,7 @@ pub fn Timeline.frames_nearest(self, goal: Int) -> List<Int> {
 }
 
 // The same, but that many frames later.
-pub fn Timeline.delayed(self, frames: Int) -> Timeline {
+pub fn Timeline.delayed(self, frames: Int) -> Timeline<N> {
   claim every frame: Int {
     if @has(frame) { result.has(frame + frames) }
   }
@@ -90,10 +91,10 @@ pub fn Timeline.delayed(self, frames: Int) -> Timeline {
 }
 
 // The higher of the two numbers on each frame.
-pub fn Timeline.merged(self, other: Timeline) -> Timeline {
+pub fn Timeline.merged(self, other: Timeline<N>) -> Timeline<N> {
   claim result.includes(self) and result.includes(other)
 
-  var steps = List<Step>(), mine = 0, theirs = 0
+  var steps = List<Step<N>>(), mine = 0, theirs = 0
   while mine < @steps.size or theirs < other.steps.size {
     invariant every frame: Int {
       if is_after(steps, frame) {
@@ -116,11 +117,11 @@ pub fn Timeline.merged(self, other: Timeline) -> Timeline {
 }
 
 // Past the last step, there's one that never ends.
-fn Timeline.step(self, position: Size) -> Step {
+fn Timeline.step(self, position: Size) -> Step<N> {
   @steps.get(position) else Step { until: Int.max_value(), value: @rest }
 }
 
-fn add_step(edit steps: List<Step>, step: Step) {
+fn add_step<N: Number>(edit steps: List<Step<N>>, step: Step<N>) {
   claim every frame: Int {
     is_after(steps, frame) == (is_after(old steps, frame) and step.until < frame)
   }
@@ -144,7 +145,7 @@ fn add_step(edit steps: List<Step>, step: Step) {
 
 // Each timeline goes to all of the positions in its span. This merges those that come to each of
 // the first `size` positions.
-pub fn spread(lines: [Timeline], spans: [Span], size: Size) -> List<Timeline> {
+pub fn spread<N: Number>(lines: [Timeline<N>], spans: [Span], size: Size) -> List<Timeline<N>> {
   require spans.size == lines.size
 
   claim result.size == size
@@ -154,7 +155,7 @@ pub fn spread(lines: [Timeline], spans: [Span], size: Size) -> List<Timeline> {
     }
   }
 
-  var merged = List<Timeline>()
+  var merged = List<Timeline<N>>()
   if size > 0 {
     all = List.filled_by(lines.size, at => at)
     spread_to(edit merged, size, lines, spans, all, Timeline.always(0))
@@ -165,13 +166,13 @@ pub fn spread(lines: [Timeline], spans: [Span], size: Size) -> List<Timeline> {
 
 // Fills `merged` up to `end`, from `shared` and the timelines that `sources` picks out. One whose
 // span covers that whole part is merged just once, and the others are tried on each half.
-fn spread_to(
-  edit merged: List<Timeline>,
+fn spread_to<N: Number>(
+  edit merged: List<Timeline<N>>,
   end: Int,
-  lines: [Timeline],
+  lines: [Timeline<N>],
   spans: [Span],
   sources: [Int],
-  take shared: Timeline,
+  take shared: Timeline<N>,
 ) {
   proved require merged.size < end and spans.size == lines.size
   proved require every source in sources { 0 <= source < lines.size }
@@ -214,12 +215,12 @@ fn spread_to(
 }
 
 // For each span, merges the timelines that are in it.
-pub fn gather(take lines: List<Timeline>, spans: [Span]) -> List<Timeline> {
+pub fn gather<N: Number>(take lines: List<Timeline<N>>, spans: [Span]) -> List<Timeline<N>> {
   require spans.all(span => span.end <= lines.size)
 
   // In each round, a timeline stands for the `width` that begin at its position. Two of those cover
   // any span that's up to twice as wide.
-  var merged = spans.map(_ => Timeline.always(0)), width = 1
+  var merged = List.filled(spans.size, Timeline<N>.always(0)), width = 1
   loop {
     for at, span in spans {
       if width <= span.end - span.first < 2 * width {

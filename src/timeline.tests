@@ -4,12 +4,12 @@ const first_frame = -5
 const frame_count = 40
 
 // The number on each frame of a stretch that has all of these tests' steps.
-fn values(line: Timeline) -> List<Int> {
-  List.filled_by(frame_count, at => Int(line.at(first_frame + at)))
+fn values(line: Timeline<Int>) -> List<Int> {
+  List.filled_by(frame_count, at => line.at(first_frame + at))
 }
 
 // A timeline, and the same numbers worked out frame by frame.
-fn random_line(edit rng: random.Rng) -> (Timeline, List<Int>) {
+fn random_line(edit rng: random.Rng) -> (Timeline<Int>, List<Int>) {
   base = [0, 0, 2][rng.below(3)]
   var line = Timeline.always(base), numbers = List.filled(frame_count, base)
   for _ in 0..rng.below(12) {
@@ -29,7 +29,7 @@ fn highest_of(rows: [List<Int>]) -> List<Int> {
 test "a timeline has the highest number that was put on each frame" {
   var rng = random.new(each(0..200))
   (line, numbers) = random_line(edit rng)
-  expect values(line) == numbers and numbers.max() == Int(line.highest())
+  expect values(line) == numbers and numbers.max() == line.highest()
 }
 
 test "a run of frames with one number takes one step" {
