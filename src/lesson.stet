@@ -76,6 +76,7 @@ pub fn work_out(scene: Scene, start: Vector) -> Lesson {
   claim if fails route.OutOfReach(miss) { route.is_out_of_reach(scene, start, miss) }
 
   hops = route.solve(scene, start)
+  proof route.pins_are_kept(scene, start, hops)
   var frames = List<Frame>()
   add_frame(edit frames, scene, in_flight(scene, hops[0], 0), none)
   for index, hop in hops {

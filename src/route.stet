@@ -45,10 +45,7 @@ pub fn solve(scene: Scene, start: Vector) -> List<Hop> {
     result.size == scene.landings.size and is_route(scene, start, result)
   }
 
-  claim if succeeds {
-    is_allowed(scene, start, result) and keeps_pins(scene, result)
-  }
-
+  claim if succeeds { is_allowed(scene, start, result) }
   claim if fails OutOfReach(miss) { is_out_of_reach(scene, start, miss) }
 
   // Most scenes need no planning, and no route is earlier than the direct one.
@@ -78,7 +75,7 @@ pub fn direct_route(scene: Scene, start: Vector) -> List<Hop> { follow(scene, st
 // Takes the lowest arcs that keep to the plan, if there is one, until the ball is stuck.
 fn follow(scene: Scene, start: Vector, plan: Plan?) -> List<Hop> {
   claim is_route(scene, start, result)
-  claim is_allowed(scene, start, result) and keeps_pins(scene, result)
+  claim is_allowed(scene, start, result)
 
   var hops = List<Hop>(), frame = 1
   for index in 0..scene.landings.size {
@@ -145,12 +142,6 @@ pub spec fn lands_on(scene: Scene, hop: Hop, landing: Landing) -> Bool {
     and is_right_side(landing, hop.normal, hop.arc.from)
 }
 
-pub spec fn keeps_pins(scene: Scene, hops: [Hop]) -> Bool {
-  hops.size <= scene.landings.size and every at in 0..hops.size {
-    is_on_time(scene.landings[at], 1 + frames_in(hops[..at + 1]))
-  }
-}
-
 pub spec fn joins_up(start: Vector, hops: [Hop]) -> Bool {
   every i, hop in hops {
     identical(hop.arc.from, if i == 0 { start } else { hops[i - 1].arc.to })
@@ -196,13 +187,6 @@ fn first_push(scene: Scene, start: Vector, landing: Landing) -> Push {
 
 // Picks the arc nearest to the natural bounce, and raises it a frame at a time until it's clear.
 fn solve_hop(scene: Scene, from: Vector, push: Push, landing: Landing) -> Hop {
-  claim if succeeds { result.arc.launch().length() <= push.top_speed }
-  claim if succeeds { is_clear(scene, result.arc) }
-  claim if succeeds { lands_on(scene, result, landing) }
-  claim if succeeds {
-    identical(result.arc.from, from) and lasts_its_frames(scene, result)
-  }
-
   claim if succeeds {
     follows_leg(result, Leg(scene, from, landing))
       and may_fly(scene, from, push, landing, result.frames)

@@ -109,6 +109,17 @@ proof fn beginning_is_allowed(scene: Scene, start: Vector, hops: [Hop], count: I
   }
 }
 
+// What `is_allowed` says of the pins, one landing at a time.
+pub proof fn pins_are_kept(scene: Scene, start: Vector, hops: [Hop]) {
+  require is_allowed(scene, start, hops)
+
+  claim hops.size <= scene.landings.size and every at in 0..hops.size {
+    is_on_time(scene.landings[at], 1 + frames_in(hops[..at + 1]))
+  }
+
+  if not hops.is_empty() { pins_are_kept(scene, start, hops[..hops.size - 1]) }
+}
+
 proof fn offer_is_best(
   scene: Scene,
   start: Vector,
@@ -137,14 +148,13 @@ proof fn one_more_hop(scene: Scene, start: Vector, hops: [Hop], hop: Hop) {
   spec from = setting_off(scene, start, hops).0
   spec push = setting_off(scene, start, hops).1
 
-  require is_route(scene, start, hops), is_allowed(scene, start, hops), keeps_pins(scene, hops)
+  require is_route(scene, start, hops), is_allowed(scene, start, hops)
   require follows_leg(hop, Leg(scene, from, landing)),
     may_fly(scene, from, push, landing, hop.frames)
   require is_on_time(landing, 1 + frames_in(hops) + hop.frames)
 
   claim is_route(scene, start, hops + [hop])
   claim is_allowed(scene, start, hops + [hop])
-  claim keeps_pins(scene, hops + [hop])
 
   if hops.last() is some(last) {
     within_top_speed(scene, last, hop.arc.launch().length())
