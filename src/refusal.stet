@@ -1,56 +1,5 @@
-// Which routes the rules allow, and what it means for a landing to be out of reach. Only claims use
-// these.
+// What it means for a landing to be out of reach. Only claims use these.
 part of route
-
-// The hops go from the start through the first `hops.size` landings, by arcs that the ball may
-// take, and keep those landings' pins.
-pub spec fn is_allowed(scene: Scene, start: Vector, hops: [Hop]) -> Bool {
-  last = hops.last() else return true
-  earlier = hops[..hops.size - 1]
-  if earlier.size >= scene.landings.size { return false }
-
-  landing = scene.landings[earlier.size]
-  (from, push) = setting_off(scene, start, earlier)
-  is_allowed(scene, start, earlier)
-    and follows_leg(last, Leg(scene, from, landing))
-    and may_fly(scene, from, push, landing, last.frames)
-    and is_on_time(landing, 1 + frames_in(hops))
-}
-
-pub spec fn frames_in(hops: [Hop]) -> Int { hops.sum(hop => Int(hop.frames)) }
-
-pub spec fn is_on_time(landing: Landing, frame: Int) -> Bool {
-  if landing.pin is some(pin) { frame == pin } else { true }
-}
-
-spec fn follows_leg(hop: Hop, leg: Leg) -> Bool {
-  identical(hop.arc, leg.arc(hop.frames)) and identical(hop.normal, leg.normal)
-}
-
-// The arc is clear and within the ball's speed. Unless it's pinned, it's the natural one or higher.
-spec fn may_fly(
-  scene: Scene,
-  from: Vector,
-  push: Push,
-  landing: Landing,
-  frames: HopFrames,
-) -> Bool {
-  leg = Leg(scene, from, landing)
-  is_possible(leg, push, frames)
-    and has_room(scene, leg.to)
-    and is_clear(scene, leg.arc(frames))
-    and (landing.pin is not none or is_high_enough(leg, push, frames))
-}
-
-spec fn is_high_enough(leg: Leg, push: Push, frames: HopFrames) -> Bool {
-  any natural: HopFrames { is_natural(leg, push, natural) and natural <= frames }
-}
-
-spec fn has_room(scene: Scene, center: Vector) -> Bool {
-  every surface in scene.surfaces {
-    not (surface.segment.distance(center) < scene.ball.clearance())
-  }
-}
 
 // No route that's allowed reaches the landing, though one reaches all that come before it, and the
 // reason is true of that one. A frame is offered if any would work, and none that works is better.
@@ -130,22 +79,4 @@ spec fn hits_line(scene: Scene, arc: Arc, line: Int) -> Bool {
   any surface in scene.surfaces {
     surface.line == line and not arc.clears(surface.segment, scene.ball.clearance())
   }
-}
-
-// No flight that the ball could make is nearer to its own bounce.
-spec fn is_natural(leg: Leg, push: Push, natural: HopFrames) -> Bool {
-  is_possible(leg, push, natural) and every frames: HopFrames {
-    if is_possible(leg, push, frames) {
-      not (strangeness(leg.flight(frames), leg.normal, push)
-        < strangeness(leg.flight(natural), leg.normal, push))
-    }
-  }
-}
-
-// The flight is within the ball's speed, and takes no longer than a throw straight up would.
-spec fn is_possible(leg: Leg, push: Push, frames: HopFrames) -> Bool {
-  longest_flight(push.top_speed, leg.to.y - leg.from.y) is some(longest)
-    and (longest * F64(leg.fps)).floor().to_int() is some(most_frames)
-    and frames <= most_frames
-    and leg.arc(frames).launch().length() <= push.top_speed
 }

@@ -1,5 +1,6 @@
-// Solves the arcs from the start through each marked landing.
-part leg, plan, race, refusal, route_proofs
+// Solves the arcs from the start through each marked landing. allowed.stet says which routes
+// the rules allow, and refusal.stet when a landing is out of reach.
+part allowed, leg, plan, race, refusal, route_proofs
 
 import vectors { vec2 }
 import ./arc { Arc, gravity, longest_flight }
@@ -116,50 +117,6 @@ fn setting_off(scene: Scene, start: Vector, hops: [Hop]) -> (Vector, Push) {
     some(last) => (last.arc.to, bounce_push(scene, last.impact()))
     none => (start, first_push(scene, start, scene.landings[0]))
   }
-}
-
-// The hops are one unbroken path from the start through the first `hops.size` landings. Each lasts
-// its number of frames and clears all of the scenery, and none begins faster than the last ended.
-pub spec fn is_route(scene: Scene, start: Vector, hops: [Hop]) -> Bool {
-  hops.size <= scene.landings.size
-    and joins_up(start, hops)
-    and never_speeds_up(hops)
-    and every at, hop in hops {
-      lands_on(scene, hop, scene.landings[at])
-        and lasts_its_frames(scene, hop)
-        and is_clear(scene, hop.arc)
-    }
-}
-
-// The round ball at `center` is one radius from the mark, straight out from its surface.
-pub spec fn touches(scene: Scene, center: Vector, normal: Vector, landing: Landing) -> Bool {
-  is_normal(landing.surface.segment.to - landing.surface.segment.from, normal)
-    and identical(center, landing.point + normal * scene.ball.radius)
-}
-
-pub spec fn lands_on(scene: Scene, hop: Hop, landing: Landing) -> Bool {
-  touches(scene, hop.arc.to, hop.normal, landing)
-    and is_right_side(landing, hop.normal, hop.arc.from)
-}
-
-pub spec fn joins_up(start: Vector, hops: [Hop]) -> Bool {
-  every i, hop in hops {
-    identical(hop.arc.from, if i == 0 { start } else { hops[i - 1].arc.to })
-  }
-}
-
-pub spec fn lasts_its_frames(scene: Scene, hop: Hop) -> Bool {
-  identical(hop.arc.seconds, F64(hop.frames) / F64(scene.fps))
-}
-
-pub spec fn never_speeds_up(hops: [Hop]) -> Bool {
-  every i in 1..hops.size {
-    hops[i].arc.launch().length() <= hops[i - 1].arc.arrival().length()
-  }
-}
-
-pub spec fn is_clear(scene: Scene, arc: Arc) -> Bool {
-  every surface in scene.surfaces { arc.clears(surface.segment, scene.ball.clearance()) }
 }
 
 fn bounce_push(scene: Scene, impact: Impact) -> Push {
