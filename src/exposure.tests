@@ -55,7 +55,10 @@ fn check_drawings(worked: Lesson) {
 // The summary or the refusal, and the lesson if there is one.
 fn outcome(text: Str) -> (Text, Lesson?) {
   setup = Setup(text)
-  worked = setup.lesson() catch miss { return (report.out_of_reach(setup.scene, miss), none) }
+  worked = setup.lesson() catch miss {
+    return (report.out_of_reach(setup.scene, setup.start, miss), none)
+  }
+
   (report.summary(setup.scene, worked), worked)
 }
 

@@ -77,7 +77,8 @@ fn run(options: Options) {
 
   worked = lesson.work_out(scene, start) catch miss {
     place = "{options.scene.text()}:{scene.landings[miss.landing].line}"
-    fail Failure { trouble: :out_of_reach, message: "{place}: {report.out_of_reach(scene, miss)}" }
+    why = report.out_of_reach(scene, start, miss)
+    fail Failure { trouble: :out_of_reach, message: "{place}: {why}" }
   }
 
   pictures: List<(Str, Text)> = [

@@ -1,4 +1,5 @@
 // What the command tells the teacher.
+import ./geometry { Vector }
 import ./lesson { Lesson }
 import ./route { OutOfReach }
 import ./scene { Scene, latest_pin }
@@ -40,7 +41,7 @@ pub fn timing(scene: Scene, lesson: Lesson) -> Text {
   "{lesson.frames.size} frames at {scene.fps} fps ({seconds.to_fixed(1)} s){drawings}"
 }
 
-pub fn out_of_reach(scene: Scene, miss: OutOfReach) -> Text {
+pub fn out_of_reach(scene: Scene, start: Vector, miss: OutOfReach) -> Text {
   why = match miss.reason {
     :too_high => "the ball hasn't enough bounce left to get that high"
     :too_far => "the ball hasn't enough bounce left to get there"
@@ -57,7 +58,8 @@ pub fn out_of_reach(scene: Scene, miss: OutOfReach) -> Text {
   }
 
   // A wall is hit on the side that the ball comes from, but the teacher may have meant its top.
-  is_under_lid = landing.surface.is_flat_wall() and miss.is_from_beneath
+  is_under_lid =
+    landing.surface.is_flat_wall() and route.side_hit(scene, start, miss.landing).y < 0.0
   hint = match miss.reason {
     :blocked(_) | :no_room(_) if is_under_lid =>
       "; to land on top of this wall, draw it with `floor`"

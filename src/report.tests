@@ -22,7 +22,8 @@ test "a refusal doesn't offer a frame that can't be pinned" {
     (1_000_001, "the ball can't get there until frame 1000001, which is too late to pin"),
   )
 
-  expect out_of_reach(scene, OutOfReach { landing: 0, reason: :wrong_frame(frame) })
+  miss = OutOfReach { landing: 0, reason: :wrong_frame(frame) }
+  expect out_of_reach(scene, vec2(50.0, 40.0), miss)
     == "landing 1 is out of reach on frame 9: {why}"
 }
 
@@ -50,7 +51,7 @@ test "a refusal suggests `floor` just when scenery keeps the ball from a flat wa
       below = F64(y) + (from.x - 250.0) * F64(rise) / 50.0 - from.y
       if below.abs() < 1e-6 { continue }  // Either side will do.
 
-      message = out_of_reach(scene, miss)
+      message = out_of_reach(scene, start, miss)
       needs_hint = miss.landing == scene.landings.size - 1
         and kind == "wall"
         and rise.abs() < 50

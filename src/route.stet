@@ -21,9 +21,8 @@ pub type Purpose = to_clear(line: Int) | to_reach(landing: Int)
 // There's always a drawing in the air between two marked contacts.
 pub type HopFrames = Int where it >= 2
 
-// `landing` is a position in the scene's landings. `is_from_beneath` says that the ball would have
-// hit the underside of that landing's surface.
-pub data OutOfReach { landing: Int, reason: Reason, is_from_beneath: Bool = false }
+// `landing` is a position in the scene's landings.
+pub data OutOfReach { landing: Int, reason: Reason }
 
 // A line is where the scene file draws the scenery that's in the way. `nearest` is a frame that
 // the landing could be on, if it weren't pinned to another.
@@ -57,14 +56,13 @@ pub fn solve(scene: Scene, start: Vector) -> List<Hop> {
   hops = follow(scene, start, plan)
   if hops.size != plan.reached { panic("the ball gets as far as its plan says") }
   landing = scene.landings.get(hops.size) else return hops
-  (from, push) = setting_off(scene, start, hops)
-  is_from_beneath = landing.normal(from).y < 0.0
   if plan.nearest_frame is some(nearest) {
-    fail OutOfReach { landing: hops.size, reason: :wrong_frame(nearest), is_from_beneath }
+    fail OutOfReach { landing: hops.size, reason: :wrong_frame(nearest) }
   }
 
+  (from, push) = setting_off(scene, start, hops)
   _ = solve_hop(scene, from, push, landing) catch reason {
-    fail OutOfReach { landing: hops.size, reason, is_from_beneath }
+    fail OutOfReach { landing: hops.size, reason }
   }
 
   panic("the plan would have taken this hop")
@@ -72,6 +70,14 @@ pub fn solve(scene: Scene, start: Vector) -> List<Hop> {
 
 // As far as the ball gets if no arc is raised to help a later one.
 pub fn direct_route(scene: Scene, start: Vector) -> List<Hop> { follow(scene, start, none) }
+
+// The way that the landing at `index` faces, on the side that the ball comes to. That depends on
+// the start, but not on the arcs, so a landing that's out of reach has one too.
+pub fn side_hit(scene: Scene, start: Vector, index: Int) -> Vector {
+  var from = start
+  for landing in scene.landings[..index] { from = Leg(scene, from, landing).to }
+  scene.landings[index].normal(from)
+}
 
 // Takes the lowest arcs that keep to the plan, if there is one, until the ball is stuck.
 fn follow(scene: Scene, start: Vector, plan: Plan?) -> List<Hop> {
@@ -131,7 +137,7 @@ fn bounce_push(scene: Scene, impact: Impact) -> Push {
 // The ball starts at the top of its arc, or is lobbed if it would then land flatter than 45
 // degrees. The thrower has enough strength to spare to lift it by the height of the scene.
 fn first_push(scene: Scene, start: Vector, landing: Landing) -> Push {
-  to = landing.point + landing.normal(start) * scene.ball.radius
+  to = Leg(scene, start, landing).to
   drop = start.y - to.y
   seconds = (2.0 * max(drop, (to.x - start.x).abs() - drop) / gravity).sqrt()
   natural = Arc { from: start, to, seconds: max(seconds, 2.0 / F64(scene.fps)) }.launch()

@@ -1,5 +1,6 @@
-import ./samples { half_second_up }
+import ./samples { awkward_scene, half_second_up, walled_scene }
 import ./scene_file
+import ./solving { Setup }
 
 fn solved(lines: Str) -> List<Hop> {
   solve(scene_file.parse("floor -500 0 2000 0\n{lines}"), half_second_up)
@@ -24,22 +25,31 @@ test "a wall is hit on the side that the ball comes from" {
   expect hop.arc.to == vec2(side * 88.0, 60.0)
 }
 
+test "the side that's worked out from the start alone is the one that the route hits" {
+  var undersides = 0
+  for seed in 0..200 {
+    for text in [awkward_scene(seed), walled_scene(seed)] {
+      Setup { scene, start } = Setup(text)
+      hops = solve(scene, start) catch _ { continue }
+      for index, hop in hops { expect side_hit(scene, start, index) == hop.normal }
+      undersides += hops.count(hop => hop.normal.y < 0.0)
+    }
+  }
+
+  expect undersides > 10
+}
+
 test "the ball is lobbed to a first landing that's far away" {
   arrival = solved("land 900")[0].arc.arrival()
   expect (arrival.y / arrival.x + 1.0).abs() < 0.05
 }
 
 test "a landing that takes more than the ball has left is out of reach" {
-  expect solved("land 60\nland 900") fails OutOfReach {
-    landing: 1,
-    reason: :too_far,
-    is_from_beneath: false,
-  }
+  expect solved("land 60\nland 900") fails OutOfReach { landing: 1, reason: :too_far }
 
   expect solved("floor 100 900 200 900\nland 60\nland 150") fails OutOfReach {
     landing: 1,
     reason: :too_high,
-    is_from_beneath: false,
   }
 }
 
@@ -57,22 +67,17 @@ test "a landing that raising can't get to is out of reach" {
   expect solved("{scenery}\nland 60 0\nland 160 0") fails OutOfReach {
     landing: 1,
     reason: :blocked(2),
-    is_from_beneath: false,
   }
 }
 
 test "a fast ball doesn't slip through a wall between two frames" {
   expect solved(
     "wall 450 0 450 300 1000 300 1000 0\nradius 0.5\nfps 4\nland 900"
-  ) fails OutOfReach { landing: 0, reason: :blocked(2), is_from_beneath: false }
+  ) fails OutOfReach { landing: 0, reason: :blocked(2) }
 }
 
 test "a landing too near a wall has no room for the ball" {
-  expect solved("wall 70 0 70 50\nland 60") fails OutOfReach {
-    landing: 0,
-    reason: :no_room(2),
-    is_from_beneath: false,
-  }
+  expect solved("wall 70 0 70 50\nland 60") fails OutOfReach { landing: 0, reason: :no_room(2) }
 }
 
 test "a mark on a ceiling is hit on the way up" {
@@ -95,11 +100,7 @@ test "a pin in a gap between the frames that work is offered the nearer side, or
   marks = "ball 0.64\nwall 150 56 150 66\nland 100 frame 13\nland 200 frame"
   expect frame_counts("{marks} 25") == [12, 12] and frame_counts("{marks} 31") == [12, 18]
   (pin, nearest) = each((26, 25), (28, 25), (29, 31), (30, 31))
-  expect solved("{marks} {pin}") fails OutOfReach {
-    landing: 1,
-    reason: :wrong_frame(nearest),
-    is_from_beneath: false,
-  }
+  expect solved("{marks} {pin}") fails OutOfReach { landing: 1, reason: :wrong_frame(nearest) }
 }
 
 test "a frame that's too late to pin is offered only if there's no other" {
@@ -115,6 +116,5 @@ test "a pinned arc is lower than the natural one if it has to be, but never too 
   expect solved("land 60\nland 160 frame 15") fails OutOfReach {
     landing: 1,
     reason: :wrong_frame(19),
-    is_from_beneath: false,
   }
 }
