@@ -3,13 +3,15 @@
 // two of its pages.
 import markup
 import ./lesson { Lesson }
+import ./numbering { draw_landing_numbers, landing_numbers }
 import ./scene { Scene }
 import ./stage { Stage, margin, page, page_width, px }
 
 pub fn draw(scene: Scene, lesson: Lesson) -> Text {
   stage = Stage(scene, lesson.frames)
   var body: Html = "<g class='guide'>{stage.path_of_action(lesson)}</g>"
-  body.add(stage.scenery(scene, lesson))
+  body.add(stage.scenery(scene))
+  body.add(draw_landing_numbers(landing_numbers(stage, scene, lesson)))
   for at, drawing in lesson.shown {
     body.add("""
       <g display="none">{turn_to_show(at, lesson.frames.size, scene.fps)}

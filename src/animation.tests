@@ -54,19 +54,19 @@ test "on twos, the counter counts every frame, and a contact comes up on its eve
   expect squashed.number("rx") < 0.6 * squashed.number("ry")
 }
 
-fn landing_numbers(marks: Str) -> List<Vector> {
+fn landing_rings(marks: Str) -> List<Vector> {
   scene = scene_file.parse("ball superball\nfloor 0 0 1100 0\n{marks}")
   worked = lesson.work_out(scene, scene.landings[0].point + vec2(0.0, 200.0))
   read_svg(draw(scene, worked)).with_class("mark").map(ring => ring.placement.origin)
 }
 
 test "a landing's number isn't hidden when the ball turns back" {
-  rings = landing_numbers("land 200\nland 170\nland 177")
+  rings = landing_rings("land 200\nland 170\nland 177")
   expect (rings[0] - rings[2]).length() >= 22.0
 }
 
 test "the numbers of a spot that's marked many times stay on the page" {
-  expect landing_numbers("land 1090\n".repeat(5)).all(ring => ring.x <= 1189.0)
+  expect landing_rings("land 1090\n".repeat(5)).all(ring => ring.x <= 1189.0)
 }
 
 test "a number is left out only when the page has no room for it" {

@@ -6,8 +6,9 @@ import vectors { vec2 }
 import ./geometry { Vector }
 import ./lesson { Frame }
 import ./moves { Move }
+import ./ring { number_half_width, ring_half_width, ringed }
 import ./scene { Scene }
-import ./stage { key_class, margin, number_half_width, page_width, px, ring_half_width, ringed, xy }
+import ./stage { key_class, margin, page_width, px, xy }
 
 const heading_height = 56.0
 const row_height = 92.0

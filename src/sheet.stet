@@ -3,9 +3,10 @@ import markup
 import ./chart
 import ./lesson { Lesson }
 import ./moves { keys_of, moves_in }
-import ./numbering { Label }
+import ./numbering { FrameNumber, draw_landing_numbers, frame_numbers, landing_numbers }
+import ./ring { ring_radius, ringed }
 import ./scene { Scene }
-import ./stage { Stage, key_class, page, ring_radius, ringed, xy }
+import ./stage { Stage, key_class, page, xy }
 
 const legend: Html = """
   <g transform="translate(720 76)">
@@ -37,23 +38,25 @@ pub fn draw(scene: Scene, lesson: Lesson) -> Text {
     body.add(stage.ball(frames[at], key_class(frames[at]) + weight))
   }
 
-  labels = numbering.labels(stage, scene, lesson, keys.keys())
-  body.add(leaders(labels))
-  body.add(stage.scenery(scene, lesson))
-  for label in labels {
-    body.add(ringed(label.at + 1, label.spot, key_class(frames[label.at])))
+  landings = landing_numbers(stage, scene, lesson)
+  numbers = frame_numbers(stage, frames, keys.keys(), landings)
+  body.add(leaders(numbers))
+  body.add(stage.scenery(scene))
+  body.add(draw_landing_numbers(landings))
+  for number in numbers {
+    body.add(ringed(number.at + 1, number.spot, key_class(frames[number.at])))
   }
 
   // The charts move down to make room for the lowest number.
   var bottom = stage.bottom
-  for label in labels { bottom = max(bottom, label.spot.y + ring_radius) }
+  for number in numbers { bottom = max(bottom, number.spot.y + ring_radius) }
   body.add(chart.draw_all(scene, frames, moves, bottom))
   page(scene, lesson, bottom + chart.height(moves), body, scrolls: true)
 }
 
 // A thin line from each contact to its number. Its color is here and not in style.html, which the
 // animation has too.
-fn leaders(labels: [Label]) -> Html {
-  lines = labels.filter_map(label => some("M{xy(try label.touch)}L{xy(label.spot)}"))
+fn leaders(numbers: [FrameNumber]) -> Html {
+  lines = numbers.filter_map(number => some("M{xy(try number.touch)}L{xy(number.spot)}"))
   "<path class='leaders' stroke='#e4572e' d='{lines.join("")}'/>\n"
 }

@@ -93,9 +93,9 @@ fn check_numbers(chart: Element, frames: [Frame], keys: [Int], ticks: Map<Int, F
     expect ticks.get(keys[index]) is some(tick) and (x - tick).abs() < slack
   }
 
-  for label in chart.with_class("tick") {
-    at = (label.text.to_int() else panic("a tick has a number")) - 1
-    expect ticks.get(at) is some(tick) and (label.number("x") - tick).abs() < rounding
+  for number in chart.with_class("tick") {
+    at = (number.text.to_int() else panic("a tick has a number")) - 1
+    expect ticks.get(at) is some(tick) and (number.number("x") - tick).abs() < rounding
   }
 }
 
@@ -286,10 +286,10 @@ test "a contact's number follows its landing's, if that has moved along the floo
   picture = check_sheet(scene, lesson.work_out(scene, vec2(500.0, 200.0)))
   rings = picture.root.with_class("ring")
   for at, frame in picture.lesson.frames {
-    tag = picture.root.with_class("mark")[frame.landing else continue].placement.origin
+    in_front = picture.root.with_class("mark")[frame.landing else continue].placement.origin
     expect rings.any(ring => {
       ring.only("text").text == "{at + 1}"
-        and (ring.placement.origin - tag - vec2(0.0, 24.0)).length() < rounding
+        and (ring.placement.origin - in_front - vec2(0.0, 24.0)).length() < rounding
     })
   }
 }

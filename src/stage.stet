@@ -8,12 +8,8 @@ import ./scene { Scene, Surface }
 
 pub const page_width = 1200.0
 pub const margin = 50.0
-const heading_height = 120.0
+pub const heading_height = 120.0
 const tallest_stage = 640.0
-pub const ring_radius = 11.0
-
-// How far behind its mark a landing's number is, in pixels.
-pub const tag_depth = 24.0
 
 const style: Html = embed "style.html"
 
@@ -62,63 +58,9 @@ pub fn page(scene: Scene, lesson: Lesson, height: F64, body: Html, scrolls: Bool
   document.xml()
 }
 
-// A number in a ring, centered on a point of the page.
-pub fn ringed(number: Int, center: Vector, class: Str) -> Html {
-  """
-    <g class="ring {class}" transform="translate({xy(center)})"><circle r="{ring_radius}"/><text y="4">{number}</text></g>
-
-    """
-}
-
-// Half of the width of a frame's number, in pixels.
-pub fn number_half_width(number: Int) -> F64 { 2.8 * F64("{number}".size) }
-
-// Half of the room that it needs in a ring. A number of five digits is wider than the ring itself.
-pub fn ring_half_width(number: Int) -> F64 { max(ring_radius, number_half_width(number)) + 0.5 }
-
-// The floors and walls, with each landing's pin and number.
-pub fn Stage.scenery(self, scene: Scene, lesson: Lesson) -> Html {
-  var parts = scene.surfaces.map(surface => @surface(surface)), numbers = List<Html>()
-  for index, tag in @landing_tags(scene, lesson) {
-    spot = @place(scene.landings[index].point)
-    head = tag else (spot - flipped(lesson.hops[index].normal) * ring_radius)
-    parts.push("<path class='pin' d='M{xy(spot)} L{xy(head)}'/>")
-    if tag is not none { numbers.push(ringed(index + 1, head, "mark")) }
-  }
-
-  Html.join(parts + numbers)
-}
-
-// Where each landing's number goes, which is behind its mark. If that's taken, it moves along the
-// surface, one way and then the other. It's none if there's no room on the page.
-pub fn Stage.landing_tags(self, scene: Scene, lesson: Lesson) -> List<Vector?> {
-  var tags = List<Vector?>(), taken = List<Vector>()
-  for index, landing in scene.landings {
-    behind = -flipped(lesson.hops[index].normal)
-    home = @place(landing.point) + behind * tag_depth
-    aside = behind.perpendicular() * (2.0 * ring_radius + 1.0)
-    tag = @free_spot(home, -aside, taken) else @free_spot(home, aside, taken)
-    if tag is some(spot) { taken.push(spot) }
-    tags.push(tag)
-  }
-
-  tags
-}
-
-// The first place for a ring, stepping from `from` as far as the edge of the stage.
-fn Stage.free_spot(self, from: Vector, step: Vector, taken: [Vector]) -> Vector? {
-  var spot = from
-  while has_room_for_ring(spot) and spot.y <= @bottom - ring_radius {
-    if taken.all(other => (other - spot).length() >= 2.0 * ring_radius) { return spot }
-    spot = spot + step
-  }
-
-  none
-}
-
-// A ring there is within the sides of the page, and below its heading.
-pub fn has_room_for_ring(spot: Vector) -> Bool {
-  ring_radius <= spot.x <= page_width - ring_radius and spot.y >= heading_height - margin / 2.0
+// The floors and walls.
+pub fn Stage.scenery(self, scene: Scene) -> Html {
+  Html.join(scene.surfaces.map(surface => @surface(surface)))
 }
 
 // A floor is hatched underneath, as it would be in pencil.

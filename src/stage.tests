@@ -92,17 +92,17 @@ fn Picture.drawn_scenery(self) -> List<Segment> {
   lines.map(ends => Segment { from: ends[0], to: ends[1] })
 }
 
-// A mark is the point of the pin whose head is the ring with its number.
+// A mark is the foot of the stalk that leads to the ring with its number.
 fn Picture.drawn_marks(self) -> List<Vector> {
-  (pins, rings) = (@root.with_class("pin").map(pin => pin.points()), @root.with_class("mark"))
-  expect pins.size == @scene.landings.size and rings.size == pins.size
+  (stalks, rings) = (@root.with_class("pin").map(path => path.points()), @root.with_class("mark"))
+  expect stalks.size == @scene.landings.size and rings.size == stalks.size
   for index, landing in @scene.landings {
     expect rings[index].only("text").text == "{index + 1}"
-    expect rings[index].placement.origin == pins[index][1]
-    expect @shows_at(pins[index][0], landing.point)
+    expect rings[index].placement.origin == stalks[index][1]
+    expect @shows_at(stalks[index][0], landing.point)
   }
 
-  pins.map(ends => ends[0])
+  stalks.map(ends => ends[0])
 }
 
 // Rules 1 to 3, measured on the page. `balls` has the drawing that shows on each frame, in order.
