@@ -15,6 +15,16 @@ const row_height = 92.0
 const gutter = 60.0
 const ruler_width = (page_width - 2.0 * margin - gutter) / 2.0
 
+// In pixels: how far below its ruler a chart's numbers are, and the least gaps beside them.
+const number_depth = 19.0
+const gap_between_rings = 1.0
+const gap_beside_digits = 2.0
+
+// However short an in-between's number is, its center keeps this far from the one before it, and
+// from a key's.
+const least_tick_spacing = 19.0
+const least_key_spacing = 22.0
+
 pub fn height(moves: [Move]) -> F64 { heading_height + F64(moves.size.ceil_div(2)) * row_height }
 
 // The charts in two columns, from `top` down.
@@ -59,11 +69,13 @@ fn draw(scene: Scene, frames: [Frame], move: Move, corner: Vector) -> Html {
 // Every key is numbered, and so is each in-between that there's room for. `stops` has the place of
 // each drawing's tick.
 fn numbers(frames: [Frame], move: Move, stops: [F64]) -> Html {
-  keys = [move.first, move.top_drawing else move.first, move.last_drawing()]
+  keys = move.keys()
   (ring_room, tick_room) = (ring_half_width(move.last + 1), number_half_width(move.last + 1))
+  tick_spacing = max(least_tick_spacing, 2.0 * tick_room + gap_beside_digits)
+  key_spacing = max(least_key_spacing, ring_room + tick_room + gap_beside_digits)
 
   // The top of a lopsided arc may be almost at one end, so its ring is moved clear.
-  inset = 2.0 * ring_room + 1.0
+  inset = 2.0 * ring_room + gap_between_rings
   rings = keys.map(key => {
     x = stops[move.drawings.find(key) else panic("a key is a drawing")]
     if key == move.top_drawing { x.clamp(inset, ruler_width - inset) } else { x }
@@ -73,10 +85,9 @@ fn numbers(frames: [Frame], move: Move, stops: [F64]) -> Html {
   for index, x in stops {
     at = move.drawings[index]
     if keys.find(at) is some(key) {
-      parts.push(ringed(at + 1, vec2(rings[key], 19.0), key_class(frames[at])))
-    } else if x - previous >= max(19.0, 2.0 * tick_room + 2.0)
-        and rings.all(ring => (ring - x).abs() >= max(22.0, ring_room + tick_room + 2.0)) {
-      parts.push("<text class='tick' x='{px(x)}' y='19'>{at + 1}</text>")
+      parts.push(ringed(at + 1, vec2(rings[key], number_depth), key_class(frames[at])))
+    } else if x - previous >= tick_spacing and rings.all(ring => (ring - x).abs() >= key_spacing) {
+      parts.push("<text class='tick' x='{px(x)}' y='{number_depth}'>{at + 1}</text>")
       previous = x
     }
   }

@@ -19,6 +19,14 @@ pub data Move {
 
 pub fn Move.last_drawing(self) -> Int { @drawings[@drawings.size - 1] }
 
+// The positions of its key drawings, in order: its two ends, and its top if it has one.
+pub fn Move.keys(self) -> List<Int> {
+  match @top_drawing {
+    some(top) => [@first, top, @last_drawing()]
+    none => [@first, @last_drawing()]
+  }
+}
+
 pub fn moves_in(lesson: Lesson) -> List<Move> {
   frames = lesson.frames
   var moves = List<Move>(), first = 0
@@ -37,14 +45,10 @@ pub fn moves_in(lesson: Lesson) -> List<Move> {
   moves
 }
 
-// The positions of the key drawings, in order.
+// The keys of all of the moves, in order. One that's between two moves is listed once.
 pub fn keys_of(moves: [Move]) -> List<Int> {
   var keys: List<Int> = [0]
-  for move in moves {
-    if move.top_drawing is some(top) { keys.push(top) }
-    keys.push(move.last_drawing())
-  }
-
+  for move in moves { keys.extend(move.keys()[1..]) }
   keys
 }
 
