@@ -32,7 +32,7 @@ const rest_seconds = 0.5
 // `friction` is the share of the ball's weight that drags on it as it rolls.
 pub fn Coast.follow(scene: Scene, center: Vector, velocity: Vector, friction: F64) -> Coast {
   bottom = scene.bounds().low.y - 3.0 * scene.ball.radius
-  var now = Sample { time: 0.0, motion: Motion { center, velocity, touch: :air } }
+  var now = Sample { time: 0.0, motion: Motion { center, velocity, touch: :air(:flight) } }
   var samples: List<Sample> = [now], still_since = now
   var vicinity = Vicinity { center, range: 0.0, surfaces: [] }
   loop {
@@ -66,15 +66,15 @@ fn is_at_rest(seconds_still: F64, speed: F64) -> Bool {
   seconds_still > if is_moving { 3.0 * rest_seconds } else { rest_seconds }
 }
 
-// One coast for a run of touches, given the coast from each to the next. Only the last is an
-// impact.
-pub fn Coast.joined(run: [Coast]) -> Coast {
+// One coast for a run of quick touches, given the coast from each to the next. Every sample but the
+// last is relabeled as off the ground in a run, even one where the ball touches or rolls.
+pub fn Coast.relabeled_as_run(run: [Coast]) -> Coast {
   require not run.is_empty()
 
   var samples = List<Sample>(), elapsed = 0.0
   for coast in run {
     for sample in coast.samples[..coast.samples.size - 1] {
-      motion = Motion { ..sample.motion, touch: :in_run }
+      motion = Motion { ..sample.motion, touch: :air(:run) }
       samples.push(Sample { time: elapsed + sample.time, motion })
     }
 
@@ -131,7 +131,7 @@ fn safe_step(ball: Ball, nearby: [Surface], motion: Motion) -> F64 {
 fn step(scene: Scene, nearby: [Surface], from: Motion, seconds: F64, friction: F64) -> Motion {
   velocity = from.velocity - vec2(0.0, gravity * seconds)
   center = from.center + (from.velocity + velocity) * (seconds / 2.0)
-  var next = Motion { center, velocity, touch: :air }
+  var next = Motion { center, velocity, touch: :air(:flight) }
   if not nearby.any(surface => overlaps(scene.ball, center, surface)) { return next }
 
   // In a corner, being pushed out of one surface can push the ball into another. Each gets its

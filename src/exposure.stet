@@ -45,7 +45,7 @@ pub spec fn shows_every_hop(frames: [Frame], shown: [Int]) -> Bool {
   shown.size == frames.size and every first in 0..frames.size {
     every last in first + 2..frames.size {
       if frames[first].motion.touch is :impact(_)
-          and frames[first + 1].motion.touch is :air | :in_run
+          and frames[first + 1].motion.touch is :air(_)
           and frames[last].motion.touch is :impact(_) {
         any at in first + 1..last { shown[at] == at }
       }
@@ -69,6 +69,6 @@ fn must_be_seen(frames: [Frame], comes_to_rest: Bool, at: Int) -> Bool {
 // It's the only frame between two contacts, and the ball isn't rolling.
 fn is_whole_hop(frames: [Frame], at: Int) -> Bool {
   frames[at - 1].motion.touch is :impact(_)
-    and frames[at].motion.touch is :air | :in_run
+    and frames[at].motion.touch is :air(_)
     and frames[at + 1].motion.touch is :impact(_)
 }

@@ -37,7 +37,7 @@ fn check_drawings(worked: Lesson) {
     // Nothing is cut short in the middle of a flight or a roll.
     if next - at == 1 and next < frames.size - 1 {
       touches = frames[at..next + 2].map(frame => frame.motion.touch)
-      expect not touches.all(touch => touch is :air | :in_run)
+      expect not touches.all(touch => touch is :air(_))
         and not touches.all(touch => touch is :roll(_))
     }
   }

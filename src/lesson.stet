@@ -129,7 +129,7 @@ pub spec fn plays(scene: Scene, frames: [Frame], first: Int, hop: Hop, landing: 
 pub spec fn is_in_flight(scene: Scene, motion: Motion, hop: Hop, frame: Int) -> Bool {
   if not 0 <= frame < hop.frames { return false }
   time = F64(frame) / F64(scene.fps)
-  motion.touch is :air
+  motion.touch is :air(:flight)
     and identical(motion.center, hop.arc.position(time))
     and identical(motion.velocity, hop.arc.velocity(time))
 }
@@ -143,7 +143,7 @@ spec fn is_contact(motion: Motion, hop: Hop) -> Bool {
 
 fn in_flight(scene: Scene, hop: Hop, frame: Int) -> Motion {
   time = F64(frame) / F64(scene.fps)
-  Motion { center: hop.arc.position(time), velocity: hop.arc.velocity(time), touch: :air }
+  Motion { center: hop.arc.position(time), velocity: hop.arc.velocity(time), touch: :air(:flight) }
 }
 
 fn add_unmarked(edit frames: List<Frame>, scene: Scene, motions: [Motion]) {
@@ -181,7 +181,7 @@ fn spun(scene: Scene, last: Frame, motion: Motion) -> (F64, F64) {
   radius = scene.ball.radius
   coasting = last.turn + last.spin / F64(scene.fps)
   match motion.touch {
-    :air | :in_run => (coasting, last.spin)
+    :air(_) => (coasting, last.spin)
     :impact(normal) => (coasting, normal.cross(motion.velocity) / radius)
     :roll(normal) => {
       rolled = normal.cross(motion.center - last.motion.center) / radius

@@ -129,7 +129,7 @@ fn check_ending(scene: Scene, lesson: Lesson) {
   } else {
     top = last.center.y + scene.ball.radius
     expect scene.surfaces.all(surface => top < min(surface.segment.from.y, surface.segment.to.y))
-    expect last.touch is :air and last.velocity.y < 0.0
+    expect last.touch is :air(:flight) and last.velocity.y < 0.0
   }
 }
 

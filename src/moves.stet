@@ -61,7 +61,7 @@ pub fn is_end_of_move(frames: [Frame], at: Int) -> Bool {
 }
 
 fn kind_of(frames: [Frame], last: Int) -> Kind {
-  if frames[last - 1].motion.touch is :in_run { return :run }
+  if frames[last - 1].motion.touch is :air(:run) { return :run }
   if rolls_into(frames, last) { :roll } else { :flight }
 }
 

@@ -8,9 +8,11 @@ import ./shape { Shape, Stretch }
 // The round ball on one frame. At an impact, `velocity` is the one that it arrives with.
 pub data Motion { center: Vector, velocity: Vector, touch: Touch }
 
-// A ball that's `in_run` is amid touches that come too quickly to be drawn. It's posed as in the
-// air.
-pub type Touch = air | in_run | impact(normal: Vector) | roll(normal: Vector)
+pub type Touch = air(Passage) | impact(normal: Vector) | roll(normal: Vector)
+
+// A ball that's off the ground is in free flight, or amid a run of touches that come too quickly to
+// be drawn. It's posed alike in both, and only its move's kind differs.
+pub type Passage = flight | run
 
 // `axis` is the unit vector that the shape is squashed or stretched along.
 pub data Pose { center: Vector, axis: Vector, shape: Shape }
@@ -41,7 +43,7 @@ pub spec fn depicts(scene: Scene, pose: Pose, motion: Motion) -> Bool {
   is_in_place = match motion.touch {
     :impact(normal) => identical(pose.axis, normal)
       and identical(pose.center, motion.center - normal * (radius - pose.shape.along))
-    :air | :in_run | :roll(_) => identical(pose.center, motion.center)
+    :air(_) | :roll(_) => identical(pose.center, motion.center)
   }
 
   is_round = pose.shape.along == radius and pose.shape.across == radius
@@ -54,7 +56,7 @@ pub spec fn depicts(scene: Scene, pose: Pose, motion: Motion) -> Bool {
 fn wanted_stretch(ball: Ball, motion: Motion) -> F64 {
   give = 0.1 + 1.5 * ball.liveliness
   match motion.touch {
-    :air | :in_run => 1.0 + 0.6 * give * level_off((motion.velocity.y / brisk_speed).powi(2))
+    :air(_) => 1.0 + 0.6 * give * level_off((motion.velocity.y / brisk_speed).powi(2))
     :impact(normal) => {
       speed = Impact { velocity: motion.velocity, normal }.speed().abs()
       1.0 / (1.0 + give * level_off(speed / brisk_speed))

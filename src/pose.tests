@@ -20,12 +20,12 @@ test "a softer landing or a duller ball squashes less" {
 }
 
 test "the ball stretches along its path, and is round at the top" {
-  falling = posed("", vec2(0.0, 90.0), vec2(300.0, -400.0), :air)
+  falling = posed("", vec2(0.0, 90.0), vec2(300.0, -400.0), :air(:flight))
   expect falling.shape.along > 15.0 and (falling.axis - vec2(0.6, -0.8)).length() < 1e-9
-  expect posed("", vec2(0.0, 90.0), vec2(300.0, 0.0), :air).shape.along == 12.0
+  expect posed("", vec2(0.0, 90.0), vec2(300.0, 0.0), :air(:flight)).shape.along == 12.0
 }
 
 test "neither squash nor stretch pushes the ball into scenery" {
   expect 12.0 < landed("wall 15 0 15 50", 500.0).shape.across <= 15.0
-  expect 12.0 < posed("", vec2(0.0, 14.0), vec2(0.0, -500.0), :air).shape.along <= 14.0
+  expect 12.0 < posed("", vec2(0.0, 14.0), vec2(0.0, -500.0), :air(:flight)).shape.along <= 14.0
 }

@@ -58,7 +58,10 @@ fn settle_with(scene: Scene, center: Vector, impact: Impact, grip: Grip) -> Tail
     if coast.ending is :hits(_) and coast.seconds() * F64(scene.fps) < 1.0 {
       run.push(coast)
     } else {
-      if not run.is_empty() { motions.append(frames_of(scene, Coast.joined(run))) }
+      if not run.is_empty() {
+        motions.append(frames_of(scene, Coast.relabeled_as_run(run)))
+      }
+
       run.clear()
       motions.append(frames_of(scene, coast))
     }

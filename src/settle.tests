@@ -109,7 +109,7 @@ fn check_path(scene: Scene, hop: route.Hop, grip: Grip) {
     // A move's frames are spread over all of its coasts.
     unseen.push(coast)
     if frames[found..].has(coast.end()) {
-      for motion in slow_motion(scene, Coast.joined(unseen)) {
+      for motion in slow_motion(scene, Coast.relabeled_as_run(unseen)) {
         if frames.get(found) is some(frame) and (frame.center - motion.center).length() < 1e-6 {
           found += 1
         }

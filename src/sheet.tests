@@ -30,14 +30,14 @@ fn check_chart(chart: Element, scene: Scene, lesson: Lesson, first: Int) -> List
   is_roll = caption.starts_with("Roll") or caption.starts_with("Hold")
   is_run = caption.starts_with("Quick touches")
   is_flight = not is_roll and not is_run
-  expect inbetweens.all(frame => (frame.motion.touch is :in_run) == is_run)
+  expect inbetweens.all(frame => (frame.motion.touch is :air(:run)) == is_run)
   if is_roll {
-    expect frames[first..last + 1].all(frame => frame.motion.touch is not :air)
+    expect frames[first..last + 1].all(frame => frame.motion.touch is not :air(:flight))
   } else if is_run {
     expect [first, last].all(at => frames[at].motion.touch is :impact(_))
   } else {
     expect every at in first + 1..last {
-      frames[at].motion.touch is :air or frames[at + 1].motion.touch is :air
+      frames[at].motion.touch is :air(:flight) or frames[at + 1].motion.touch is :air(:flight)
     }
   }
 
