@@ -51,23 +51,44 @@ fn may_rest_at(scene: Scene, center: Vector) -> Bool {
     or pushes.any(left => pushes.any(right => left.x > 0.0 > right.x and left.cross(right) > 0.0))
 }
 
+// Fits the coasts to frames. A run of quick ones is one move, or the ball would crawl through them.
 fn settle_with(scene: Scene, center: Vector, impact: Impact, grip: Grip) -> Tail {
-  var motions = List<Motion>(), run = List<Coast>(), coast = bounce(scene, center, impact, grip)
-  loop {
-    // Touches that come less than a frame apart are one move, or the ball would crawl through them.
-    if coast.ending is :hits(_) and coast.seconds() * F64(scene.fps) < 1.0 {
+  var tail = Tail { motions: [], comes_to_rest: false }, run = List<Coast>()
+  for coast in Bounces { scene, grip, pending: (center, impact) } {
+    if is_quick(scene, coast) {
       run.push(coast)
-    } else {
-      if not run.is_empty() {
-        motions.append(frames_of(scene, Coast.relabeled_as_run(run)))
-      }
-
-      run.clear()
-      motions.append(frames_of(scene, coast))
+      continue
     }
 
-    :hits(next) = coast.ending else return Tail { motions, comes_to_rest: coast.ending is :rests }
-    coast = bounce(scene, coast.end().center, next, grip)
+    if not run.is_empty() {
+      tail.motions.append(frames_of(scene, Coast.relabeled_as_run(run)))
+    }
+
+    run.clear()
+    tail.motions.append(frames_of(scene, coast))
+    tail.comes_to_rest = coast.ending is :rests
+  }
+
+  tail
+}
+
+// It ends in another touch, less than a frame later. The last coast never does, so no run is left
+// unfinished.
+fn is_quick(scene: Scene, coast: Coast) -> Bool {
+  coast.ending is :hits(_) and coast.seconds() * F64(scene.fps) < 1.0
+}
+
+// The coast from each impact to the next, until the ball rests or falls out. They come one at a
+// time, since together they can have millions of samples. `pending` is the next impact, with the
+// ball's center there.
+data Bounces { scene: read Scene, grip: Grip, pending: (Vector, Impact)? }
+
+Bounces is Iterator {
+  fn next(edit self) -> Coast? {
+    (center, impact) = try @pending.take()
+    coast = bounce(@scene, center, impact, @grip)
+    if coast.ending is :hits(hit) { @pending = (coast.end().center, hit) }
+    coast
   }
 }
 
