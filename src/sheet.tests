@@ -13,100 +13,124 @@ fn ringed_frame(ring: Element, frames: [Frame]) -> Int {
   at
 }
 
-// Checks the chart that begins on frame `first`, and returns its keys.
-fn check_chart(chart: Element, scene: Scene, lesson: Lesson, first: Int) -> List<Int> {
+// A chart that has been read back. Its caption says that it's of this `kind` of move, which runs
+// from frame `first` to `last`. It has one of `ticks` for each of `drawings`.
+data Chart {
+  element: Element,
+  kind: moves.Kind,
+  first: Int,
+  last: Int,
+  drawings: List<Int>,
+  ticks: List<F64>,
+}
+
+fn Chart.new(element: Element, lesson: Lesson, first: Int) -> Chart {
   // The ruler's first point begins its line, and the others are its ticks.
-  ruler = chart.only("ruler")
+  ruler = element.only("ruler")
   ticks = ruler.points()[1..].map(tick => tick.x - ruler.placement.origin.x)
-  drawings = lesson.drawings().filter(at => at >= first)[..ticks.size]
-  (frames, last_drawing) = (lesson.frames, drawings[ticks.size - 1])
+  drawings = copy lesson.drawings().filter(at => at >= first)[..ticks.size]
 
   // The last move goes on for as long as its last drawing is held.
-  last = if last_drawing == lesson.shown[frames.size - 1] { frames.size - 1 } else { last_drawing }
-  inbetweens = frames[first + 1..last]
-  expect inbetweens.all(frame => frame.motion.touch is not :impact(_))
+  (end, last_drawing) = (lesson.frames.size - 1, drawings[ticks.size - 1])
+  last = if last_drawing == lesson.shown[end] { end } else { last_drawing }
+  Chart { element, kind: kind_in(element.only("caption").text), first, last, drawings, ticks }
+}
 
-  caption = chart.only("caption").text
-  is_roll = caption.starts_with("Roll") or caption.starts_with("Hold")
-  is_run = caption.starts_with("Quick touches")
-  is_flight = not is_roll and not is_run
-  expect inbetweens.all(frame => (frame.motion.touch is :air(:run)) == is_run)
-  if is_roll {
-    expect frames[first..last + 1].all(frame => frame.motion.touch is not :air(:flight))
-  } else if is_run {
-    expect [first, last].all(at => frames[at].motion.touch is :impact(_))
-  } else {
-    expect every at in first + 1..last {
-      frames[at].motion.touch is :air(:flight) or frames[at + 1].motion.touch is :air(:flight)
-    }
-  }
+fn kind_in(caption: Str) -> moves.Kind {
+  if caption.starts_with("Quick touches") { return :run }
+  if caption.starts_with("Roll") or caption.starts_with("Hold") { :roll } else { :flight }
+}
 
-  var travel: List<F64> = [0.0]
-  for at in first..last {
-    step = frames[at + 1].motion.center - frames[at].motion.center
-    travel.push(travel[at - first] + if is_flight { step.y.abs() } else { step.length() })
-  }
-
-  // A ball that doesn't move gets evenly spaced ticks.
-  (total, width) = (travel[last_drawing - first], ticks[ticks.size - 1])
-  expect ruler.get("d").starts_with("M0 0H{width.to_fixed(1)}M")
-  for index, tick in ticks {
-    step = drawings[index] - first
-    share = if total < 1e-3 { F64(step) / F64(last_drawing - first) } else { travel[step] / total }
-    expect (tick - share * width).abs() < rounding
-  }
-
-  keys = ends_and_top(frames, drawings, is_flight)
-  check_numbers(
-    chart,
-    frames,
-    keys,
-    Map.of_pairs(List.filled_by(ticks.size, index => (drawings[index], ticks[index]))),
-  )
-
-  // A caption tells of the whole move, whichever frames are drawn.
-  turns = ends_and_top(frames, List.filled_by(last - first + 1, step => first + step), is_flight)
-  is_pinned = scene.landings.any(landing => landing.pin == last + 1)
-  expect caption.ends_with(" · pinned") == is_pinned
-  check_caption(caption.trim_suffix(" · pinned"), frames, turns, travel)
+// Checks the chart that begins on frame `first`, and returns its keys.
+fn check_chart(element: Element, scene: Scene, lesson: Lesson, first: Int) -> List<Int> {
+  (chart, frames) = (Chart(element, lesson, first), lesson.frames)
+  keys = ends_and_top(frames, chart.drawings, chart.kind)
+  chart.check_kind(frames)
+  chart.check_ticks(frames)
+  chart.check_numbers(frames, keys)
+  chart.check_caption(scene, frames)
   keys
 }
 
+// The frames are one move, of the kind that the caption says.
+fn Chart.check_kind(self, frames: [Frame]) {
+  touches = frames[@first..@last + 1].map(frame => frame.motion.touch)
+  between = touches[1..touches.size - 1]
+  expect between.all(touch => touch is not :impact(_))
+  expect between.all(touch => (touch is :air(:run)) == (@kind == :run))
+  match @kind {
+    :roll => expect touches.all(touch => touch is not :air(:flight))
+    :run => expect touches[0] is :impact(_) and touches[touches.size - 1] is :impact(_)
+    :flight => expect every at in 1..touches.size - 1 {
+      touches[at] is :air(:flight) or touches[at + 1] is :air(:flight)
+    }
+  }
+}
+
+// How far the ball has gone by each of the move's frames.
+fn Chart.travel(self, frames: [Frame]) -> List<F64> {
+  var travel: List<F64> = [0.0]
+  for at in @first..@last {
+    step = frames[at + 1].motion.center - frames[at].motion.center
+    travel.push(travel[at - @first] + if @kind == :flight { step.y.abs() } else { step.length() })
+  }
+
+  travel
+}
+
+// Each tick is as far along the ruler as the ball has gone. A ball that doesn't move gets evenly
+// spaced ticks.
+fn Chart.check_ticks(self, frames: [Frame]) {
+  (travel, last_step) = (@travel(frames), @drawings[@drawings.size - 1] - @first)
+  (total, width) = (travel[last_step], @ticks[@ticks.size - 1])
+  expect @element.only("ruler").get("d").starts_with("M0 0H{width.to_fixed(1)}M")
+  for index, tick in @ticks {
+    step = @drawings[index] - @first
+    share = if total < 1e-3 { F64(step) / F64(last_step) } else { travel[step] / total }
+    expect (tick - share * width).abs() < rounding
+  }
+}
+
 // The first and the last of the positions, with the highest between them if a flight has one.
-fn ends_and_top(frames: [Frame], positions: [Int], is_flight: Bool) -> List<Int> {
+fn ends_and_top(frames: [Frame], positions: [Int], kind: moves.Kind) -> List<Int> {
   (first, last) = (positions[0], positions[positions.size - 1])
   var top = first
   for at in positions {
     if frames[at].motion.center.y > frames[top].motion.center.y { top = at }
   }
 
-  if is_flight and first < top < last { [first, top, last] } else { [first, last] }
+  if kind == :flight and first < top < last { [first, top, last] } else { [first, last] }
 }
 
+fn Chart.tick_of(self, at: Int) -> F64? { @ticks[try @drawings.find(at)] }
+
 // Each number is under its own frame's tick. A top's ring may be moved clear of an end's.
-fn check_numbers(chart: Element, frames: [Frame], keys: [Int], ticks: Map<Int, F64>) {
-  rings = chart.with_class("ring")
+fn Chart.check_numbers(self, frames: [Frame], keys: [Int]) {
+  rings = @element.with_class("ring")
   expect rings.map(ring => ringed_frame(ring, frames)) == keys
   for index, ring in rings {
     slack = if 0 < index < rings.size - 1 { 24.0 + rounding } else { rounding }
-    x = ring.placement.origin.x - chart.placement.origin.x
-    expect ticks.get(keys[index]) is some(tick) and (x - tick).abs() < slack
+    x = ring.placement.origin.x - @element.placement.origin.x
+    expect @tick_of(keys[index]) is some(tick) and (x - tick).abs() < slack
   }
 
-  for number in chart.with_class("tick") {
+  for number in @element.with_class("tick") {
     at = (number.text.to_int() else panic("a tick has a number")) - 1
-    expect ticks.get(at) is some(tick) and (number.number("x") - tick).abs() < rounding
+    expect @tick_of(at) is some(tick) and (number.number("x") - tick).abs() < rounding
   }
 }
 
-// `travel` is how far the ball has gone by each frame of the chart.
-fn check_caption(caption: Str, frames: [Frame], keys: [Int], travel: [F64]) {
-  (first, last) = (keys[0], keys[keys.size - 1])
-  goal = if frames[last].landing is some(index) { " to landing {index + 1}" } else { "" }
-  length = (last - first).with_noun("frame", "frames")
-  action = caption.strip_suffix("{goal} · {length}") else panic("{caption} should last {length}")
+// A caption tells of the whole move, whichever frames are drawn.
+fn Chart.check_caption(self, scene: Scene, frames: [Frame]) {
+  goal = if frames[@last].landing is some(index) { " to landing {index + 1}" } else { "" }
+  length = (@last - @first).with_noun("frame", "frames")
+  pinned = if scene.landings.any(landing => landing.pin == @last + 1) { " · pinned" } else { "" }
+  (caption, ending) = (@element.only("caption").text, "{goal} · {length}{pinned}")
+  action = caption.strip_suffix(ending) else panic("{caption} should end with {ending}")
+
+  travel = @travel(frames)
   if action == "Hold" {
-    expect travel[last - first] < 1e-3
+    expect travel[@last - @first] < 1e-3
     return
   }
 
@@ -114,14 +138,15 @@ fn check_caption(caption: Str, frames: [Frame], keys: [Int], travel: [F64]) {
     .lower_ascii()
     .split(',')
     .map(part => part.words().map(word => copy word))
-  expect parts.size == keys.size - 1
+  turns = ends_and_top(frames, List.filled_by(travel.size, step => @first + step), @kind)
+  expect parts.size == turns.size - 1
   for index, part in parts {
     [verb, size, "cm"] = part else panic("can't read {caption}")
-    (from, to) = (keys[index], keys[index + 1])
+    (from, to) = (turns[index], turns[index + 1])
     is_rising = frames[to].motion.center.y > frames[from].motion.center.y
     expect verb == "roll" or verb == "run" or verb == if is_rising { "up" } else { "down" }
 
-    distance = travel[to - first] - travel[from - first]
+    distance = travel[to - @first] - travel[from - @first]
     expect size.to_float() is some(shown)
       and (shown - distance).abs() <= if distance < 10.0 { 0.051 } else { 0.51 }
   }
