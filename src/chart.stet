@@ -16,7 +16,7 @@ const gutter = 60.0
 const ruler_width = (page_width - 2.0 * margin - gutter) / 2.0
 
 // In pixels: how far below its ruler a chart's numbers are, and the least gaps beside them.
-const number_depth = 19.0
+const number_depth = 19
 const gap_between_rings = 1.0
 const gap_beside_digits = 2.0
 
@@ -85,7 +85,7 @@ fn numbers(frames: [Frame], move: Move, stops: [F64]) -> Html {
   for index, x in stops {
     at = move.drawings[index]
     if keys.find(at) is some(key) {
-      parts.push(ringed(at + 1, vec2(rings[key], number_depth), key_class(frames[at])))
+      parts.push(ringed(at + 1, vec2(rings[key], F64(number_depth)), key_class(frames[at])))
     } else if x - previous >= tick_spacing and rings.all(ring => (ring - x).abs() >= key_spacing) {
       parts.push("<text class='tick' x='{px(x)}' y='{number_depth}'>{at + 1}</text>")
       previous = x
