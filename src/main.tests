@@ -44,6 +44,19 @@ test "prints the frame of each landing" with scenarios {
     """)
 }
 
+const readme: Str = embed "../README.md"
+const fence_scene: Str = embed "../scenes/fence.scene"
+
+fn indented(text: Str) -> Text { text.lines().map(line => "    {line}\n").join("") }
+
+test "the example in README.md runs as shown" with scenarios {
+  with_scene(fence_scene, () => {
+    ran = run_command("a.scene out")
+    expect ran.exit_code == 0
+    for shown in [fence_scene, ran.stdout] { expect readme.contains("\n\n{indented(shown)}\n") }
+  })
+}
+
 test "the ball goes from a table to a wall, and back to the floor" with scenarios {
   scenery = "floor -260,0 300,0\nfloor 40,75 150,75\nwall 300,0 300,220\n"
   ball = "ball superball\nradius 7\nfps 30\nstart 20,200\n"
