@@ -1,5 +1,5 @@
-// Judges each arc and each refusal by a slow, plain reading of the rules in NOTES.md. Keep it apart
-// from route.stet, even where they look alike.
+// Judges each arc and each refusal by a slow, plain reading of the rules in README.md and
+// NOTES.md. Keep it apart from route.stet, even where they look alike.
 import random
 import vectors { vec2 }
 import ./arc { Arc }

@@ -105,7 +105,8 @@ fn Picture.drawn_marks(self) -> List<Vector> {
   stalks.map(ends => ends[0])
 }
 
-// Rules 1 to 3, measured on the page. `balls` has the drawing that shows on each frame, in order.
+// Rules 1 to 3 of NOTES.md, measured on the page. `balls` has the drawing that shows on each frame,
+// in order.
 pub fn Picture.check_rules(self, balls: [Element]) {
   (scenery, marks) = (@drawn_scenery(), @drawn_marks())
   [left, top, width, height] = numbers_in(@root.get("viewBox")) else panic("the page has a size")
