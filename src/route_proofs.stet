@@ -156,10 +156,7 @@ proof fn one_more_hop(scene: Scene, start: Vector, hops: [Hop], hop: Hop) {
   claim is_route(scene, start, hops + [hop])
   claim is_allowed(scene, start, hops + [hop])
 
-  if hops.last() is some(last) {
-    within_top_speed(scene, last, hop.arc.launch().length())
-    prove hop.arc.launch().length() <= last.arc.arrival().length()
-  }
+  if hops.last() is some(last) { within_top_speed(scene, last, hop.arc.launch().length()) }
 
   prove never_speeds_up(hops + [hop])
 }
