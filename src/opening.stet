@@ -32,7 +32,7 @@ pub fn choose_start(scene: Scene) -> Vector? {
 // own.
 fn preferring_open_side(scene: Scene, best: Trial) -> Vector? {
   side = open_side_away_from(scene, best.start) else return best.start
-  open = best_start(scene, part => places_on_side(part, side))
+  open = best_start(scene, whole_or_shorter => places_on_side(whole_or_shorter, side))
   if leads_further(best, open) { best.start } else { open?.start }
 }
 

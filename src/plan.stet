@@ -140,11 +140,11 @@ fn frame_to_offer(times: Timeline<Rank>, pin: Pin) -> Int? {
     if times.has(frame) { result is some(offered) and is_no_worse(offered, frame, pin) }
   }
 
-  times.frames_nearest(pin).min_by(frame => offer_rank(frame, pin))
+  times.frames_nearest(pin).min_by(frame => offer_order(frame, pin))
 }
 
 // The nearest comes first, and then the earlier. One that's too late to pin is a last resort.
-fn offer_rank(frame: Int, pin: Pin) -> (Bool, Int, Int) {
+fn offer_order(frame: Int, pin: Pin) -> (Bool, Int, Int) {
   (frame > latest_pin, (frame - pin).abs(), frame)
 }
 

@@ -37,7 +37,7 @@ pub fn Trial.beats(self, other: Trial, scene: Scene) -> Bool {
   frame = @nearest_frame else return false
   rival_frame = other.nearest_frame else return true
   pin = scene.landings[@reached].pin else panic("a frame is only offered in place of a pin")
-  offer_rank(frame, pin) < offer_rank(rival_frame, pin)
+  offer_order(frame, pin) < offer_order(rival_frame, pin)
 }
 
 // This races them, but only as far as that mark.
